@@ -1,0 +1,28 @@
+import ./helpers { bench, bench_json }
+
+const demo: [u8] = embed "../demo/analyzer.json"
+
+fn complaint(from: Str, to: Str) -> Text {
+  _ = Setup.parse(bench_json.replace(from, to)) catch e { return "{e}" }
+  "accepted"
+}
+
+test "the demo's setup is valid" { expect Setup.parse(demo).tests.size == 4 }
+
+test "a setup that can't work is refused, with the reason" {
+  expect complaint("[5, 20]", "[5, 30]").contains("whole microliters")
+  expect complaint("[5, 20]", "[1]").contains("above 1")
+  expect complaint(`"sample_ul": 30`, `"sample_ul": 0`).contains("at least 1")
+  expect complaint(`["acid", "slow"]`, `["acid", "slwo"]`).contains("isn't in tests")
+  expect complaint(`"read_seconds": 3`, `"read_seconds": 0`).contains("read_seconds")
+  expect complaint(`"rack_positions": 3`, `"rack_positions": 0`).contains("rack_positions")
+  expect complaint("incompatible", "incompatibel").contains("incompatibel")
+}
+
+test "only whole microliters above the dead volume are usable" {
+  expect bench().usable_ul(110) == 100
+  expect bench().usable_ul(109.999) == 99
+  expect bench().usable_ul(10.5) == 0
+  expect bench().usable_ul(3) == 0
+  expect Setup { ..bench(), dead_volume_ul: 10.6 }.usable_ul(110.5) == 99
+}
