@@ -1,0 +1,129 @@
+// Decides what the analyzer does next. It never waits: its caller asks when the next step is due,
+// and calls `step` then.
+import ./analyzer { Analyzer }
+import ./arrival { Arrival }
+import ./events { Booked, Dosed, Ejected, Event, Loaded, Read, TestResult, What }
+import ./schedule { Booking, Job, Schedule, Time }
+import ./setup { Setup }
+import ./tube { Tube }
+
+pub type Controller {
+  setup: Setup,
+  schedule: Schedule,
+  pub readonly now: Time = 0,
+  pub readonly rack: Map<Text, Tube> = Map(),
+  waiting: Deque<Job> = Deque(),  // These have their sample set aside, and no booking yet.
+  next_dose: Booking? = none,
+  events: List<Event> = [],
+}
+
+type Step = read | dose | book
+
+pub fn Controller.new(take setup: Setup) -> Controller {
+  Controller { schedule: Schedule.new(setup), setup }
+}
+
+pub fn Controller.has_room(self) -> Bool { @rack.size < @setup.rack_positions }
+
+// Returns what has happened since the last call.
+pub fn Controller.take_events(edit self) -> List<Event> { replace(edit @events, []) }
+
+fn Controller.report(edit self, take what: What) { @events.push(Event.new(@now, what)) }
+
+// Moves the clock on to `time`. The steps that are due by then have to be taken first.
+pub fn Controller.idle_until(edit self, time: Time) {
+  require not (@next_step_at() is some(due) and due < time)
+
+  @now = max(@now, time)
+}
+
+pub fn Controller.load(edit self, arrival: Arrival) {
+  require @has_room() and not @rack.has(arrival.id)
+
+  var tube = Tube.new(arrival.id, @setup.usable_ul(arrival.volume_ul))
+  for test, _ in arrival.tests {
+    if tube.order(test, @setup) { @waiting.push_back(Job { tube: arrival.id, test }) }
+  }
+
+  Analyzer.load(arrival)
+  @report(:loaded(Loaded { tube: arrival.id, usable_ul: tube.usable_ul }))
+  @rack[arrival.id] = tube
+  @eject_finished()
+}
+
+// A reading wins a tie, so that what it shows is known to the dose or the booking.
+fn Controller.next_step(self) -> (Time, Step)? {
+  pipette_step: (Time, Step)? = if @next_dose is some(booking) {
+    (booking.dose_at, :dose)
+  } else if not @waiting.is_empty() {
+    (max(@now, @schedule.pipette_free_at), :book)
+  } else {
+    none
+  }
+
+  reading_at = @schedule.next_reading_at() else return pipette_step
+  if pipette_step is some((time, _)) and time < reading_at {
+    pipette_step
+  } else {
+    (reading_at, :read)
+  }
+}
+
+// Returns none if there's nothing to do until another tube arrives.
+pub fn Controller.next_step_at(self) -> Time? { (try @next_step()).0 }
+
+// Moves the clock on to the next step, and takes it.
+pub fn Controller.step(edit self) {
+  (time, step) = @next_step() else panic("a step is due")
+  @now = time
+  match step {
+    :book => @book()
+    :dose => @dose()
+    :read => @read()
+  }
+}
+
+fn Controller.book(edit self) {
+  job = @waiting.pop_front() else panic("a job is waiting")
+  booking = @schedule.book(job, @setup.tests[job.test].reaction_seconds, @now)
+  @next_dose = booking
+  @report(:booked(Booked {
+    tube: job.tube,
+    test: job.test,
+    dose_at: booking.dose_at,
+    read_at: booking.read_at,
+  }))
+}
+
+fn Controller.dose(edit self) {
+  Booking { job, .. } = @next_dose.take() else panic("a dose is booked")
+  draw = @rack[job.tube].draw(job.test)
+  Analyzer.dose(job, draw.ul, @now)
+  @report(:dosed(Dosed { tube: job.tube, test: job.test, ul: draw.ul, dilution: draw.dilution }))
+}
+
+fn Controller.read(edit self) {
+  Booking { job, .. } = @schedule.finish_reading()
+  reading = Analyzer.measure(job, @now - @setup.read_seconds)
+  @report(:read(Read { tube: job.tube, test: job.test, is_above_range: reading is :above_range }))
+  @rack[job.tube].record(job.test, reading)
+  @eject_finished()
+}
+
+fn Controller.eject_finished(edit self) {
+  for tube in copy @rack.filter((_, tube) => tube.is_finished()).values() { @eject(tube) }
+}
+
+fn Controller.eject(edit self, tube: Tube) {
+  proved require tube.is_finished()
+
+  var results = Map<Text, TestResult>()
+  for test, progress in tube.tests {
+    :finished(outcome) = progress else panic("the tube is finished")
+    results[test] = TestResult.of(outcome)
+  }
+
+  Analyzer.eject(tube)
+  @rack.swap_remove(tube.id)
+  @report(:ejected(Ejected { tube: tube.id, drawn_ul: tube.drawn_ul, results }))
+}

@@ -1,0 +1,62 @@
+import json
+import ./helpers { bench }
+import ./simulator { Simulator }
+
+with Analyzer = Simulator.new(bench())
+
+// `tests` is what goes between the braces of the JSON object.
+fn arrival(id: Str, volume_ul: Int, tests: Str) -> Arrival {
+  Arrival.parse("\{\"id\":\"{id}\",\"volume_ul\":{volume_ul},\"tests\":\{{tests}}}")
+}
+
+// Loads the tubes together, and runs until nothing is left to do.
+fn run(arrivals: [Arrival]) -> List<Event> {
+  var controller = Controller.new(bench())
+  for each in arrivals { controller.load(each) }
+  while controller.next_step_at() is not none { controller.step() }
+  expect controller.rack.is_empty()
+  controller.take_events()
+}
+
+// The instrument's actions, each with its time.
+fn timeline(events: [Event]) -> List<Text> {
+  events.filter_map(event => match event.what.value {
+    :dosed(dose) => "{event.at} dose {dose.tube} {dose.test} {dose.ul}"
+    :read(reading) => "{event.at} read {reading.tube} {reading.test}"
+    :ejected(ejected) => "{event.at} eject {ejected.tube}"
+    else => none
+  })
+}
+
+fn results(events: [Event], tube: Str) -> Text {
+  for event in events {
+    if event.what.value is :ejected(ejected) and ejected.tube == tube {
+      return json.encode(ejected.results)
+    }
+  }
+
+  panic("the tube wasn't ejected")
+}
+
+test "reactions overlap, and each tube leaves after its last reading" {
+  events = run([arrival("A", 500, `"slow":12.5,"quick":1`), arrival("B", 500, `"quick":2`)])
+  expect timeline(events) == [
+    "0 dose A slow 100",
+    "2 dose A quick 40",
+    "5 dose B quick 40",
+    "17 read A quick",
+    "20 read B quick",
+    "20 eject B",
+    "65 read A slow",
+    "65 eject A",
+  ]
+  expect results(events, "A")
+    == `{"slow":{"value":12.500,"dilution":1},"quick":{"value":1.000,"dilution":1}}`
+}
+
+test "a tube that can't be tested leaves at once, with the reasons" {
+  events = run([arrival("A", 109, `"slow":1,"gold":1`)])
+  expect timeline(events) == ["0 eject A"]
+  expect results(events, "A")
+    == `{"slow":{"reason":"not_enough_sample"},"gold":{"reason":"unknown_test"}}`
+}

@@ -1,0 +1,42 @@
+// What the feeder prints: one line of JSON for each thing that happens.
+import format
+import json { Json }
+import ./schedule { Time }
+import ./setup { Concentration, Dilution, Microliters }
+import ./tube { Outcome, Reason }
+
+pub data Event { at: Time, what: format.Flat<What> }
+
+pub type What = loaded(Loaded) | booked(Booked) | dosed(Dosed) | read(Read) | ejected(Ejected)
+
+pub data Loaded { tube: Text, usable_ul: Microliters }
+pub data Booked { tube: Text, test: Text, dose_at: Time, read_at: Time }
+pub data Dosed { tube: Text, test: Text, ul: Microliters, dilution: Dilution }
+pub data Read { tube: Text, test: Text, is_above_range: Bool }
+pub data Ejected { tube: Text, drawn_ul: Microliters, results: Map<Text, TestResult> }
+
+// A reading times its dilution, which may be above any Concentration.
+pub type Value = Decimal(3)
+
+// It has a value and a dilution, or else a reason.
+pub data TestResult { value: Value? = none, dilution: Dilution? = none, reason: Reason? = none }
+
+pub Event is Json
+pub TestResult is Json
+pub What is Json { tag = :member("event") }
+
+pub fn TestResult.of(outcome: Outcome) -> TestResult {
+  match outcome {
+    :measured(reading, dilution) => TestResult {
+      value: Value.units(reading.units * dilution),
+      dilution,
+    }
+    :failed(reason) => TestResult { reason }
+  }
+}
+
+pub fn Event.new(at: Time, take what: What) -> Event {
+  Event { at, what: format.Flat { value: what } }
+}
+
+pub fn Event.line(self) -> Text { "{json.encode(self)}\n" }
