@@ -7,13 +7,22 @@ import ./tube { Outcome, Reason }
 
 pub data Event { at: Time, what: format.Flat<What> }
 
-pub type What = loaded(Loaded) | booked(Booked) | dosed(Dosed) | read(Read) | ejected(Ejected)
+pub type What =
+  | loaded(Loaded)
+  | booked(Booked)
+  | dosed(Dosed)
+  | read(Read)
+  | ejected(Ejected)
+  | rejected(Rejected)
 
 pub data Loaded { tube: Text, usable_ul: Microliters }
 pub data Booked { tube: Text, test: Text, dose_at: Time, read_at: Time }
 pub data Dosed { tube: Text, test: Text, ul: Microliters, dilution: Dilution }
 pub data Read { tube: Text, test: Text, is_above_range: Bool }
 pub data Ejected { tube: Text, drawn_ul: Microliters, results: Map<Text, TestResult> }
+
+// A line of input that put no tube on the rack.
+pub data Rejected { line: Int, tube: Text?, reason: Text }
 
 // A reading times its dilution, which may be above any Concentration.
 pub type Value = Decimal(3)

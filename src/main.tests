@@ -1,0 +1,81 @@
+// These tests run the real main on a simulated machine.
+import json
+import server/scenarios { CommandResult, run_command, start_command }
+import ./helpers { bench_json }
+
+fn with_feeder(scene: fn()) {
+  scenarios.run(main, autostart: false, files: [("bench", bench_json), ("empty", "\{}")], scene)
+}
+
+// A line for a tube that needs only the test "quick", which is over 15 seconds after it starts.
+fn quick_tube(id: Str, at: Int = 0) -> Text {
+  "\{\"id\":\"{id}\",\"volume_ul\":200,\"tests\":\{\"quick\":1},\"at\":{at}}\n"
+}
+
+// Lists the events of one kind, each as its tube and its time, such as "A@15".
+fn times(output: Str, kind: Str) -> List<Text> {
+  var found = List<Text>()
+  for line in output.lines() {
+    event = json.parse(line)
+    if event.at("event").text() == kind {
+      found.push("{event.at("tube").opt_text() else "?"}@{event.at("at").int()}")
+    }
+  }
+
+  found
+}
+
+test "a tube's whole story is printed" with scenarios {
+  stdout = """
+    \{"event":"loaded","at":7,"tube":"A","usable_ul":190}
+    \{"event":"booked","at":7,"tube":"A","test":"quick","dose_at":7,"read_at":19}
+    \{"event":"dosed","at":7,"tube":"A","test":"quick","ul":40,"dilution":1}
+    \{"event":"read","at":22,"tube":"A","test":"quick","is_above_range":false}
+    \{"event":"ejected","at":22,"tube":"A","drawn_ul":40,"results":\{"quick":\{"value":1.000,"dilution":1}}}
+
+    """
+  with_feeder(() => {
+    expect run_command("bench", input: quick_tube("A", at: 7)) == CommandResult { stdout }
+    expect run_command("bench", input: "\n \n") == CommandResult {}
+  })
+}
+
+test "a tube waits for a place on the rack, and for the lines before it" with scenarios {
+  input = ["A", "B", "C", "D"].map(id => quick_tube(id)).join("")
+    + quick_tube("E", at: 90)
+    + quick_tube("F", at: 20)
+  with_feeder(() => {
+    output = run_command("bench", input).stdout
+    expect times(output, "loaded") == ["A@0", "B@0", "C@0", "D@15", "E@90", "F@90"]
+    expect times(output, "ejected") == ["A@15", "B@18", "C@21", "D@30", "E@105", "F@108"]
+  })
+}
+
+test "a bad line or an id that's in use is rejected, and the rest carry on" with scenarios {
+  input = quick_tube("A") + "\nnonsense\n" + quick_tube("A") + quick_tube("A", at: 15)
+  with_feeder(() => {
+    run = run_command("bench", input)
+    expect run.exit_code == 1 and run.stderr == "feeder: rejected 2 lines\n"
+    expect run.stdout.contains(`"event":"rejected","at":0,"line":3,"reason":`)
+    expect run.stdout.contains(`"line":4,"tube":"A","reason":"a tube with this id is still on`)
+    expect times(run.stdout, "ejected") == ["A@15", "A@30"]
+  })
+}
+
+test "it doesn't start without a good setup" with scenarios {
+  with_feeder(() => {
+    expect run_command("x")
+      == CommandResult { exit_code: 2, stderr: "feeder: \"x\": no such file or folder\n" }
+    run = run_command("empty")
+    expect run.exit_code == 2 and run.stderr.contains("rack_positions")
+  })
+}
+
+test "it stops when its output is lost" with scenarios {
+  with_feeder(() => {
+    feeder = start_command("bench")
+    feeder.close_output()
+    feeder.type_text(quick_tube("A"))
+    expect feeder.wait_for_exit(1s) == 3
+  })
+}
