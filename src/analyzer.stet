@@ -7,6 +7,8 @@ import ./tube { Reading, Tube }
 pub port Analyzer {
   load(arrival: Arrival)
 
+  wash()
+
   // Moves sample from the job's tube to a new cuvette. The reaction starts when the dose ends.
   dose(job: Job, ul: Microliters, began_at: Time)
 

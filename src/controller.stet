@@ -3,6 +3,7 @@
 import ./analyzer { Analyzer }
 import ./arrival { Arrival }
 import ./events { Booked, Dosed, Ejected, Event, Loaded, Read, TestResult, What }
+import ./pipette { Pipette }
 import ./schedule { Booking, Job, Schedule, Time }
 import ./setup { Setup }
 import ./tube { Tube }
@@ -12,6 +13,7 @@ pub type Controller {
   schedule: Schedule,
   pub readonly now: Time = 0,
   pub readonly rack: Map<Text, Tube> = Map(),
+  pipette: Pipette = Pipette.new(),
   waiting: Deque<Job> = Deque(),  // These have their sample set aside, and no booking yet.
   next_dose: Booking? = none,
   events: List<Event> = [],
@@ -85,6 +87,7 @@ pub fn Controller.step(edit self) {
 
 fn Controller.book(edit self) {
   job = @waiting.pop_front() else panic("a job is waiting")
+  if @pipette.needs_wash(job, @setup) { @wash() }
   booking = @schedule.book(job, @setup.tests[job.test].reaction_seconds, @now)
   @next_dose = booking
   @report(:booked(Booked {
@@ -95,9 +98,17 @@ fn Controller.book(edit self) {
   }))
 }
 
+fn Controller.wash(edit self) {
+  @schedule.book_wash(@now)
+  @pipette.wash()
+  Analyzer.wash()
+  @report(:wash)
+}
+
 fn Controller.dose(edit self) {
   Booking { job, .. } = @next_dose.take() else panic("a dose is booked")
   draw = @rack[job.tube].draw(job.test)
+  @pipette.dip(job)
   Analyzer.dose(job, draw.ul, @now)
   @report(:dosed(Dosed { tube: job.tube, test: job.test, ul: draw.ul, dilution: draw.dilution }))
 }

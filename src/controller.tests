@@ -21,6 +21,7 @@ fn run(arrivals: [Arrival]) -> List<Event> {
 // The instrument's actions, each with its time.
 fn timeline(events: [Event]) -> List<Text> {
   events.filter_map(event => match event.what.value {
+    :wash => "{event.at} wash"
     :dosed(dose) => "{event.at} dose {dose.tube} {dose.test} {dose.ul}"
     :read(reading) => "{event.at} read {reading.tube} {reading.test}"
     :ejected(ejected) => "{event.at} eject {ejected.tube}"
@@ -59,4 +60,20 @@ test "a tube that can't be tested leaves at once, with the reasons" {
   expect timeline(events) == ["0 eject A"]
   expect results(events, "A")
     == `{"slow":{"reason":"not_enough_sample"},"gold":{"reason":"unknown_test"}}`
+}
+
+fn pipette_work(events: [Event]) -> List<Text> {
+  timeline(events).filter(line => line.contains("dose") or line.contains("wash"))
+}
+
+test "incompatible tests have a wash between them, in either order" {
+  events = run([arrival("A", 500, `"slow":1,"acid":1`), arrival("B", 500, `"slow":1`)])
+  expect pipette_work(events)
+    == ["0 dose A slow 100", "2 wash", "7 dose A acid 30", "9 wash", "14 dose B slow 100"]
+}
+
+test "a harmless test in between doesn't stand in for the wash" {
+  events = run([arrival("A", 500, `"acid":1,"quick":1,"slow":1`)])
+  expect pipette_work(events)
+    == ["0 dose A acid 30", "2 dose A quick 40", "4 wash", "9 dose A slow 100"]
 }

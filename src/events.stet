@@ -9,6 +9,7 @@ pub data Event { at: Time, what: format.Flat<What> }
 
 pub type What =
   | loaded(Loaded)
+  | wash
   | booked(Booked)
   | dosed(Dosed)
   | read(Read)

@@ -12,6 +12,7 @@ pub data Booking { job: Job, dose_at: Time, read_at: Time }
 
 pub type Schedule {
   pub readonly dose_seconds: Seconds,
+  pub readonly wash_seconds: Seconds,
   pub readonly read_seconds: Seconds,
   pub readonly pipette_free_at: Time = 0,
   pub readonly bookings: List<Booking> = [],
@@ -27,7 +28,11 @@ pub type Schedule {
   claim every booking in @bookings { booking.dose_at + @dose_seconds <= @pipette_free_at }
 
 pub fn Schedule.new(setup: Setup) -> Schedule {
-  Schedule { dose_seconds: setup.dose_seconds, read_seconds: setup.read_seconds }
+  Schedule {
+    dose_seconds: setup.dose_seconds,
+    wash_seconds: setup.wash_seconds,
+    read_seconds: setup.read_seconds,
+  }
 }
 
 // Whether a reading that began at `time` would clash with no booking.
@@ -51,6 +56,14 @@ fn Schedule.first_free_turn(self, earliest: Time) -> (Time, Size) {
   }
 
   (turn, @bookings.size)
+}
+
+// Books the pipette for a wash that begins now.
+pub fn Schedule.book_wash(edit self, now: Time) {
+  require now >= @pipette_free_at
+  claim @pipette_free_at == now + @wash_seconds and @bookings == old @bookings
+
+  @pipette_free_at = now + @wash_seconds
 }
 
 // It's the dose that waits for a busy reader, since a reaction can't be made to last longer.

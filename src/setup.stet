@@ -40,6 +40,10 @@ pub Setup is Json
 
 pub fn Setup.parse(source: [u8]) -> Setup { json.decode_strict<Setup>(source) }
 
+pub fn Setup.are_incompatible(self, one: Str, other: Str) -> Bool {
+  @incompatible.any(((a, b)) => (a == one and b == other) or (a == other and b == one))
+}
+
 // Returns how much may be drawn from a tube that holds `volume`.
 pub fn Setup.usable_ul(self, volume: Volume) -> Microliters {
   // It leaves the dead volume in the tube, and wastes less than one microliter.

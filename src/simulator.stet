@@ -19,6 +19,8 @@ pub fn Simulator.new(take setup: Setup) -> Simulator { Simulator { setup } }
 pub Simulator is Analyzer {
   fn load(edit self, arrival: Arrival) { @rack[arrival.id] = arrival.tests }
 
+  fn wash(edit self) {}
+
   fn dose(edit self, job: Job, ul: Microliters, began_at: Time) {
     concentration = @rack[job.tube][job.test]
     @cuvettes[job] = Cuvette { concentration, ul, reacting_since: began_at + @setup.dose_seconds }

@@ -1,0 +1,27 @@
+// What's left in the shared pipette, and when it has to be washed.
+import ./schedule { Job }
+import ./setup { Setup }
+
+pub type Pipette {
+  pub readonly tests: Set<Text> = Set(),  // Every test that it has dosed since its last wash.
+}
+
+pub fn Pipette.new() -> Pipette { Pipette {} }
+
+pub fn Pipette.needs_wash(self, job: Job, setup: Setup) -> Bool {
+  claim every pair in setup.incompatible {
+    if (pair.0 == job.test and @tests.has(pair.1)) or (pair.1 == job.test and @tests.has(pair.0)) {
+      result
+    }
+  }
+
+  @tests.any(earlier => setup.are_incompatible(earlier, job.test))
+}
+
+pub fn Pipette.wash(edit self) { self = Pipette {} }
+
+pub fn Pipette.dip(edit self, job: Job) {
+  claim @tests.has(job.test) and @tests.has_all(old @tests)
+
+  @tests.add(job.test)
+}
