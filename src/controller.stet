@@ -14,7 +14,11 @@ pub type Controller {
   pub readonly now: Time = 0,
   pub readonly rack: Map<Text, Tube> = Map(),
   pipette: Pipette = Pipette.new(),
-  waiting: Deque<Job> = Deque(),  // These have their sample set aside, and no booking yet.
+
+  // These jobs have their sample set aside, and no booking yet. Repeats go first.
+  repeats: Deque<Job> = Deque(),
+  waiting: Deque<Job> = Deque(),
+
   next_dose: Booking? = none,
   events: List<Event> = [],
 }
@@ -57,7 +61,7 @@ pub fn Controller.load(edit self, arrival: Arrival) {
 fn Controller.next_step(self) -> (Time, Step)? {
   pipette_step: (Time, Step)? = if @next_dose is some(booking) {
     (booking.dose_at, :dose)
-  } else if not @waiting.is_empty() {
+  } else if not @repeats.is_empty() or not @waiting.is_empty() {
     (max(@now, @schedule.pipette_free_at), :book)
   } else {
     none
@@ -86,7 +90,7 @@ pub fn Controller.step(edit self) {
 }
 
 fn Controller.book(edit self) {
-  job = @waiting.pop_front() else panic("a job is waiting")
+  job = @repeats.pop_front() else @waiting.pop_front() else panic("a job is waiting")
   if @pipette.needs_wash(job, @setup) { @wash() }
   booking = @schedule.book(job, @setup.tests[job.test].reaction_seconds, @now)
   @next_dose = booking
@@ -117,7 +121,7 @@ fn Controller.read(edit self) {
   Booking { job, .. } = @schedule.finish_reading()
   reading = Analyzer.measure(job, @now - @setup.read_seconds)
   @report(:read(Read { tube: job.tube, test: job.test, is_above_range: reading is :above_range }))
-  @rack[job.tube].record(job.test, reading)
+  if @rack[job.tube].record(job.test, reading, @setup.tests[job.test]) { @repeats.push_back(job) }
   @eject_finished()
 }
 

@@ -77,3 +77,21 @@ test "a harmless test in between doesn't stand in for the wash" {
   expect pipette_work(events)
     == ["0 dose A acid 30", "2 dose A quick 40", "4 wash", "9 dose A slow 100"]
 }
+
+test "a strong sample is diluted further until it can be read" {
+  events = run([arrival("A", 500, `"slow":600`)])
+  expect timeline(events)
+      .filter(line => not line.contains("wash"))
+      .map(line => line.cut(' ').1 else "")
+    == [
+      "dose A slow 100", "read A slow", "dose A slow 20", "read A slow", "dose A slow 5",
+      "read A slow", "eject A",
+    ]
+  expect results(events, "A") == `{"slow":{"value":600.000,"dilution":20}}`
+}
+
+test "a sample that's too strong for every dilution gets a reason" {
+  events = run([arrival("A", 500, `"quick":41,"acid":11`)])
+  expect results(events, "A")
+    == `{"quick":{"reason":"above_range"},"acid":{"reason":"above_range"}}`
+}

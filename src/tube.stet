@@ -8,7 +8,7 @@ pub type Reading = in_range(Concentration) | above_range
 pub data Draw { ul: Microliters, dilution: Dilution }
 
 // Why a test has no result.
-pub type Reason = unknown_test | not_enough_sample | above_range
+pub type Reason = unknown_test | not_enough_sample | above_range | above_range_and_not_enough_sample
 
 pub type Outcome = measured(reading: Concentration, dilution: Dilution) | failed(Reason)
 pub type Progress = queued(Draw) | reacting(Draw) | finished(Outcome)
@@ -59,12 +59,40 @@ pub fn Tube.draw(edit self, test: Str) -> Draw {
   draw
 }
 
-pub fn Tube.record(edit self, test: Str, reading: Reading) {
+// Returns true if the reading calls for a repeat, whose sample has then been set aside.
+pub fn Tube.record(edit self, test: Str, reading: Reading, assay: Assay) -> Bool {
   some(:reacting(draw)) = @tests.get(test) else panic("only a reacting test is read")
-  @tests[test] = match reading {
+  progress: Progress = match reading {
     :in_range(value) => :finished(:measured(value, draw.dilution))
-    :above_range => :finished(:failed(:above_range))
+    :above_range => diluted_repeat(assay, draw.dilution, @spare_ul())
   }
+
+  @tests[test] = progress
+  progress is :queued(_)
+}
+
+// Picks the mildest dilution that's beyond the last one and that the tube can supply, since each
+// step of dilution costs precision.
+fn diluted_repeat(assay: Assay, last: Dilution, spare_ul: Int) -> Progress {
+  claim (result is :queued(_)) == any dilution in assay.dilutions {
+    dilution > last and assay.sample_ul / dilution <= spare_ul
+  }
+
+  claim if result is :queued(draw) {
+    draw.dilution > last and draw.ul <= spare_ul and draw.ul * draw.dilution == assay.sample_ul
+  }
+
+  claim if result is :queued(draw) {
+    every milder in assay.dilutions {
+      if last < milder < draw.dilution { assay.sample_ul / milder > spare_ul }
+    }
+  }
+
+  further = assay.dilutions.filter(dilution => dilution > last)
+  if further.is_empty() { return :finished(:failed(:above_range)) }
+  dilution = further.filter(each => assay.sample_ul / each <= spare_ul).min()
+    else return :finished(:failed(:above_range_and_not_enough_sample))
+  :queued(Draw { ul: assay.sample_ul / dilution, dilution })
 }
 
 pub fn Tube.is_finished(self) -> Bool {

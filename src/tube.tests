@@ -6,6 +6,10 @@ fn tube_with(usable_ul: Microliters, tests: [Str]) -> Tube {
   tube
 }
 
+fn Tube.read(edit self, test: Str, reading: Reading) -> Bool {
+  @record(test, reading, bench().tests[test])
+}
+
 test "sample is set aside in the order of the tests, to the last microliter" {
   tube = tube_with(130, ["slow", "quick", "acid"])
   expect tube.tests["slow"] == :queued(Draw { ul: 100, dilution: 1 })
@@ -23,9 +27,33 @@ test "a test that the analyzer doesn't offer takes no sample" {
 test "a tube is finished once its last test has been read" {
   var tube = tube_with(200, ["slow", "quick"])
   expect tube.draw("slow").ul == 100 and tube.draw("quick").ul == 40
-  tube.record("quick", :in_range(2.5))
+  expect not tube.read("quick", :in_range(2.5))
   expect not tube.is_finished()
-  tube.record("slow", :in_range(50))
+  expect not tube.read("slow", :in_range(50))
   expect tube.is_finished() and tube.drawn_ul == 140
   expect tube.tests["quick"] == :finished(:measured(2.5, 1))
+}
+
+// What follows a first reading of "slow" that's above the range. It can be diluted 5 or 20 times.
+fn after_strong_reading(usable_ul: Microliters, tests: [Str] = ["slow"]) -> Progress {
+  var tube = tube_with(usable_ul, tests)
+  _ = tube.draw("slow")
+  _ = tube.read("slow", :above_range)
+  tube.tests["slow"]
+}
+
+test "a repeat uses the mildest dilution that the remaining volume allows" {
+  expect after_strong_reading(120) == :queued(Draw { ul: 20, dilution: 5 })
+  expect after_strong_reading(119) == :queued(Draw { ul: 5, dilution: 20 })
+  expect after_strong_reading(105) == :queued(Draw { ul: 5, dilution: 20 })
+  expect after_strong_reading(104) == :finished(:failed(:above_range_and_not_enough_sample))
+}
+
+test "a repeat doesn't take the sample that another test is waiting for" {
+  expect after_strong_reading(150, ["slow", "quick"]) == :queued(Draw { ul: 5, dilution: 20 })
+}
+
+test "dilutions needn't be listed in order" {
+  assay = Assay { ..bench().tests["slow"], dilutions: [20, 2, 5, 5] }
+  expect diluted_repeat(assay, 2, 100) == :queued(Draw { ul: 20, dilution: 5 })
 }
