@@ -91,7 +91,7 @@ pub fn Controller.step(edit self) {
 
 fn Controller.book(edit self) {
   job = @repeats.pop_front() else @waiting.pop_front() else panic("a job is waiting")
-  if @pipette.needs_wash(job, @setup) { @wash() }
+  if @pipette.needs_wash(job, @rack[job.tube].next_draw(job.test), @setup) { @wash() }
   booking = @schedule.book(job, @setup.tests[job.test].reaction_seconds, @now)
   @next_dose = booking
   @report(:booked(Booked {
@@ -112,7 +112,7 @@ fn Controller.wash(edit self) {
 fn Controller.dose(edit self) {
   Booking { job, .. } = @next_dose.take() else panic("a dose is booked")
   draw = @rack[job.tube].draw(job.test)
-  @pipette.dip(job)
+  @pipette.dip(job, draw)
   Analyzer.dose(job, draw.ul, @now)
   @report(:dosed(Dosed { tube: job.tube, test: job.test, ul: draw.ul, dilution: draw.dilution }))
 }

@@ -80,13 +80,10 @@ test "a harmless test in between doesn't stand in for the wash" {
 
 test "a strong sample is diluted further until it can be read" {
   events = run([arrival("A", 500, `"slow":600`)])
-  expect timeline(events)
-      .filter(line => not line.contains("wash"))
-      .map(line => line.cut(' ').1 else "")
-    == [
-      "dose A slow 100", "read A slow", "dose A slow 20", "read A slow", "dose A slow 5",
-      "read A slow", "eject A",
-    ]
+  expect timeline(events) == [
+    "0 dose A slow 100", "65 read A slow", "65 wash", "70 dose A slow 20", "135 read A slow",
+    "135 wash", "140 dose A slow 5", "205 read A slow", "205 eject A",
+  ]
   expect results(events, "A") == `{"slow":{"value":600.000,"dilution":20}}`
 }
 
@@ -94,4 +91,16 @@ test "a sample that's too strong for every dilution gets a reason" {
   events = run([arrival("A", 500, `"quick":41,"acid":11`)])
   expect results(events, "A")
     == `{"quick":{"reason":"above_range"},"acid":{"reason":"above_range"}}`
+}
+
+test "a repeat goes ahead of waiting tests, with a wash on each side" {
+  events = run([
+    arrival("A", 500, `"quick":20`),
+    arrival("B", 500, `"acid":1,"slow":1`),
+    arrival("C", 500, `"acid":1,"quick":1`),
+  ])
+  expect pipette_work(events).first_items(10) == [
+    "0 dose A quick 40", "2 dose B acid 30", "4 wash", "9 dose B slow 100", "11 wash",
+    "16 dose C acid 30", "18 wash", "23 dose A quick 10", "25 wash", "30 dose C quick 40",
+  ]
 }

@@ -2,7 +2,7 @@
 import format
 import json { Json }
 import ./schedule { Time }
-import ./setup { Concentration, Dilution, Microliters }
+import ./setup { Amount, Dilution, Microliters }
 import ./tube { Outcome, Reason }
 
 pub data Event { at: Time, what: format.Flat<What> }
@@ -25,11 +25,8 @@ pub data Ejected { tube: Text, drawn_ul: Microliters, results: Map<Text, TestRes
 // A line of input that put no tube on the rack.
 pub data Rejected { line: Int, tube: Text?, reason: Text }
 
-// A reading times its dilution, which may be above any Concentration.
-pub type Value = Decimal(3)
-
 // It has a value and a dilution, or else a reason.
-pub data TestResult { value: Value? = none, dilution: Dilution? = none, reason: Reason? = none }
+pub data TestResult { value: Amount? = none, dilution: Dilution? = none, reason: Reason? = none }
 
 pub Event is Json
 pub TestResult is Json
@@ -37,10 +34,7 @@ pub What is Json { tag = :member("event") }
 
 pub fn TestResult.of(outcome: Outcome) -> TestResult {
   match outcome {
-    :measured(reading, dilution) => TestResult {
-      value: Value.units(reading.units * dilution),
-      dilution,
-    }
+    :measured(reading, dilution) => TestResult { value: Amount(reading) * dilution, dilution }
     :failed(reason) => TestResult { reason }
   }
 }

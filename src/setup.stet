@@ -5,7 +5,8 @@ import json { Json }
 pub type Seconds = Int where 1 <= it <= 1_000_000
 pub type Microliters = Int where 0 <= it <= 1_000_000
 pub type Volume = Decimal(3) where 0 <= it <= 1_000_000  // This is in microliters too.
-pub type Concentration = Decimal(3) where 0 <= it <= 1_000_000_000
+pub type Amount = Decimal(3)  // This is per volume, in whatever unit a test uses.
+pub type Concentration = Amount where 0 <= it <= 1_000_000_000
 pub type Fraction = Decimal(6) where 0 <= it <= 1
 pub type Positions = Int where it >= 1
 

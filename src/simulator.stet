@@ -3,15 +3,20 @@
 import ./analyzer { Analyzer }
 import ./arrival { Arrival, Water }
 import ./schedule { Job, Time }
-import ./setup { Concentration, Microliters, Setup }
+import ./setup { Amount, Microliters, Setup }
 import ./tube { Reading, Tube }
 
-data Cuvette { concentration: Concentration, ul: Microliters, reacting_since: Time }
+data Cuvette { concentration: Amount, ul: Microliters, reacting_since: Time }
 
 pub type Simulator {
   setup: Setup,
   rack: Map<Text, Water> = Map(),
   cuvettes: Map<Job, Cuvette> = Map(),
+
+  // Since its last wash, the pipette has been in `visited`, and before that in `residue`.
+  visited_tube: Text? = none,
+  visited: Water = Map(),
+  residue: Water = Map(),
 }
 
 pub fn Simulator.new(take setup: Setup) -> Simulator { Simulator { setup } }
@@ -19,10 +24,23 @@ pub fn Simulator.new(take setup: Setup) -> Simulator { Simulator { setup } }
 pub Simulator is Analyzer {
   fn load(edit self, arrival: Arrival) { @rack[arrival.id] = arrival.tests }
 
-  fn wash(edit self) {}
+  fn wash(edit self) {
+    @visited.clear()
+    @residue.clear()
+    @visited_tube = none
+  }
 
   fn dose(edit self, job: Job, ul: Microliters, began_at: Time) {
-    concentration = @rack[job.tube][job.test]
+    if @visited_tube != job.tube {
+      @residue = replace(edit @visited, @rack[job.tube])
+      @visited_tube = job.tube
+    }
+
+    var concentration: Amount = @visited[job.test]
+    if @residue.get(job.test) is some(left) {
+      concentration += left.mul(@setup.carryover, :half_even) else panic("a fraction of it fits")
+    }
+
     @cuvettes[job] = Cuvette { concentration, ul, reacting_since: began_at + @setup.dose_seconds }
   }
 
@@ -43,5 +61,8 @@ pub Simulator is Analyzer {
     }
   }
 
-  fn eject(edit self, tube: Tube) { @rack.swap_remove(tube.id) }
+  fn eject(edit self, tube: Tube) {
+    @rack.swap_remove(tube.id)
+    if @visited_tube == tube.id { @visited_tube = none }  // The next with this id is another tube.
+  }
 }

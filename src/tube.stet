@@ -5,7 +5,7 @@ import ./setup { Assay, Concentration, Dilution, Microliters, Setup }
 pub type Reading = in_range(Concentration) | above_range
 
 // The sample for one attempt at a test.
-pub data Draw { ul: Microliters, dilution: Dilution }
+pub data Draw { ul: Microliters, dilution: Dilution, is_repeat: Bool = false }
 
 // Why a test has no result.
 pub type Reason = unknown_test | not_enough_sample | above_range | above_range_and_not_enough_sample
@@ -49,11 +49,17 @@ fn first_attempt(offered: read Assay?, spare_ul: Int) -> Progress {
   :queued(Draw { ul: assay.sample_ul, dilution: 1 })
 }
 
+// Returns the sample that's set aside for a test.
+pub fn Tube.next_draw(self, test: Str) -> Draw {
+  some(:queued(draw)) = @tests.get(test) else panic("the test is queued")
+  draw
+}
+
 // Takes the sample that was set aside for a test.
 pub fn Tube.draw(edit self, test: Str) -> Draw {
   claim @drawn_ul == old @drawn_ul + result.ul and @drawn_ul <= @usable_ul
 
-  some(:queued(draw)) = @tests.get(test) else panic("only a queued test is dosed")
+  draw = @next_draw(test)
   @tests[test] = :reacting(draw)
   @drawn_ul += draw.ul
   draw
@@ -92,7 +98,7 @@ fn diluted_repeat(assay: Assay, last: Dilution, spare_ul: Int) -> Progress {
   if further.is_empty() { return :finished(:failed(:above_range)) }
   dilution = further.filter(each => assay.sample_ul / each <= spare_ul).min()
     else return :finished(:failed(:above_range_and_not_enough_sample))
-  :queued(Draw { ul: assay.sample_ul / dilution, dilution })
+  :queued(Draw { ul: assay.sample_ul / dilution, dilution, is_repeat: true })
 }
 
 pub fn Tube.is_finished(self) -> Bool {
