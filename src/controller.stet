@@ -2,11 +2,11 @@
 // and calls `step` then.
 import ./analyzer { Analyzer }
 import ./arrival { Arrival }
-import ./events { Booked, Dosed, Ejected, Event, Loaded, Read, TestResult, What }
+import ./events { Booked, Dosed, Doubted, Ejected, Event, Loaded, Read, TestResult, What }
 import ./pipette { Pipette }
 import ./schedule { Booking, Job, Schedule, Time }
 import ./setup { Setup }
-import ./tube { Tube }
+import ./tube { Carryover, Tube }
 
 pub type Controller {
   setup: Setup,
@@ -111,10 +111,12 @@ fn Controller.wash(edit self) {
 
 fn Controller.dose(edit self) {
   Booking { job, .. } = @next_dose.take() else panic("a dose is booked")
-  draw = @rack[job.tube].draw(job.test)
-  @pipette.dip(job, draw)
+  edit tube = @rack[job.tube]
+  carryover = @pipette.dip(job, tube.next_draw(job.test), tube.leaves())
+  draw = tube.draw(job.test, carryover)
   Analyzer.dose(job, draw.ul, @now)
   @report(:dosed(Dosed { tube: job.tube, test: job.test, ul: draw.ul, dilution: draw.dilution }))
+  @report_any_doubt(job, carryover)
 }
 
 fn Controller.read(edit self) {
@@ -122,7 +124,35 @@ fn Controller.read(edit self) {
   reading = Analyzer.measure(job, @now - @setup.read_seconds)
   @report(:read(Read { tube: job.tube, test: job.test, is_above_range: reading is :above_range }))
   if @rack[job.tube].record(job.test, reading, @setup.tests[job.test]) { @repeats.push_back(job) }
+  leaves = @rack[job.tube].leaves()
+  if leaves is not :pending(_) { @resolve(job.tube, leaves) }
   @eject_finished()
+}
+
+// Passes on what a tube turned out to leave, to the draws that came after it.
+fn Controller.resolve(edit self, source: Str, leaves: Carryover) {
+  @pipette.resolve(source, leaves)
+  for job in @jobs_that_depend_on(source) {
+    @report_any_doubt(job, leaves)
+    if @rack[job.tube].resolve(job.test, leaves) { @repeats.push_back(job) }
+  }
+}
+
+fn Controller.jobs_that_depend_on(self, source: Str) -> List<Job> {
+  var jobs = List<Job>()
+  for id, tube in @rack {
+    for test, progress in tube.tests {
+      if progress.depends_on(source) { jobs.push(Job { tube: id, test }) }
+    }
+  }
+
+  jobs
+}
+
+fn Controller.report_any_doubt(edit self, job: Job, carryover: Carryover) {
+  if carryover is :strong(source) {
+    @report(:doubted(Doubted { tube: job.tube, test: job.test, after: source }))
+  }
 }
 
 fn Controller.eject_finished(edit self) {
@@ -140,5 +170,6 @@ fn Controller.eject(edit self, tube: Tube) {
 
   Analyzer.eject(tube)
   @rack.swap_remove(tube.id)
+  @pipette.forget(tube.id)
   @report(:ejected(Ejected { tube: tube.id, drawn_ul: tube.drawn_ul, results }))
 }

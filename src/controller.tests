@@ -24,6 +24,7 @@ fn timeline(events: [Event]) -> List<Text> {
     :wash => "{event.at} wash"
     :dosed(dose) => "{event.at} dose {dose.tube} {dose.test} {dose.ul}"
     :read(reading) => "{event.at} read {reading.tube} {reading.test}"
+    :doubted(doubt) => "{event.at} doubt {doubt.tube} {doubt.test} after {doubt.after}"
     :ejected(ejected) => "{event.at} eject {ejected.tube}"
     else => none
   })
@@ -39,7 +40,7 @@ fn results(events: [Event], tube: Str) -> Text {
   panic("the tube wasn't ejected")
 }
 
-test "reactions overlap, and each tube leaves after its last reading" {
+test "reactions overlap, and a tube stays until the one before it has been read" {
   events = run([arrival("A", 500, `"slow":12.5,"quick":1`), arrival("B", 500, `"quick":2`)])
   expect timeline(events) == [
     "0 dose A slow 100",
@@ -47,9 +48,9 @@ test "reactions overlap, and each tube leaves after its last reading" {
     "5 dose B quick 40",
     "17 read A quick",
     "20 read B quick",
-    "20 eject B",
     "65 read A slow",
     "65 eject A",
+    "65 eject B",
   ]
   expect results(events, "A")
     == `{"slow":{"value":12.500,"dilution":1},"quick":{"value":1.000,"dilution":1}}`
@@ -103,4 +104,60 @@ test "a repeat goes ahead of waiting tests, with a wash on each side" {
     "0 dose A quick 40", "2 dose B acid 30", "4 wash", "9 dose B slow 100", "11 wash",
     "16 dose C acid 30", "18 wash", "23 dose A quick 10", "25 wash", "30 dose C quick 40",
   ]
+}
+
+test "a strong reading calls back a result that was read long before it" {
+  events = run([arrival("A", 104, `"acid":11`), arrival("B", 500, `"quick":1`)])
+  expect timeline(events) == [
+    "0 dose A acid 30",
+    "2 dose B quick 40",
+    "17 read B quick",
+    "25 read A acid",
+    "25 doubt B quick after A",
+    "25 eject A",
+    "25 wash",
+    "30 dose B quick 40",
+    "45 read B quick",
+    "45 eject B",
+  ]
+}
+
+test "every draw from the next tube is doubted, and none from the one after" {
+  events = run([
+    arrival("A", 500, `"slow":900`),
+    arrival("B", 500, `"slow":1,"quick":2`),
+    arrival("C", 500, `"slow":3`),
+  ])
+  expect timeline(events).filter(line => line.contains("doubt"))
+    == ["65 doubt B slow after A", "65 doubt B quick after A"]
+  expect results(events, "B")
+    == `{"slow":{"value":1.000,"dilution":1},"quick":{"value":2.000,"dilution":1}}`
+}
+
+test "a doubted reading is withheld if the tube can't supply a repeat" {
+  events = run([arrival("A", 500, `"slow":900`), arrival("B", 209, `"slow":1`)])
+  expect results(events, "B") == `{"slow":{"reason":"doubted_and_not_enough_sample"}}`
+}
+
+test "a wash between two tubes leaves no doubt, and nothing to wait for" {
+  events = run([arrival("A", 500, `"slow":900`), arrival("B", 500, `"acid":1`)])
+  expect timeline(events).has("32 eject B")
+  expect not timeline(events).any(line => line.contains("doubt"))
+}
+
+test "the pipette is washed after a tube that's known to be strong, even for one with its id" {
+  var controller = Controller.new(bench())
+  for concentration in [900, 1] {
+    controller.load(arrival("A", 110, "\"slow\":{concentration}"))
+    while controller.next_step_at() is not none { controller.step() }
+  }
+
+  expect pipette_work(controller.take_events())
+    == ["0 dose A slow 100", "65 wash", "70 dose A slow 100"]
+}
+
+test "a weak sample that carryover pushed above the range is repeated, even with no dilution" {
+  events = run([arrival("A", 500, `"acid":5000`), arrival("B", 500, `"acid":1`)])
+  expect results(events, "A") == `{"acid":{"reason":"above_range"}}`
+  expect results(events, "B") == `{"acid":{"value":1.000,"dilution":1}}`
 }

@@ -13,6 +13,7 @@ pub type What =
   | booked(Booked)
   | dosed(Dosed)
   | read(Read)
+  | doubted(Doubted)
   | ejected(Ejected)
   | rejected(Rejected)
 
@@ -20,6 +21,7 @@ pub data Loaded { tube: Text, usable_ul: Microliters }
 pub data Booked { tube: Text, test: Text, dose_at: Time, read_at: Time }
 pub data Dosed { tube: Text, test: Text, ul: Microliters, dilution: Dilution }
 pub data Read { tube: Text, test: Text, is_above_range: Bool }
+pub data Doubted { tube: Text, test: Text, after: Text }
 pub data Ejected { tube: Text, drawn_ul: Microliters, results: Map<Text, TestResult> }
 
 // A line of input that put no tube on the rack.

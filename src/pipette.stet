@@ -1,16 +1,23 @@
 // What's left in the shared pipette, and when it has to be washed.
 import ./schedule { Job }
 import ./setup { Setup }
-import ./tube { Draw }
+import ./tube { Carryover, Draw }
 
+// All of this is since the last wash.
 pub type Pipette {
-  pub readonly tests: Set<Text> = Set(),  // Every test that it has dosed since its last wash.
+  pub readonly tests: Set<Text> = Set(),  // Every test that it has dosed.
   has_dosed_repeat: Bool = false,
+  last_tube: Text? = none,
+  brought: Carryover = :harmless,  // What it brought to the last tube.
+  carries: Carryover = :harmless,  // What it would take from there to another.
 }
 
 pub fn Pipette.new() -> Pipette { Pipette {} }
 
-// A repeat has a wash on each side, so that it can't be tainted, and can't taint another sample.
+fn Pipette.carryover_to(self, tube: Str) -> Carryover {
+  if @last_tube == tube { @brought } else { @carries }
+}
+
 pub fn Pipette.needs_wash(self, job: Job, draw: Draw, setup: Setup) -> Bool {
   claim every pair in setup.incompatible {
     if (pair.0 == job.test and @tests.has(pair.1)) or (pair.1 == job.test and @tests.has(pair.0)) {
@@ -18,16 +25,36 @@ pub fn Pipette.needs_wash(self, job: Job, draw: Draw, setup: Setup) -> Bool {
     }
   }
 
-  draw.is_repeat
-    or @has_dosed_repeat
-    or @tests.any(earlier => setup.are_incompatible(earlier, job.test))
+  // A repeat has a wash on each side, so that it can't be tainted, and can't taint another sample.
+  if draw.is_repeat or @has_dosed_repeat { return true }
+
+  // No sample is spent on a draw that's sure to be doubted.
+  if @carryover_to(job.tube) is :strong(_) { return true }
+
+  @tests.any(earlier => setup.are_incompatible(earlier, job.test))
 }
 
 pub fn Pipette.wash(edit self) { self = Pipette {} }
 
-pub fn Pipette.dip(edit self, job: Job, draw: Draw) {
+// Notes a draw from a tube that `leaves` something behind, and returns what the draw picks up.
+pub fn Pipette.dip(edit self, job: Job, draw: Draw, take leaves: Carryover) -> Carryover {
   claim @tests.has(job.test) and @tests.has_all(old @tests)
 
   @tests.add(job.test)
   @has_dosed_repeat = draw.is_repeat
+  @brought = @carryover_to(job.tube)
+  @last_tube = job.tube
+  @carries = leaves
+  @brought
+}
+
+// Notes what a tube turned out to leave.
+pub fn Pipette.resolve(edit self, tube: Str, leaves: Carryover) {
+  if @brought == :pending(tube) { @brought = leaves }
+  if @carries == :pending(tube) { @carries = leaves }
+}
+
+// The next tube with an ejected tube's id is another sample.
+pub fn Pipette.forget(edit self, tube: Str) {
+  if @last_tube == tube { @last_tube = none }
 }

@@ -7,15 +7,44 @@ pub type Reading = in_range(Concentration) | above_range
 // The sample for one attempt at a test.
 pub data Draw { ul: Microliters, dilution: Dilution, is_repeat: Bool = false }
 
+// What the pipette brings to a draw from the tube that it was in before, the source. A source is
+// strong if any of its readings is above the range, which isn't known until they've been taken.
+pub type Carryover = harmless | pending(source: Text) | strong(source: Text)
+
 // Why a test has no result.
-pub type Reason = unknown_test | not_enough_sample | above_range | above_range_and_not_enough_sample
+pub type Reason =
+  | unknown_test
+  | not_enough_sample
+  | above_range
+  | above_range_and_not_enough_sample
+  | doubted_and_not_enough_sample
 
 pub type Outcome = measured(reading: Concentration, dilution: Dilution) | failed(Reason)
-pub type Progress = queued(Draw) | reacting(Draw) | finished(Outcome)
+
+pub type Progress =
+  | queued(Draw)
+  | reacting(Draw, Carryover)
+  | held(Draw, Outcome, source: Text)  // It has been read, and waits for the source's readings.
+  | finished(Outcome)
 
 // The volume that's set aside for a draw that hasn't been made yet.
 fn Progress.reserved_ul(self) -> Microliters {
   if self is :queued(draw) { draw.ul } else { 0 }
+}
+
+fn Progress.awaits_first_reading(self) -> Bool {
+  match self {
+    :queued(draw) | :reacting(draw, _) => not draw.is_repeat
+    :held(_, _, _) | :finished(_) => false
+  }
+}
+
+// Whether this test can't be judged until more is known of that tube.
+pub fn Progress.depends_on(self, tube: Str) -> Bool {
+  match self {
+    :reacting(_, :pending(source)) | :held(_, _, source) => source == tube
+    else => false
+  }
 }
 
 pub type Tube {
@@ -23,6 +52,7 @@ pub type Tube {
   pub readonly usable_ul: Microliters,
   pub readonly drawn_ul: Microliters = 0,
   pub readonly tests: Map<Text, Progress> = Map(),
+  pub readonly is_strong: Bool = false,
 }
   // The draws that have been made and those still to come fit in the usable volume.
   claim @drawn_ul + @tests.values().sum(progress => progress.reserved_ul()) <= @usable_ul
@@ -56,25 +86,64 @@ pub fn Tube.next_draw(self, test: Str) -> Draw {
 }
 
 // Takes the sample that was set aside for a test.
-pub fn Tube.draw(edit self, test: Str) -> Draw {
+pub fn Tube.draw(edit self, test: Str, take carryover: Carryover) -> Draw {
   claim @drawn_ul == old @drawn_ul + result.ul and @drawn_ul <= @usable_ul
 
   draw = @next_draw(test)
-  @tests[test] = :reacting(draw)
+  @tests[test] = :reacting(draw, carryover)
   @drawn_ul += draw.ul
   draw
 }
 
 // Returns true if the reading calls for a repeat, whose sample has then been set aside.
 pub fn Tube.record(edit self, test: Str, reading: Reading, assay: Assay) -> Bool {
-  some(:reacting(draw)) = @tests.get(test) else panic("only a reacting test is read")
-  progress: Progress = match reading {
-    :in_range(value) => :finished(:measured(value, draw.dilution))
-    :above_range => diluted_repeat(assay, draw.dilution, @spare_ul())
+  some(:reacting(draw, carryover)) = @tests.get(test) else panic("only a reacting test is read")
+  progress = match reading {
+    :in_range(value) => judge(draw, :measured(value, draw.dilution), carryover, @spare_ul())
+    :above_range => match diluted_repeat(assay, draw.dilution, @spare_ul()) {
+      // It may be only the carryover that's too strong.
+      :finished(outcome) => judge(draw, outcome, carryover, @spare_ul())
+      repeat => repeat
+    }
+  }
+
+  @tests[test] = progress
+  if reading is :above_range { @is_strong = true }
+  progress is :queued(_)
+}
+
+// Tells a test what the tube before it turned out to leave. Returns true as `record` does.
+pub fn Tube.resolve(edit self, test: Str, take carryover: Carryover) -> Bool {
+  progress: Progress = match @tests[test] {
+    :reacting(draw, :pending(_)) => :reacting(draw, carryover)
+    :held(draw, outcome, _) => judge(draw, outcome, carryover, @spare_ul())
+    else => panic("the test is waiting to hear of another tube")
   }
 
   @tests[test] = progress
   progress is :queued(_)
+}
+
+// What a pipette that has been in this tube would carry to the next. Repeats aren't waited for,
+// since they're followed by a wash, and two tubes could otherwise wait for each other.
+pub fn Tube.leaves(self) -> Carryover {
+  if @is_strong {
+    :strong(@id)
+  } else if @tests.any((_, progress) => progress.awaits_first_reading()) {
+    :pending(@id)
+  } else {
+    :harmless
+  }
+}
+
+// Decides whether a draw's outcome can be believed.
+fn judge(draw: Draw, outcome: Outcome, carryover: Carryover, spare_ul: Int) -> Progress {
+  match carryover {
+    :harmless => :finished(outcome)
+    :pending(source) => :held(draw, outcome, source)
+    :strong(_) if draw.ul <= spare_ul => :queued(Draw { ..draw, is_repeat: true })
+    :strong(_) => :finished(:failed(:doubted_and_not_enough_sample))
+  }
 }
 
 // Picks the mildest dilution that's beyond the last one and that the tube can supply, since each

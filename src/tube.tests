@@ -26,7 +26,7 @@ test "a test that the analyzer doesn't offer takes no sample" {
 
 test "a tube is finished once its last test has been read" {
   var tube = tube_with(200, ["slow", "quick"])
-  expect tube.draw("slow").ul == 100 and tube.draw("quick").ul == 40
+  expect tube.draw("slow", :harmless).ul == 100 and tube.draw("quick", :harmless).ul == 40
   expect not tube.read("quick", :in_range(2.5))
   expect not tube.is_finished()
   expect not tube.read("slow", :in_range(50))
@@ -37,7 +37,7 @@ test "a tube is finished once its last test has been read" {
 // What follows a first reading of "slow" that's above the range. It can be diluted 5 or 20 times.
 fn after_strong_reading(usable_ul: Microliters, tests: [Str] = ["slow"]) -> Progress {
   var tube = tube_with(usable_ul, tests)
-  _ = tube.draw("slow")
+  _ = tube.draw("slow", :harmless)
   _ = tube.read("slow", :above_range)
   tube.tests["slow"]
 }
