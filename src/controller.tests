@@ -1,5 +1,8 @@
 import json
+import random
+import ./audit { check_run }
 import ./helpers { bench }
+import ./setup { Concentration, Volume }
 import ./simulator { Simulator }
 
 with Analyzer = Simulator.new(bench())
@@ -9,13 +12,23 @@ fn arrival(id: Str, volume_ul: Int, tests: Str) -> Arrival {
   Arrival.parse("\{\"id\":\"{id}\",\"volume_ul\":{volume_ul},\"tests\":\{{tests}}}")
 }
 
-// Loads the tubes together, and runs until nothing is left to do.
-fn run(arrivals: [Arrival]) -> List<Event> {
-  var controller = Controller.new(bench())
-  for each in arrivals { controller.load(each) }
-  while controller.next_step_at() is not none { controller.step() }
-  expect controller.rack.is_empty()
-  controller.take_events()
+// Loads each tube as soon as it can, runs until nothing is left to do, and audits the run.
+fn run(arrivals: [Arrival], setup: Setup = bench()) -> List<Event> {
+  var controller = Controller.new(setup)
+  with Analyzer = Simulator.new(setup) {
+    for each in arrivals {
+      while controller.next_step_at() is some(due) and due < each.at { controller.step() }
+      controller.idle_until(each.at)
+      while not controller.has_room() { controller.step() }
+      controller.load(each)
+    }
+
+    while controller.next_step_at() is not none { controller.step() }
+  }
+
+  events = controller.take_events()
+  check_run(setup, arrivals, events)
+  events
 }
 
 // The instrument's actions, each with its time.
@@ -160,4 +173,40 @@ test "a weak sample that carryover pushed above the range is repeated, even with
   events = run([arrival("A", 500, `"acid":5000`), arrival("B", 500, `"acid":1`)])
   expect results(events, "A") == `{"acid":{"reason":"above_range"}}`
   expect results(events, "B") == `{"acid":{"value":1.000,"dilution":1}}`
+}
+
+// These lie at and around the top of each test's range, plain and diluted.
+const concentrations: List<Concentration> = [
+  0, 0.001, 1, 3.5, 9.999, 10, 10.001, 40, 49.999, 50, 50.001, 251, 1000, 5000,
+]
+
+test "the rules hold for any timings and any stream of tubes" (seed: Int) {
+  var rng = random.new(seed)
+  var setup = Setup {
+    ..bench(),
+    rack_positions: 1 + rng.below(8),
+    dose_seconds: 1 + rng.below(5),
+    wash_seconds: 1 + rng.below(5),
+    read_seconds: 1 + rng.below(8),
+  }
+
+  for test in setup.tests.keys() { setup.tests[test].reaction_seconds = 1 + rng.below(40) }
+
+  var arrivals = List<Arrival>(), at = 0
+  for number in 0..30 {
+    var tests: List<Text> = ["slow", "quick", "acid", "gold"]
+    rng.shuffle(edit tests)
+    strengths = if rng.below(3) == 0 { concentrations.size } else { 6 }
+    at += rng.below(2) * rng.below(30)
+    arrivals.push(Arrival {
+      id: "T{number}",
+      volume_ul: Volume.units(500 * rng.below(700)),
+      tests: Map.of_pairs(
+        tests[..1 + rng.below(4)].map(test => (test, concentrations[rng.below(strengths)]))
+      ),
+      at,
+    })
+  }
+
+  _ = run(arrivals, setup)
 }
