@@ -1,4 +1,4 @@
-// feeder SETUP
+// feeder SETUP [--speed N | --instant]
 //
 // Reads a tube from each line of standard input, runs its tests on a simulated analyzer, and prints
 // a line for each thing that happens.
@@ -6,6 +6,7 @@ import cli
 import io
 import system
 import ./analyzer { Analyzer }
+import ./pace { Pace, Speed }
 import ./setup { Setup }
 import ./simulator { Simulator }
 import ./worker
@@ -13,7 +14,9 @@ import ./worker
 // Feeds the sample tubes on standard input through a simulated analyzer.
 data Options {
   setup: cli.File,  // the analyzer's timings and tests, as JSON
-}
+  speed: Speed?,    // run N times as fast as the real clock
+  instant: Bool,    // never wait, and take the tubes' times from the input alone
+} where speed is none or not instant, "--speed can't go with --instant"
 
 Options is cli.Cli { setup as "SETUP" }
 
@@ -21,9 +24,12 @@ fn complain(exit_code: u8, message: Str) -> u8 {
   io.report(exit_code, "feeder: {system.unquoted_line(message)}")
 }
 
-fn feed(setup: Setup) -> u8 {
+fn feed(setup: Setup, pace: Pace) -> u8 {
   with Analyzer = Simulator.new(setup) {
-    summary = worker.run(setup) catch lost { return complain(3, "output was lost: {lost.error}") }
+    summary = worker.run(setup, pace) catch lost {
+      return complain(3, "output was lost: {lost.error}")
+    }
+
     if summary.input_error is some(e) { return complain(2, "input was cut short: {e}") }
     if summary.rejected_lines == 0 { return 0 }
     complain(1, "rejected {summary.rejected_lines.with_noun("line", "lines")}")
@@ -34,5 +40,8 @@ fn main() -> u8 {
   options = cli.read<Options>("feeder") catch e { return cli.report(e) }
   source = io.read(options.setup.path()) catch e { return complain(2, "{e}") }
   setup = Setup.parse(source) catch e { return complain(2, "{options.setup}: {e}") }
-  feed(setup)
+  feed(
+    setup,
+    if options.instant { :instant } else { :live(Clock.monotonic(), options.speed else 1) },
+  )
 }

@@ -1,6 +1,6 @@
 // These tests run the real main on a simulated machine.
 import json
-import server/scenarios { CommandResult, run_command, start_command }
+import server/scenarios { CommandResult, run_command, start_command, wait }
 import ./helpers { bench_json }
 
 fn with_feeder(scene: fn()) {
@@ -35,8 +35,8 @@ test "a tube's whole story is printed" with scenarios {
 
     """
   with_feeder(() => {
-    expect run_command("bench", input: quick_tube("A", at: 7)) == CommandResult { stdout }
-    expect run_command("bench", input: "\n \n") == CommandResult {}
+    expect run_command("bench --instant", input: quick_tube("A", at: 7)) == CommandResult { stdout }
+    expect run_command("bench --instant", input: "\n \n") == CommandResult {}
   })
 }
 
@@ -45,7 +45,7 @@ test "a tube waits for a place on the rack, and for the lines before it" with sc
     + quick_tube("E", at: 90)
     + quick_tube("F", at: 20)
   with_feeder(() => {
-    output = run_command("bench", input).stdout
+    output = run_command("bench --instant", input).stdout
     expect times(output, "loaded") == ["A@0", "B@0", "C@0", "D@15", "E@90", "F@90"]
     expect times(output, "ejected") == ["A@15", "B@18", "C@21", "D@30", "E@105", "F@108"]
   })
@@ -54,7 +54,7 @@ test "a tube waits for a place on the rack, and for the lines before it" with sc
 test "a bad line or an id that's in use is rejected, and the rest carry on" with scenarios {
   input = quick_tube("A") + "\nnonsense\n" + quick_tube("A") + quick_tube("A", at: 15)
   with_feeder(() => {
-    run = run_command("bench", input)
+    run = run_command("bench --instant", input)
     expect run.exit_code == 1 and run.stderr == "feeder: rejected 2 lines\n"
     expect run.stdout.contains(`"event":"rejected","at":0,"line":3,"reason":`)
     expect run.stdout.contains(`"line":4,"tube":"A","reason":"a tube with this id is still on`)
@@ -68,6 +68,8 @@ test "it doesn't start without a good setup" with scenarios {
       == CommandResult { exit_code: 2, stderr: "feeder: \"x\": no such file or folder\n" }
     run = run_command("empty")
     expect run.exit_code == 2 and run.stderr.contains("rack_positions")
+    expect run_command("bench --speed 2 --instant").exit_code == 2
+    expect run_command("bench --speed 0").exit_code == 2
   })
 }
 
@@ -77,5 +79,38 @@ test "it stops when its output is lost" with scenarios {
     feeder.close_output()
     feeder.type_text(quick_tube("A"))
     expect feeder.wait_for_exit(1s) == 3
+  })
+}
+
+test "tubes are taken in while others react, and steps happen on the real clock" with scenarios {
+  with_feeder(() => {
+    feeder = start_command("bench")
+    feeder.type_text(quick_tube("A"))
+    wait(8.5s)
+    feeder.type_text(quick_tube("B").first_bytes(20))
+    wait(1s)
+    feeder.type_text(quick_tube("B")[20..])
+    wait(5s)
+    expect times(feeder.stdout(), "dosed") == ["A@0", "B@9"]
+    expect times(feeder.stdout(), "ejected").is_empty()
+    wait(1s)
+    expect times(feeder.stdout(), "ejected") == ["A@15"]
+
+    feeder.close_input()
+    expect feeder.wait_for_exit(8s) is none
+    expect feeder.wait_for_exit(1s) == 0
+    expect times(feeder.stdout(), "ejected") == ["A@15", "B@24"]
+  })
+}
+
+test "--speed shortens the waits, and changes nothing that's printed" with scenarios {
+  input = quick_tube("A", at: 100) + quick_tube("B", at: 101) + quick_tube("C", at: 585)
+  with_feeder(() => {
+    feeder = start_command("bench --speed 60")
+    feeder.type_text(input)
+    feeder.close_input()
+    expect feeder.wait_for_exit(9.5s) is none
+    expect feeder.wait_for_exit(1s) == 0
+    expect feeder.stdout() == run_command("bench --instant", input).stdout
   })
 }

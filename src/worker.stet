@@ -1,51 +1,95 @@
-// Feeds the tubes on standard input to the controller, and prints what happens.
+// Feeds the tubes on standard input to the controller, takes its steps on time, and prints what
+// happens.
 import io
+import queue
+import tasks
 import ./arrival { Arrival }
 import ./controller { Controller }
 import ./events { Event, Rejected }
+import ./intake { Line }
+import ./pace { Pace }
+import ./schedule { Time }
 import ./setup { Setup }
+
+// Once this many lines are waiting for the rack, the rest stay in the input.
+const read_ahead = 64
 
 pub data Summary { rejected_lines: Int, input_error: io.Error? }
 pub data OutputLost { error: io.Error }
 
-type Worker { controller: Controller, rejected_lines: Int = 0 }
+type Worker { controller: Controller, pace: Pace, rejected_lines: Int = 0 }
 
-pub fn run(setup: Setup) -> Summary {
-  var worker = Worker { controller: Controller.new(setup) }, number = 0
-  var input_error: io.Error? = none
-  io.each_stdin_line(line => {
-    number += 1
-    if not line.trim().is_empty() { worker.admit(number, line) }
-  }) catch io.Error(e) {
-    input_error = e
-  }
+pub fn run(setup: Setup, pace: Pace) -> Summary {
+  var worker = Worker { controller: Controller.new(setup), pace }
+  (_, input_error) = queue.Queue<Line>.new(read_ahead).with_handle(lines => {
+    tasks.all(() => worker.serve(lines), () => intake.read_lines(lines, pace))
+  })
 
-  while worker.controller.next_step_at() is not none { worker.step() }
   Summary { rejected_lines: worker.rejected_lines, input_error }
 }
 
+fn Worker.serve(edit self, lines: concurrent fn(take queue.Request<Line>) -> queue.Response<Line>) {
+  while @next_line(lines) is some(line) { @admit(line) }
+  while @controller.next_step_at() is not none { @step() }
+}
+
+// Keeps the analyzer running until there's a line, or the input ends.
+fn Worker.next_line(
+  edit self,
+  lines: concurrent fn(take queue.Request<Line>) -> queue.Response<Line>,
+) -> Line? {
+  loop {
+    // An instant run can't move on without the next line, which may be due before the next step.
+    patience = if @pace is :live(_, _) and @controller.next_step_at() is some(due) {
+      @pace.time_until(due)
+    } else {
+      forever
+    }
+
+    _ = tasks.limit_waits(patience, () => queue.wait_for_item(lines))
+    match queue.try_pop(lines) {
+      :ok(line) => return line
+      :done => return none
+      :not_yet => @step()
+    }
+  }
+}
+
 // Runs the analyzer until the line's tube has arrived and there's room for it, and loads it.
-fn Worker.admit(edit self, number: Int, line: [u8]) {
-  arrival = Arrival.parse(line) catch e { return @reject(number, none, "{e}") }
-  while @controller.next_step_at() is some(due) and due <= arrival.at { @step() }
-  @controller.idle_until(arrival.at)
+fn Worker.admit(edit self, line: Line) {
+  @run_until(line.received_at)
+  arrival = Arrival.parse(line.text) catch e { return @reject(line, none, "{e}") }
+  @run_until(arrival.at)
   while not @controller.has_room() { @step() }
   if @controller.rack.has(arrival.id) {
-    return @reject(number, arrival.id, "a tube with this id is still on the rack")
+    return @reject(line, arrival.id, "a tube with this id is still on the rack")
   }
 
   @controller.load(arrival)
   print(@controller.take_events())
 }
 
-fn Worker.reject(edit self, line: Int, take tube: Text?, take reason: Text) {
+fn Worker.reject(edit self, line: Line, take tube: Text?, take reason: Text) {
   @rejected_lines += 1
-  print([Event.new(@controller.now, :rejected(Rejected { line, tube, reason }))])
+  print([Event.new(@controller.now, :rejected(Rejected { line: line.number, tube, reason }))])
 }
 
+fn Worker.run_until(edit self, time: Time) {
+  while @controller.next_step_at() is some(due) and due <= time { @step() }
+  @wait_until(time)
+  @controller.idle_until(time)
+}
+
+// Waits for the controller's next step, and takes it.
 fn Worker.step(edit self) {
+  @wait_until(@controller.next_step_at() else panic("there's a step to take"))
   @controller.step()
   print(@controller.take_events())
+}
+
+fn Worker.wait_until(self, time: Time) {
+  wait = @pace.time_until(time)
+  if wait > 0s { _ = tasks.sleep(wait) }
 }
 
 fn print(happened: [Event]) {
