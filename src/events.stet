@@ -16,6 +16,7 @@ pub type What =
   | doubted(Doubted)
   | ejected(Ejected)
   | rejected(Rejected)
+  | stopping
 
 pub data Loaded { tube: Text, usable_ul: Microliters }
 pub data Booked { tube: Text, test: Text, dose_at: Time, read_at: Time }

@@ -4,6 +4,7 @@
 // a line for each thing that happens.
 import cli
 import io
+import sockets
 import system
 import ./analyzer { Analyzer }
 import ./pace { Pace, Speed }
@@ -30,9 +31,12 @@ fn feed(setup: Setup, pace: Pace) -> u8 {
       return complain(3, "output was lost: {lost.error}")
     }
 
-    if summary.input_error is some(e) { return complain(2, "input was cut short: {e}") }
-    if summary.rejected_lines == 0 { return 0 }
-    complain(1, "rejected {summary.rejected_lines.with_noun("line", "lines")}")
+    match summary.input_end {
+      :failed(e) => complain(2, "input was cut short: {e}")
+      :stopped(last_line) => complain(1, "stopped, and read no input after line {last_line}")
+      :complete if summary.rejected_lines == 0 => 0
+      :complete => complain(1, "rejected {summary.rejected_lines.with_noun("line", "lines")}")
+    }
   }
 }
 
@@ -40,8 +44,15 @@ fn main() -> u8 {
   options = cli.read<Options>("feeder") catch e { return cli.report(e) }
   source = io.read(options.setup.path()) catch e { return complain(2, "{e}") }
   setup = Setup.parse(source) catch e { return complain(2, "{options.setup}: {e}") }
-  feed(
-    setup,
-    if options.instant { :instant } else { :live(Clock.monotonic(), options.speed else 1) },
-  )
+  pace: Pace = if options.instant {
+    :instant
+  } else {
+    :live(Clock.monotonic(), options.speed else 1)
+  }
+
+  // The tubes on the rack get as long as they need. A second Ctrl-C ends the program at once.
+  (exit_code, received) =
+    sockets.until_signal([:int, :term, :hup], forever, () => feed(setup, pace))
+  if received is some(signal) { Signals.exit_with_signal(signal) }
+  exit_code
 }

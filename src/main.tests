@@ -77,7 +77,7 @@ test "it stops when its output is lost" with scenarios {
   with_feeder(() => {
     feeder = start_command("bench")
     feeder.close_output()
-    feeder.type_text(quick_tube("A"))
+    feeder.type_text(quick_tube("A").repeat(each(1, 100)))
     expect feeder.wait_for_exit(1s) == 3
   })
 }
@@ -112,5 +112,75 @@ test "--speed shortens the waits, and changes nothing that's printed" with scena
     expect feeder.wait_for_exit(9.5s) is none
     expect feeder.wait_for_exit(1s) == 0
     expect feeder.stdout() == run_command("bench --instant", input).stdout
+  })
+}
+
+test "a signal turns waiting tubes away, and lets those on the rack finish" with scenarios {
+  strong = `{"id":"A","volume_ul":200,"tests":{"quick":20}}` + "\n"
+  with_feeder(() => {
+    feeder = start_command("bench")
+    feeder.type_text(strong + List.filled_by(100, n => quick_tube("T{n}")).join(""))
+    if each(true, false) { feeder.close_input() }
+    wait(7.5s)
+    feeder.signal(:term)
+    wait(100ms)
+    expect times(feeder.stdout(), "stopping") == ["?@7"]
+    expect times(feeder.stdout(), "rejected").first() == "T2@7"
+    expect feeder.wait_for_exit(1m) == 143
+    expect times(feeder.stdout(), "ejected") == ["T1@21", "A@35", "T0@42"]
+
+    // It answers every line up to the one that it names. T2 is on line 4.
+    last_line = feeder.stderr()
+        .trim()
+        .strip_prefix("feeder: stopped, and read no input after line ")
+        ?.to_int()
+      else panic("it has to say where it stopped")
+    expect times(feeder.stdout(), "rejected") == List.filled_by(last_line - 3, n => "T{n + 2}@7")
+  })
+}
+
+test "a signal doesn't wait for a tube that isn't due yet" with scenarios {
+  with_feeder(() => {
+    feeder = start_command("bench")
+    feeder.type_text(quick_tube("A", at: 1000))
+    wait(1.5s)
+    feeder.signal(:int)
+    expect feeder.wait_for_exit(1s) == 130
+    expect times(feeder.stdout(), "rejected") == ["A@1"]
+  })
+}
+
+test "a second Ctrl-C ends it at once, and ejects nothing" with scenarios {
+  with_feeder(() => {
+    feeder = start_command("bench")
+    feeder.type_text(quick_tube("A"))
+    for _ in 0..2 {
+      wait(1s)
+      feeder.signal(:int)
+    }
+
+    expect feeder.wait_for_exit(1s) == 130
+    expect times(feeder.stdout(), "ejected").is_empty()
+  })
+}
+
+// Its reactions overlap, and the first tube's reading sends the second back for a repeat.
+test "whenever the signal comes, each tube is answered once" (tenths: u8) with scenarios {
+  input = `{"id":"A","volume_ul":200,"tests":{"quick":20}}`
+    + "\n"
+    + ["B", "C", "D"].map(id => quick_tube(id)).join("")
+    + quick_tube("E", at: 50)
+  with_feeder(() => {
+    feeder = start_command("bench --speed 3")
+    feeder.type_text(input)
+    wait(500ms)
+    simulate(only: [], () => {
+      wait(100ms * Int(tenths))
+      feeder.signal(:term)
+      expect feeder.wait_for_exit(1m) == 143
+    })
+
+    answered = times(feeder.stdout(), "ejected") + times(feeder.stdout(), "rejected")
+    expect answered.map(each => each.cut('@').0).sorted() == ["A", "B", "C", "D", "E"]
   })
 }

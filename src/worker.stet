@@ -6,7 +6,7 @@ import tasks
 import ./arrival { Arrival }
 import ./controller { Controller }
 import ./events { Event, Rejected }
-import ./intake { Line }
+import ./intake { InputEnd, Line }
 import ./pace { Pace }
 import ./schedule { Time }
 import ./setup { Setup }
@@ -14,22 +14,61 @@ import ./setup { Setup }
 // Once this many lines are waiting for the rack, the rest stay in the input.
 const read_ahead = 64
 
-pub data Summary { rejected_lines: Int, input_error: io.Error? }
+pub data Summary { rejected_lines: Int, input_end: InputEnd }
 pub data OutputLost { error: io.Error }
+
+// The task was canceled. `line` had been taken from the queue, and not yet answered.
+data Stopped { line: Line? = none }
 
 type Worker { controller: Controller, pace: Pace, rejected_lines: Int = 0 }
 
+// Returns when the input has ended or the task is canceled, and the rack has then emptied.
 pub fn run(setup: Setup, pace: Pace) -> Summary {
   var worker = Worker { controller: Controller.new(setup), pace }
-  (_, input_error) = queue.Queue<Line>.new(read_ahead).with_handle(lines => {
-    tasks.all(() => worker.serve(lines), () => intake.read_lines(lines, pace))
+  (_, input_end) = queue.Queue<Line>.new(read_ahead).with_handle(lines => {
+    tasks.all(
+      () => worker.serve(lines) catch e {
+        queue.close(lines)  // The intake may be waiting for room in it.
+        match e {
+          OutputLost(lost) => fail lost
+          Stopped(_) => panic("winding down can't be stopped")
+        }
+      },
+      () => intake.read_lines(lines, pace),
+    )
   })
 
-  Summary { rejected_lines: worker.rejected_lines, input_error }
+  Summary { rejected_lines: worker.rejected_lines, input_end }
 }
 
 fn Worker.serve(edit self, lines: concurrent fn(take queue.Request<Line>) -> queue.Response<Line>) {
-  while @next_line(lines) is some(line) { @admit(line) }
+  {
+    while @next_line(lines) is some(line) { @admit(line) }
+    @finish_rack()
+  } catch Stopped(stopped) {
+    tasks.uncanceled(forever, () => @wind_down(stopped.line, lines))
+  }
+}
+
+// Turns away the tubes that are waiting, and finishes those on the rack, repeats and all.
+fn Worker.wind_down(
+  edit self,
+  in_hand: Line?,
+  lines: concurrent fn(take queue.Request<Line>) -> queue.Response<Line>,
+) {
+  @run_until(@pace.now())
+  print([Event.new(@controller.now, :stopping)])
+  if in_hand is some(line) { @turn_away(line) }
+  while queue.pop(lines) is :ok(line) { @turn_away(line) }
+  @finish_rack()
+}
+
+fn Worker.turn_away(edit self, line: Line) {
+  id: Text? = Arrival.parse(line.text).id catch _ { none }
+  @reject(line, id, "the feeder was stopped")
+}
+
+fn Worker.finish_rack(edit self) {
   while @controller.next_step_at() is not none { @step() }
 }
 
@@ -47,6 +86,7 @@ fn Worker.next_line(
     }
 
     _ = tasks.limit_waits(patience, () => queue.wait_for_item(lines))
+    if tasks.is_canceled() { fail Stopped {} }
     match queue.try_pop(lines) {
       :ok(line) => return line
       :done => return none
@@ -55,8 +95,12 @@ fn Worker.next_line(
   }
 }
 
-// Runs the analyzer until the line's tube has arrived and there's room for it, and loads it.
 fn Worker.admit(edit self, line: Line) {
+  @load_when_due(line) catch Stopped(_) { fail Stopped { line } }
+}
+
+// Runs the analyzer until the line's tube has arrived and there's room for it, and loads it.
+fn Worker.load_when_due(edit self, line: Line) {
   @run_until(line.received_at)
   arrival = Arrival.parse(line.text) catch e { return @reject(line, none, "{e}") }
   @run_until(arrival.at)
@@ -90,10 +134,11 @@ fn Worker.step(edit self) {
 fn Worker.wait_until(self, time: Time) {
   wait = @pace.time_until(time)
   if wait > 0s { _ = tasks.sleep(wait) }
+  if not tasks.yield_now() { fail Stopped {} }
 }
 
+// A stop mustn't cut this short, or results would be lost.
 fn print(happened: [Event]) {
-  io.write_stdout(happened.map(event => event.line()).join("")) catch error {
-    fail OutputLost { error }
-  }
+  text = happened.map(event => event.line()).join("")
+  tasks.uncanceled(forever, () => io.write_stdout(text)) catch error { fail OutputLost { error } }
 }
