@@ -22,6 +22,21 @@ pub type Controller {
   next_dose: Booking? = none,
   events: List<Event> = [],
 }
+  // Each booking's reading begins exactly when its own test's reaction ends.
+  claim @schedule.dose_seconds == @setup.dose_seconds
+    and @schedule.read_seconds == @setup.read_seconds
+  claim every booking in @schedule.bookings {
+    @setup.tests.get(booking.job.test) is some(assay)
+      and booking.read_at == booking.dose_at + @setup.dose_seconds + assay.reaction_seconds
+  }
+
+  // No dose is planned unless its turn at the reader is booked.
+  claim if @next_dose is some(booking) { @schedule.bookings.has(booking) }
+
+  // The clock never runs backward, or past something that's booked.
+  claim every method { @now >= old @now }
+  claim if @next_dose is some(booking) { @now <= booking.dose_at }
+  claim every booking in @schedule.bookings { @now <= booking.read_at + @schedule.read_seconds }
 
 type Step = read | dose | book
 
@@ -80,6 +95,20 @@ pub fn Controller.next_step_at(self) -> Time? { (try @next_step()).0 }
 
 // Moves the clock on to the next step, and takes it.
 pub fn Controller.step(edit self) {
+  // The instrument doses and reads only at the booked times.
+  claim before Analyzer.dose(job, _, time) {
+    (old @next_dose) is some(booking) and booking.job == job and booking.dose_at == time
+  }
+
+  claim before Analyzer.measure(job, time) {
+    (old @schedule).bookings.first() is some(booking)
+      and booking.job == job
+      and booking.read_at == time
+  }
+
+  // It draws just what has been charged to the tube.
+  claim before Analyzer.dose(_, ul, _) { last Tube.draw returned draw and draw.ul == ul }
+
   (time, step) = @next_step() else panic("a step is due")
   @now = time
   match step {
@@ -120,6 +149,8 @@ fn Controller.dose(edit self) {
 }
 
 fn Controller.read(edit self) {
+  proved require @next_dose is none or @next_dose != @schedule.bookings.first()
+
   Booking { job, .. } = @schedule.finish_reading()
   reading = Analyzer.measure(job, @now - @setup.read_seconds)
   @report(:read(Read { tube: job.tube, test: job.test, is_above_range: reading is :above_range }))

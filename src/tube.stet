@@ -57,6 +57,17 @@ pub type Tube {
   // The draws that have been made and those still to come fit in the usable volume.
   claim @drawn_ul + @tests.values().sum(progress => progress.reserved_ul()) <= @usable_ul
 
+  // Only a draw changes what's left.
+  claim every method { @usable_ul == old @usable_ul }
+  claim every method except [draw] { @drawn_ul == old @drawn_ul }
+
+  // An outcome is final, so nothing can call a finished tube back for a repeat.
+  claim every method {
+    every test, progress in old @tests {
+      if progress is :finished(_) { @tests.get(test) == progress }
+    }
+  }
+
 pub fn Tube.new(take id: Text, usable_ul: Microliters) -> Tube { Tube { id, usable_ul } }
 
 // The volume that no test has a claim on.
@@ -97,6 +108,26 @@ pub fn Tube.draw(edit self, test: Str, take carryover: Carryover) -> Draw {
 
 // Returns true if the reading calls for a repeat, whose sample has then been set aside.
 pub fn Tube.record(edit self, test: Str, reading: Reading, assay: Assay) -> Bool {
+  claim result == (@tests[test] is :queued(_))
+  claim @is_strong == (old @is_strong or reading is :above_range)
+
+  // A value is only given, or held, if it's the one that was read.
+  claim if @tests[test] is :finished(:measured(value, _)) | :held(_, :measured(value, _), _) {
+    reading == :in_range(value)
+  }
+
+  // The test isn't over while the tube before it may yet prove strong, and has no value if it has.
+  spec before = (old @tests)[test]
+  claim if before is :reacting(_, :pending(_)) { @tests[test] is not :finished(_) }
+  claim if before is :reacting(_, :strong(_)) {
+    @tests[test] is :queued(_) | :finished(:failed(:doubted_and_not_enough_sample))
+  }
+
+  // A good reading is never thrown away.
+  claim if before is :reacting(draw, :harmless) and reading is :in_range(value) {
+    @tests[test] == :finished(:measured(value, draw.dilution))
+  }
+
   some(:reacting(draw, carryover)) = @tests.get(test) else panic("only a reacting test is read")
   progress = match reading {
     :in_range(value) => judge(draw, :measured(value, draw.dilution), carryover, @spare_ul())
@@ -114,6 +145,20 @@ pub fn Tube.record(edit self, test: Str, reading: Reading, assay: Assay) -> Bool
 
 // Tells a test what the tube before it turned out to leave. Returns true as `record` does.
 pub fn Tube.resolve(edit self, test: Str, take carryover: Carryover) -> Bool {
+  claim result == (@tests[test] is :queued(_))
+
+  // A held outcome is released as it was, and only if the tube before it was harmless.
+  spec before = (old @tests)[test]
+  claim if before is :held(draw, outcome, _) {
+    match old carryover {
+      :harmless => @tests[test] == :finished(outcome)
+      :pending(source) => @tests[test] == :held(draw, outcome, source)
+      :strong(_) => @tests[test] is :queued(_) | :finished(:failed(:doubted_and_not_enough_sample))
+    }
+  }
+
+  claim if before is :reacting(draw, _) { @tests[test] == :reacting(draw, old carryover) }
+
   progress: Progress = match @tests[test] {
     :reacting(draw, :pending(_)) => :reacting(draw, carryover)
     :held(draw, outcome, _) => judge(draw, outcome, carryover, @spare_ul())
@@ -127,6 +172,12 @@ pub fn Tube.resolve(edit self, test: Str, take carryover: Carryover) -> Bool {
 // What a pipette that has been in this tube would carry to the next. Repeats aren't waited for,
 // since they're followed by a wash, and two tubes could otherwise wait for each other.
 pub fn Tube.leaves(self) -> Carryover {
+  claim if result is :harmless {
+    not @is_strong and every _, progress in @tests {
+      if progress is :queued(draw) | :reacting(draw, _) { draw.is_repeat }
+    }
+  }
+
   if @is_strong {
     :strong(@id)
   } else if @tests.any((_, progress) => progress.awaits_first_reading()) {
