@@ -1,0 +1,62 @@
+#!/bin/sh
+# Runs the built program, $PROGRAM, with a real pipe, clock and signal, and on a long input.
+set -eu
+
+cat > setup.json <<'END'
+{
+  "rack_positions": 50, "dead_volume_ul": 10, "carryover": 0.01,
+  "dose_seconds": 2, "wash_seconds": 5, "read_seconds": 3,
+  "tests": {
+    "slow": { "sample_ul": 100, "reaction_seconds": 300, "max_reading": 50, "dilutions": [5, 20] },
+    "acid": { "sample_ul": 30, "reaction_seconds": 20, "max_reading": 10 }
+  },
+  "incompatible": [["acid", "slow"]]
+}
+END
+
+fail() { echo "$1"; exit 1; }
+
+await() {
+  tries=0
+  until grep -q "$1" out; do
+    tries=$((tries + 1))
+    [ "$tries" -le 600 ] || fail "never printed $1"
+    sleep 0.05
+  done
+}
+
+# The input stays open, and a strong tube still gets its repeat after SIGTERM.
+mkfifo inlet
+: > out
+"$PROGRAM" setup.json --speed 200 < inlet > out &
+feeder=$!
+trap 'kill -9 "$feeder" 2> /dev/null || true' EXIT
+exec 3> inlet
+echo '{"id":"first","volume_ul":500,"tests":{"acid":2}}' >&3
+await '"event":"ejected".*"first".*"value":2.000'
+printf '%s\n' '{"id":"strong","volume_ul":500,"tests":{"slow":200}}' \
+  '{"id":"late","volume_ul":500,"tests":{"acid":2},"at":1000000}' >&3
+await '"event":"dosed".*"strong"'
+kill -TERM "$feeder"
+code=0
+wait "$feeder" || code=$?
+trap - EXIT
+exec 3>&-
+[ "$code" = 143 ] || fail "SIGTERM gave exit code $code"
+await '"event":"rejected".*"late".*"the feeder was stopped"'
+await '"event":"ejected".*"strong".*"value":200.000,"dilution":5'
+
+# Each of 50,000 tubes leaves once, and none is overdrawn.
+awk 'BEGIN {
+  for (n = 0; n < 50000; n++) {
+    printf "{\"id\":\"T%d\",\"volume_ul\":%d,\"tests\":{\"slow\":%d,\"acid\":%d}}\n",
+      n, 100 + n % 211, (n % 13 == 0 ? n % 1500 : n % 50), n % 11
+  }
+}' > tubes
+"$PROGRAM" setup.json --instant < tubes > out
+awk -F '[:,"]+' '
+  $3 == "loaded" { left[$7] = $9 + 0 }
+  $3 == "dosed" { doses++; if ((left[$7] -= $11) < 0) wrong++ }
+  $3 == "ejected" { if (gone[$7]++) wrong++; ejected++ }
+  END { exit wrong || ejected != 50000 || doses < 50000 }
+' out || fail "the long run broke a rule"
