@@ -13,3 +13,17 @@
 4. A reading that's above the range, or that a strong sample may have tainted, is never given as a result.
 5. A tube isn't ejected while any result could still call for a repeat.
 6. Every tube leaves once, with a result or a reason for each test that was ordered.
+
+## Other rules
+- Tubes are loaded in the order of their lines, so one with a late `at` holds up those behind it.
+- Tests are dosed in the order given, and repeats go ahead of them. The pipette waits if the next test's turn at the reader isn't free.
+- A tube's sample is set aside for its tests in their order, and one that doesn't fit is skipped. A repeat only uses what's left after that.
+- A reaction is timed from the end of its dose to the start of its reading. A reading of exactly `max_reading` is in range.
+- A repeat has a wash on each side. The pipette is also washed on leaving a tube that's already known to be strong, so the next isn't doubted.
+- A tube that follows another with no wash stays until that one has had a first reading for each test, or has proved strong.
+- A doubted test is repeated undiluted. If it read above the range and can be diluted, it gets just the diluted repeat.
+- A tube is rejected if its id is still on the rack when its turn comes, or if it has no tests. Blank lines are skipped.
+- Volumes and concentrations have at most three decimal places. Volumes go up to a liter, concentrations and `at` to a billion, and durations to a million seconds.
+- After a signal, each line that had been read is answered. If the input hadn't ended, standard error names the last such line.
+- The simulated analyzer never breaks down or runs out of cuvettes. If the process is held up, as by a slow reader of its output, the analyzer's clock waits and then catches up, so no reaction is mistimed.
+- Nothing is saved, so a run that's killed loses the tubes on its rack.

@@ -184,3 +184,18 @@ test "whenever the signal comes, each tube is answered once" (tenths: u8) with s
     expect answered.map(each => each.cut('@').0).sorted() == ["A", "B", "C", "D", "E"]
   })
 }
+
+const demo_setup: [u8] = embed "../demo/analyzer.json"
+const demo_tubes: [u8] = embed "../demo/tubes.jsonl"
+
+test "the demo prints what README.md shows" with scenarios {
+  scenarios.run(main, autostart: false, files: [("setup", demo_setup)], () => {
+    run = run_command("setup --instant", demo_tubes)
+    expect run.exit_code == 0
+    expect times(run.stdout, "ejected")
+      == ["lake@310", "well@386", "outfall@468", "farm-drain@642", "spring@904"]
+    expect run.stdout.contains(
+      `"drawn_ul":123,"results":{"phosphate":{"value":38.000,"dilution":40}}`
+    )
+  })
+}
