@@ -8,8 +8,8 @@ import ./simulator { Simulator }
 with Analyzer = Simulator.new(bench())
 
 // `tests` is what goes between the braces of the JSON object.
-fn arrival(id: Str, volume_ul: Int, tests: Str) -> Arrival {
-  Arrival.parse("\{\"id\":\"{id}\",\"volume_ul\":{volume_ul},\"tests\":\{{tests}}}")
+fn arrival(id: Str, volume_ul: Int, tests: Str, at: Int = 0) -> Arrival {
+  Arrival.parse("\{\"id\":\"{id}\",\"volume_ul\":{volume_ul},\"tests\":\{{tests}},\"at\":{at}}")
 }
 
 // Loads each tube as soon as it can, runs until nothing is left to do, and audits the run.
@@ -173,6 +173,42 @@ test "a weak sample that carryover pushed above the range is repeated, even with
   events = run([arrival("A", 500, `"acid":5000`), arrival("B", 500, `"acid":1`)])
   expect results(events, "A") == `{"acid":{"reason":"above_range"}}`
   expect results(events, "B") == `{"acid":{"value":1.000,"dilution":1}}`
+}
+
+// B is booked at 13, and the reader puts its dose off until 15, which is when A reads strong.
+test "a draw that was booked before the last tube read strong is doubted as it's made" {
+  events = run([arrival("A", 500, `"quick":20,"acid":1`), arrival("B", 500, `"quick":1`, at: 13)])
+  expect timeline(events).first_items(5) == [
+    "0 dose A quick 40",
+    "2 dose A acid 30",
+    "15 read A quick",
+    "15 dose B quick 40",
+    "15 doubt B quick after A",
+  ]
+  expect results(events, "B") == `{"quick":{"value":1.000,"dilution":1}}`
+}
+
+test "a reading wins a tie with a booking, so its repeat goes first and nothing is doubted" {
+  events = run([arrival("A", 500, `"quick":20`), arrival("B", 500, `"quick":1`, at: 15)])
+  expect pipette_work(events)
+    == ["0 dose A quick 40", "15 wash", "20 dose A quick 10", "22 wash", "27 dose B quick 40"]
+}
+
+test "a doubted test's repeat goes ahead of waiting tests" {
+  events = run([
+    arrival("A", 104, `"acid":11`),
+    arrival("B", 500, `"quick":1`),
+    arrival("C", 500, `"slow":1`, at: 25),
+  ])
+  expect pipette_work(events)[2..]
+    == ["25 wash", "30 dose B quick 40", "32 wash", "37 dose C slow 100"]
+}
+
+// B's and C's repeats are both called for while the pipette is busy with A's.
+test "repeats are dosed in the order that they were called for" {
+  events = run(["A", "B", "C"].map(id => arrival(id, 500, `"quick":20`)))
+  expect pipette_work(events).filter(line => line.ends_with(" 10"))
+    == ["20 dose A quick 10", "27 dose B quick 10", "34 dose C quick 10"]
 }
 
 // These lie at and around the top of each test's range, plain and diluted.
