@@ -1,11 +1,10 @@
 import json
 import random
 import ./audit { check_run }
+import ./generate { random_arrivals, random_setup }
 import ./helpers { bench }
 import ./setup { Concentration, Volume }
 import ./simulator { Simulator }
-
-with Analyzer = Simulator.new(bench())
 
 // `tests` is what goes between the braces of the JSON object.
 fn arrival(id: Str, volume_ul: Int, tests: Str, at: Int = 0) -> Arrival {
@@ -19,7 +18,7 @@ fn run(arrivals: [Arrival], setup: Setup = bench()) -> List<Event> {
     for each in arrivals {
       while controller.next_step_at() is some(due) and due < each.at { controller.step() }
       controller.idle_until(each.at)
-      while not controller.has_room() { controller.step() }
+      while not controller.has_room() or controller.rack.has(each.id) { controller.step() }
       controller.load(each)
     }
 
@@ -159,14 +158,8 @@ test "a wash between two tubes leaves no doubt, and nothing to wait for" {
 }
 
 test "the pipette is washed after a tube that's known to be strong, even for one with its id" {
-  var controller = Controller.new(bench())
-  for concentration in [900, 1] {
-    controller.load(arrival("A", 110, "\"slow\":{concentration}"))
-    while controller.next_step_at() is not none { controller.step() }
-  }
-
-  expect pipette_work(controller.take_events())
-    == ["0 dose A slow 100", "65 wash", "70 dose A slow 100"]
+  events = run([arrival("A", 110, `"slow":900`), arrival("A", 110, `"slow":1`)])
+  expect pipette_work(events) == ["0 dose A slow 100", "65 wash", "70 dose A slow 100"]
 }
 
 test "a weak sample that carryover pushed above the range is repeated, even with no dilution" {
@@ -245,4 +238,10 @@ test "the rules hold for any timings and any stream of tubes" (seed: Int) {
   }
 
   _ = run(arrivals, setup)
+}
+
+test "the rules hold for any dilutions and incompatible pairs, and when ids recur" (seed: Int) {
+  var rng = random.new(seed)
+  setup = random_setup(edit rng)
+  _ = run(random_arrivals(edit rng, setup, 30), setup)
 }

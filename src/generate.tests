@@ -1,0 +1,73 @@
+// Random analyzers, and streams of tubes for them.
+import random { Rng }
+import ./arrival { Arrival }
+import ./setup { Assay, Concentration, Dilution, Fraction, Setup, Volume }
+
+const offered: List<Text> = ["a", "b", "c", "d"]
+const carryovers: List<Fraction> = [0, 0.000001, 0.01, 0.3, 1]
+
+// Its dilutions may be missing, repeated or out of order.
+fn random_assay(edit rng: Rng) -> Assay {
+  sample_ul = [1, 12, 30, 40, 60, 100][rng.below(6)]
+  var dilutions = List<Dilution>()
+  for _ in 0..rng.below(12) {
+    dilution = 2 + rng.below(19)
+    if sample_ul % dilution == 0 { dilutions.push(dilution) }
+  }
+
+  max_reading = Concentration.units(500 * rng.below(100))
+  Assay { sample_ul, reaction_seconds: 1 + rng.below(40), max_reading, dilutions }
+}
+
+// A test may be incompatible with itself.
+pub fn random_setup(edit rng: Rng) -> Setup {
+  var tests = Map<Text, Assay>(), incompatible = List<(Text, Text)>()
+  for test in offered { tests[test] = random_assay(edit rng) }
+  for _ in 0..rng.below(5) {
+    incompatible.push((offered[rng.below(4)], offered[rng.below(4)]))
+  }
+
+  Setup {
+    rack_positions: 1 + rng.below(8),
+    dead_volume_ul: Volume.units(250 * rng.below(80)),
+    dose_seconds: 1 + rng.below(5),
+    wash_seconds: 1 + rng.below(5),
+    read_seconds: 1 + rng.below(8),
+    carryover: carryovers[rng.below(carryovers.size)],
+    tests,
+    incompatible,
+  }
+}
+
+// Half of these lie at or just above the top of the range, plain or diluted.
+fn random_concentration(edit rng: Rng, assay: Assay, may_be_strong: Bool) -> Concentration {
+  top = assay.max_reading.units * if may_be_strong { rng.choice(assay.dilutions) else 1 } else { 1 }
+  Concentration.units(match rng.below(4) {
+    0 => top
+    1 if may_be_strong => top + 1
+    2 if may_be_strong => rng.below(1 + 100 * top)
+    else => rng.below(1 + top)
+  })
+}
+
+// The ids come round again in most streams, and some tubes ask for a test that isn't offered.
+pub fn random_arrivals(edit rng: Rng, setup: Setup, count: Int) -> List<Arrival> {
+  ids = [1, 3, 8, 1000][rng.below(4)]
+  longest_gap = [1, 10, 30, 100][rng.below(4)]
+  var arrivals = List<Arrival>(), at = 0
+  for _ in 0..count {
+    var names = offered + ["gold"], tests = Map<Text, Concentration>()
+    rng.shuffle(edit names)
+    may_be_strong = rng.below(3) == 0
+    for name in names[..1 + rng.below(4)] {
+      assay = setup.tests.get(name) else setup.tests["a"]
+      tests[name] = random_concentration(edit rng, assay, may_be_strong)
+    }
+
+    at += rng.below(2) * rng.below(longest_gap)
+    volume_ul = Volume.units(500 * rng.below(700))
+    arrivals.push(Arrival { id: "T{rng.below(ids)}", volume_ul, tests, at })
+  }
+
+  arrivals
+}
