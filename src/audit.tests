@@ -1,7 +1,7 @@
 // Checks the rules in NOTES.md against a finished run's events. It's written from those rules, and
 // calls none of the controller's code.
 import ./arrival { Arrival }
-import ./events { Ejected, Event, Loaded, TestResult }
+import ./events { Booked, Dosed, Doubted, Ejected, Event, Loaded, TestResult }
 import ./setup { Setup }
 
 // A tube's place among the arrivals. An id won't do, since a later tube may have the same one.
@@ -16,7 +16,12 @@ data Attempt {
   after: Number?,
   is_first: Bool,
   is_above_range: Bool? = none,
+  is_doubted: Bool = false,
+  is_settled: Bool = false,  // It has given its test an outcome or a repeat.
 }
+
+// A draw that's still to be made.
+data Order { tube: Number, test: Text, ul: Int, is_first: Bool }
 
 type Audit {
   setup: Setup,
@@ -27,25 +32,53 @@ type Audit {
   reader_busy_until: Int = 0,
   loaded: Int = 0,
   aboard: Map<Text, Number> = Map(),
+  now: Int = 0,
+  repeats: List<Order> = [],
+  waiting: List<Order> = [],
+  booked: (Order, Int)? = none,  // The next dose, and its time.
+  has_just_washed: Bool = false,
+  doubts_due: List<Doubted> = [],
 }
 
 // `arrivals` has the tubes that should have been loaded, in their order.
 pub fn check_run(setup: Setup, arrivals: [Arrival], events: [Event]) {
-  expect events.map(event => event.at).is_sorted()
   var audit = Audit { setup, arrivals: copy arrivals }
   for event in events {
-    at = event.at
+    audit.check_nothing_is_overdue(event)
+    audit.now = event.at
     match event.what.value {
-      :loaded(loaded) => audit.load(at, loaded)
-      :wash => audit.wash(at)
-      :dosed(dose) => audit.dose(at, audit.number(dose.tube), dose.test, dose.ul)
-      :read(read) => audit.read(at, audit.number(read.tube), read.test, read.is_above_range)
+      :loaded(loaded) => audit.load(loaded)
+      :wash => audit.wash()
+      :booked(booked) => audit.book(booked)
+      :dosed(dose) => audit.dose(dose)
+      :read(read) => audit.read(audit.number(read.tube), read.test, read.is_above_range)
+      :doubted(doubt) => {
+        expect audit.doubts_due.first() == doubt
+        audit.doubts_due.remove(0)
+      }
       :ejected(ejected) => audit.eject(ejected)
-      else => {}
+      :rejected(_) | :stopping => {}
     }
   }
 
   expect audit.loaded == arrivals.size and audit.aboard.is_empty()
+}
+
+// Nothing is left out or put off: a wash is followed by its booking, a doubt is reported and a
+// finished tube leaves at once, and the pipette is never idle while a test waits to be booked.
+fn Audit.check_nothing_is_overdue(self, event: Event) {
+  what = event.what.value
+  expect event.at >= @now
+  if @has_just_washed { expect what is :booked(_) and event.at == @now }
+  if not @doubts_due.is_empty() {
+    expect what is :doubted(_) and event.at == @now
+  } else if @aboard.any((_, tube) => @is_finished(tube)) {
+    expect what is :ejected(_) and event.at == @now
+  }
+
+  if event.at > @now and @booked is none and not @orders().is_empty() {
+    expect event.at <= @pipette_busy_until
+  }
 }
 
 fn Audit.number(self, id: Str) -> Number { @aboard.get(id) else panic("it isn't on the rack") }
@@ -56,55 +89,168 @@ fn Audit.left_nl(self, tube: Number) -> Int {
   @arrivals[tube].volume_ul.units - @setup.dead_volume_ul.units - 1000 * drawn_ul
 }
 
-fn Audit.load(edit self, at: Int, loaded: Loaded) {
+// The draws that are still to be made, in their order.
+fn Audit.orders(self) -> List<Order> {
+  if @booked is some((order, _)) { [order] + @repeats + @waiting } else { @repeats + @waiting }
+}
+
+// Whether a tube can supply this much, beyond what's set aside for its other tests.
+fn Audit.can_spare(self, tube: Number, ul: Int) -> Bool {
+  set_aside_ul = @orders().sum(order => if order.tube == tube { order.ul } else { 0 })
+  1000 * (set_aside_ul + ul) <= @left_nl(tube)
+}
+
+fn Audit.is_finished(self, tube: Number) -> Bool {
+  @orders().all(order => order.tube != tube)
+    and @attempts.all(attempt => attempt.tube != tube or attempt.is_settled)
+}
+
+fn Audit.load(edit self, loaded: Loaded) {
   tube = @loaded
   @loaded += 1
-  expect loaded.tube == @arrivals[tube].id and at >= @arrivals[tube].at
+  expect loaded.tube == @arrivals[tube].id and @now >= @arrivals[tube].at
   expect loaded.usable_ul == max(0, @left_nl(tube) / 1000)
   expect not @aboard.has(loaded.tube) and @aboard.size < @setup.rack_positions
   @aboard[loaded.tube] = tube
+  for test in @arrivals[tube].tests.keys() {
+    if @setup.tests.get(test) is some(assay) and @can_spare(tube, assay.sample_ul) {
+      @waiting.push(Order { tube, test, ul: assay.sample_ul, is_first: true })
+    }
+  }
 }
 
-fn Audit.use_pipette(edit self, at: Int, seconds: Int) {
-  expect at >= @pipette_busy_until
-  @pipette_busy_until = at + seconds
+// When the reading begins, for a dose that begins at `dose_at`.
+fn Audit.read_at(self, test: Str, dose_at: Int) -> Int {
+  dose_at + @setup.dose_seconds + @setup.tests[test].reaction_seconds
 }
 
-fn Audit.wash(edit self, at: Int) {
-  @use_pipette(at, @setup.wash_seconds)
+// When each cuvette that's still reacting will be read.
+fn Audit.reader_turns(self) -> List<Int> {
+  @attempts.filter_map(attempt => {
+    if attempt.is_above_range is none { @read_at(attempt.test, attempt.dosed_at) } else { none }
+  })
+}
+
+// A reading wins a tie, so one that ends at this second comes ahead of the pipette's work.
+fn Audit.check_readings_came_first(self) {
+  expect @reader_turns().all(turn => turn + @setup.read_seconds > @now)
+}
+
+fn Audit.use_pipette(edit self, seconds: Int) {
+  @check_readings_came_first()
+  expect @now >= @pipette_busy_until
+  @pipette_busy_until = @now + seconds
+}
+
+// The other tube that the pipette would come from unwashed.
+fn Audit.tube_before(self, tube: Number) -> Number? {
+  @since_wash.last_where(earlier => earlier.tube != tube)?.tube
+}
+
+fn Audit.needs_wash(self, order: Order) -> Bool {
+  not order.is_first
+    or (@tube_before(order.tube) is some(source) and @has_read_strong(source))
+    or @since_wash.any(earlier => {
+      not earlier.is_first
+        or @setup.incompatible.has((earlier.test, order.test))
+        or @setup.incompatible.has((order.test, earlier.test))
+    })
+}
+
+fn Audit.wash(edit self) {
+  expect @booked is none and @needs_wash(@orders()[0])
+  @use_pipette(@setup.wash_seconds)
   @since_wash.clear()
+  @has_just_washed = true
 }
 
-fn Audit.dose(edit self, at: Int, tube: Number, test: Str, ul: Int) {
-  @use_pipette(at, @setup.dose_seconds)
+// The next test in line gets the first dose for which the pipette and then the reader are free.
+fn Audit.book(edit self, booked: Booked) {
+  @check_readings_came_first()
+  expect @booked is none
+  order = if @repeats.is_empty() { @waiting.remove(0) } else { @repeats.remove(0) }
+  expect (@number(booked.tube), booked.test) == (order.tube, order.test)
+  expect @has_just_washed or (@now >= @pipette_busy_until and not @needs_wash(order))
+
+  turns = @reader_turns()
+  var dose_at = max(@now, @pipette_busy_until)
+  while turns.any(turn => (turn - @read_at(order.test, dose_at)).abs() < @setup.read_seconds) {
+    dose_at += 1
+  }
+
+  expect (booked.dose_at, booked.read_at) == (dose_at, @read_at(order.test, dose_at))
+  @booked = (order, dose_at)
+  @has_just_washed = false
+}
+
+fn Audit.dose(edit self, dose: Dosed) {
+  Dosed { test, ul, .. } = dose
+  tube = @number(dose.tube)
+  @use_pipette(@setup.dose_seconds)
   for earlier in @since_wash {
     expect not @setup.incompatible.has((earlier.test, test))
     expect not @setup.incompatible.has((test, earlier.test))
     expect earlier.is_first
   }
 
-  after = @since_wash.last_where(earlier => earlier.tube != tube)?.tube
   is_first = not @attempts.any(earlier => earlier.tube == tube and earlier.test == test)
   expect is_first or @since_wash.is_empty()
-  attempt = Attempt { tube, test, ul, dosed_at: at, after, is_first }
+  expect @booked == (Order { tube, test, ul, is_first }, @now)
+  expect ul * dose.dilution == @setup.tests[test].sample_ul
+  @booked = none
+  attempt = Attempt { tube, test, ul, dosed_at: @now, after: @tube_before(tube), is_first }
   @attempts.push(attempt)
   @since_wash.push(attempt)
   expect @left_nl(tube) >= 0
+  @settle(@attempts.size - 1)
 }
 
-fn Audit.read(edit self, at: Int, tube: Number, test: Str, is_above_range: Bool) {
-  began_at = at - @setup.read_seconds
+fn Audit.read(edit self, tube: Number, test: Str, is_above_range: Bool) {
+  began_at = @now - @setup.read_seconds
   expect began_at >= @reader_busy_until
-  @reader_busy_until = at
-  edit attempt = @attempts.last_where(each => each.tube == tube and each.test == test)
+  @reader_busy_until = @now
+  place = @attempts.find_last_where(each => each.tube == tube and each.test == test)
     else panic("it was never dosed")
-  expect attempt.is_above_range is none
-  expect began_at - (attempt.dosed_at + @setup.dose_seconds) == @setup.tests[test].reaction_seconds
-  attempt.is_above_range = is_above_range
+  expect @attempts[place].is_above_range is none
+  expect began_at == @read_at(test, @attempts[place].dosed_at)
+  @attempts[place].is_above_range = is_above_range
+  if is_above_range { @dilute(place) }
+  @settle(place)
+  for other in 0..@attempts.size { @settle(other) }
+}
+
+// Orders the largest smaller draw that the tube can spare, if there is one.
+fn Audit.dilute(edit self, place: Int) {
+  Attempt { tube, test, ul: last_ul, .. } = @attempts[place]
+  assay = @setup.tests[test]
+  draws = assay.dilutions.map(dilution => assay.sample_ul / dilution)
+  ul = draws.filter(each => each < last_ul and @can_spare(tube, each)).max() else return
+  @repeats.push(Order { tube, test, ul, is_first: false })
+  @attempts[place].is_settled = true
+}
+
+// Works out what follows for an attempt from all that has been read so far.
+fn Audit.settle(edit self, place: Int) {
+  if @attempts[place].is_settled { return }
+  Attempt { tube, test, ul, after, is_above_range, is_doubted, .. } = @attempts[place]
+  if after is some(source) and not @has_read_weak(source) {
+    if not @has_read_strong(source) { return }
+    if not is_doubted {
+      @doubts_due.push(Doubted { tube: @arrivals[tube].id, test, after: @arrivals[source].id })
+      @attempts[place].is_doubted = true
+    }
+
+    if is_above_range is not none and @can_spare(tube, ul) {
+      @repeats.push(Order { tube, test, ul, is_first: false })
+    }
+  }
+
+  @attempts[place].is_settled = is_above_range is not none
 }
 
 fn Audit.eject(edit self, ejected: Ejected) {
   tube = @number(ejected.tube)
+  expect @is_finished(tube)
   @aboard.swap_remove(ejected.tube)
   own = @attempts.filter(attempt => attempt.tube == tube)
   expect own.all(attempt => attempt.is_above_range is not none)
