@@ -2,6 +2,7 @@
 import random { Rng }
 import ./arrival { Arrival }
 import ./setup { Assay, Concentration, Dilution, Fraction, Setup, Volume }
+import ./transcript { Sent }
 
 const offered: List<Text> = ["a", "b", "c", "d"]
 const carryovers: List<Fraction> = [0, 0.000001, 0.01, 0.3, 1]
@@ -70,4 +71,25 @@ pub fn random_arrivals(edit rng: Rng, setup: Setup, count: Int) -> List<Arrival>
   }
 
   arrivals
+}
+
+const junk: List<Text> = ["nonsense", `{"id":"T0","volume_ul":100,"tests":{}}`, `{"id":"T0"`]
+
+// Mixes bad and blank lines in with the tubes, some of whose times are out of order.
+pub fn random_lines(edit rng: Rng, setup: Setup, longest_pause: Int) -> List<Sent> {
+  var lines = List<Sent>(), at = 0
+  for arrival in random_arrivals(edit rng, setup, 20) {
+    at += rng.below(2) * rng.below(1 + longest_pause)
+    lines.push(Sent {
+      at,
+      content: match rng.below(12) {
+        0 => :blank
+        1 => :junk(junk[rng.below(junk.size)])
+        2 => :tube(Arrival { ..arrival, at: 0 })
+        else => :tube(arrival)
+      },
+    })
+  }
+
+  lines
 }

@@ -1,7 +1,10 @@
 // These tests run the real main on a simulated machine.
 import json
+import random
 import server/scenarios { CommandResult, run_command, start_command, wait }
+import ./generate { random_lines, random_setup }
 import ./helpers { bench_json }
+import ./transcript { check_output }
 
 fn with_feeder(scene: fn()) {
   scenarios.run(main, autostart: false, files: [("bench", bench_json), ("empty", "\{}")], scene)
@@ -182,6 +185,74 @@ test "whenever the signal comes, each tube is answered once" (tenths: u8) with s
 
     answered = times(feeder.stdout(), "ejected") + times(feeder.stdout(), "rejected")
     expect answered.map(each => each.cut('@').0).sorted() == ["A", "B", "C", "D", "E"]
+  })
+}
+
+test "all that an instant run prints keeps the rules" (seed: Int) with scenarios {
+  var rng = random.new(seed)
+  setup = random_setup(edit rng)
+  lines = random_lines(edit rng, setup, longest_pause: 0)
+  scenarios.run(main, autostart: false, files: [("setup", json.encode(setup))], () => {
+    run = run_command("setup --instant", input: lines.map(line => line.text()).join(""))
+    rejected_lines = check_output(setup, lines, run.stdout)
+    expect run.exit_code == if rejected_lines == 0 { 0 } else { 1 }
+  })
+}
+
+// Each line, and the signal, comes halfway through a second.
+test "so does all that a live run prints, with or without a signal" (seed: Int) with scenarios {
+  var rng = random.new(seed)
+  setup = random_setup(edit rng)
+  lines = random_lines(edit rng, setup, longest_pause: 30)
+  stopped_at: Int? = if rng.below(3) == 0 { none } else { rng.below(400) }
+  sent = lines.filter(line => not (stopped_at is some(stop) and line.at >= stop))
+  scenarios.run(main, autostart: false, files: [("setup", json.encode(setup))], () => {
+    feeder = start_command("setup")
+    wait(500ms)
+    var now = 0
+    for line in sent {
+      wait(1s * (line.at - now))
+      now = line.at
+      feeder.type_text(line.text())
+    }
+
+    if stopped_at is some(stop) {
+      wait(1s * (stop - now))
+      feeder.signal(:term)
+    } else {
+      feeder.close_input()
+    }
+
+    exit_code = feeder.wait_for_exit(24h)
+    rejected_lines = check_output(setup, sent, feeder.stdout(), stopped_at)
+    expect exit_code
+      == if stopped_at is not none { 143 } else if rejected_lines == 0 { 0 } else { 1 }
+  })
+}
+
+// The random runs read the output back with the program's own types, so they'd miss a renaming.
+test "a wash, a doubt, a reason, a rejection and a stop are printed in full" with scenarios {
+  input = """
+    \{"id":"A","volume_ul":104,"tests":\{"acid":11}}
+    \{"id":"B","volume_ul":200,"tests":\{"quick":1}}
+    \{"id":"C","volume_ul":200,"tests":\{"quick":1},"at":99}
+
+    """
+  with_feeder(() => {
+    feeder = start_command("bench")
+    feeder.type_text(input)
+    wait(25.5s)
+    feeder.signal(:hup)
+    expect feeder.wait_for_exit(1m) == 129
+    expect feeder.stdout().lines()[7..14] == [
+      `{"event":"read","at":25,"tube":"A","test":"acid","is_above_range":true}`,
+      `{"event":"doubted","at":25,"tube":"B","test":"quick","after":"A"}`,
+      `{"event":"ejected","at":25,"tube":"A","drawn_ul":30,"results":{"acid":{"reason":"above_range"}}}`,
+      `{"event":"wash","at":25}`,
+      `{"event":"booked","at":25,"tube":"B","test":"quick","dose_at":30,"read_at":42}`,
+      `{"event":"stopping","at":25}`,
+      `{"event":"rejected","at":25,"line":3,"tube":"C","reason":"the feeder was stopped"}`,
+    ]
   })
 }
 
