@@ -3,6 +3,7 @@
 import ./analyzer { Analyzer }
 import ./arrival { Arrival }
 import ./events { Booked, Dosed, Doubted, Ejected, Event, Loaded, Read, TestResult, What }
+import ./instrument { Instrument }
 import ./pipette { Pipette }
 import ./schedule { Booking, Job, Schedule, Time }
 import ./setup { Setup }
@@ -10,6 +11,7 @@ import ./tube { Carryover, Tube }
 
 pub type Controller {
   setup: Setup,
+  instrument: Instrument,
   schedule: Schedule,
   pub readonly now: Time = 0,
   pub readonly rack: Map<Text, Tube> = Map(),
@@ -24,6 +26,7 @@ pub type Controller {
 }
   // Each booking's reading begins exactly when its own test's reaction ends.
   claim @schedule.dose_seconds == @setup.dose_seconds
+    and @schedule.wash_seconds == @setup.wash_seconds
     and @schedule.read_seconds == @setup.read_seconds
   claim every booking in @schedule.bookings {
     @setup.tests.get(booking.job.test) is some(assay)
@@ -38,10 +41,19 @@ pub type Controller {
   claim if @next_dose is some(booking) { @now <= booking.dose_at }
   claim every booking in @schedule.bookings { @now <= booking.read_at + @schedule.read_seconds }
 
+  // The pipette's books agree with what the instrument has done, and it's ready for the next dose.
+  claim identical(@instrument.history.setup, @setup)
+  claim @instrument.history.pipette_busy_until <= @schedule.pipette_free_at
+  claim every test in @instrument.history.tests_since_wash.keys() { @pipette.tests.has(test) }
+  claim if @next_dose is some(booking) {
+    @instrument.history.pipette_busy_until <= booking.dose_at
+      and @instrument.history.is_clean_for(booking.job.test)
+  }
+
 type Step = read | dose | book
 
 pub fn Controller.new(take setup: Setup) -> Controller {
-  Controller { schedule: Schedule.new(setup), setup }
+  Controller { instrument: Instrument.new(setup), schedule: Schedule.new(setup), setup }
 }
 
 pub fn Controller.has_room(self) -> Bool { @rack.size < @setup.rack_positions }
@@ -66,7 +78,7 @@ pub fn Controller.load(edit self, arrival: Arrival) {
     if tube.order(test, @setup) { @waiting.push_back(Job { tube: arrival.id, test }) }
   }
 
-  Analyzer.load(arrival)
+  @instrument.load(arrival)
   @report(:loaded(Loaded { tube: arrival.id, usable_ul: tube.usable_ul }))
   @rack[arrival.id] = tube
   @eject_finished()
@@ -106,6 +118,9 @@ pub fn Controller.step(edit self) {
       and booking.read_at == time
   }
 
+  // A wash begins as soon as the pipette is free.
+  claim before Instrument.wash(_, time) { time == max(old @now, old @schedule.pipette_free_at) }
+
   // It draws just what has been charged to the tube.
   claim before Analyzer.dose(_, ul, _) { last Tube.draw returned draw and draw.ul == ul }
 
@@ -119,6 +134,8 @@ pub fn Controller.step(edit self) {
 }
 
 fn Controller.book(edit self) {
+  proved require @next_dose is none
+
   job = @repeats.pop_front() else @waiting.pop_front() else panic("a job is waiting")
   if @pipette.needs_wash(job, @rack[job.tube].next_draw(job.test), @setup) { @wash() }
   booking = @schedule.book(job, @setup.tests[job.test].reaction_seconds, @now)
@@ -132,18 +149,22 @@ fn Controller.book(edit self) {
 }
 
 fn Controller.wash(edit self) {
+  proved require @next_dose is none
+
   @schedule.book_wash(@now)
   @pipette.wash()
-  Analyzer.wash()
+  @instrument.wash(@now)
   @report(:wash)
 }
 
 fn Controller.dose(edit self) {
+  proved require @next_dose is some(booking) and booking.dose_at == @now
+
   Booking { job, .. } = @next_dose.take() else panic("a dose is booked")
   edit tube = @rack[job.tube]
   carryover = @pipette.dip(job, tube.next_draw(job.test), tube.leaves())
   draw = tube.draw(job.test, carryover)
-  Analyzer.dose(job, draw.ul, @now)
+  @instrument.dose(job, draw.ul, @now)
   @report(:dosed(Dosed { tube: job.tube, test: job.test, ul: draw.ul, dilution: draw.dilution }))
   @report_any_doubt(job, carryover)
 }
@@ -152,7 +173,7 @@ fn Controller.read(edit self) {
   proved require @next_dose is none or @next_dose != @schedule.bookings.first()
 
   Booking { job, .. } = @schedule.finish_reading()
-  reading = Analyzer.measure(job, @now - @setup.read_seconds)
+  reading = @instrument.measure(job, @now - @setup.read_seconds)
   @report(:read(Read { tube: job.tube, test: job.test, is_above_range: reading is :above_range }))
   if @rack[job.tube].record(job.test, reading, @setup.tests[job.test]) { @repeats.push_back(job) }
   leaves = @rack[job.tube].leaves()
@@ -199,7 +220,7 @@ fn Controller.eject(edit self, tube: Tube) {
     results[test] = TestResult.of(outcome)
   }
 
-  Analyzer.eject(tube)
+  @instrument.eject(tube)
   @rack.swap_remove(tube.id)
   @pipette.forget(tube.id)
   @report(:ejected(Ejected { tube: tube.id, drawn_ul: tube.drawn_ul, results }))
