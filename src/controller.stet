@@ -7,7 +7,7 @@ import ./instrument { Instrument }
 import ./pipette { Pipette }
 import ./schedule { Booking, Job, Schedule, Time }
 import ./setup { Setup }
-import ./tube { Carryover, Tube }
+import ./tube { Carryover, Progress, Tube }
 
 pub type Controller {
   setup: Setup,
@@ -50,6 +50,35 @@ pub type Controller {
       and @instrument.history.is_clean_for(booking.job.test)
   }
 
+  // So do the rack's.
+  claim every id: Text { @rack.has(id) == @instrument.history.rack.has(id) }
+  claim every id, tube in @rack {
+    tube.id == id
+      and @instrument.history.sample(id) is some(sample)
+      and tube.drawn_ul == sample.drawn_ul
+      and sample.can_supply(tube.usable_ul, @setup)
+  }
+  claim every job: Job {
+    @instrument.history.is_reacting(job) == (progress_of(@rack, job) is some(:reacting(_, _)))
+  }
+
+  // Each booking but the next dose's has a cuvette, and the reader will be free for it.
+  claim every booking in @schedule.bookings {
+    if @next_dose != booking {
+      @instrument.history.attempt(booking.job) is some(attempt)
+        and attempt.reading is none
+        and attempt.dosed_at == booking.dose_at
+    }
+  }
+  claim @instrument.history.reader_busy_until <= @now
+  claim every booking in @schedule.bookings {
+    @instrument.history.reader_busy_until <= booking.read_at
+  }
+
+spec fn progress_of(rack: Map<Text, Tube>, job: Job) -> Progress? {
+  (try rack.get(job.tube)).tests.get(job.test)
+}
+
 type Step = read | dose | book
 
 pub fn Controller.new(take setup: Setup) -> Controller {
@@ -73,14 +102,18 @@ pub fn Controller.idle_until(edit self, time: Time) {
 pub fn Controller.load(edit self, arrival: Arrival) {
   require @has_room() and not @rack.has(arrival.id)
 
-  var tube = Tube.new(arrival.id, @setup.usable_ul(arrival.volume_ul))
+  usable_ul = @setup.usable_ul(arrival.volume_ul)
+  var tube = Tube.new(arrival.id, usable_ul)
   for test, _ in arrival.tests {
+    invariant tube.id == arrival.id and tube.usable_ul == usable_ul and tube.drawn_ul == 0
+    invariant every _, progress in tube.tests { progress is :queued(_) | :finished(_) }
+
     if tube.order(test, @setup) { @waiting.push_back(Job { tube: arrival.id, test }) }
   }
 
   @instrument.load(arrival)
-  @report(:loaded(Loaded { tube: arrival.id, usable_ul: tube.usable_ul }))
   @rack[arrival.id] = tube
+  @report(:loaded(Loaded { tube: arrival.id, usable_ul }))
   @eject_finished()
 }
 
@@ -171,11 +204,13 @@ fn Controller.dose(edit self) {
 
 fn Controller.read(edit self) {
   proved require @next_dose is none or @next_dose != @schedule.bookings.first()
+  proved require @schedule.bookings.first() is some(booking)
+    and booking.read_at + @setup.read_seconds == @now
 
   Booking { job, .. } = @schedule.finish_reading()
   reading = @instrument.measure(job, @now - @setup.read_seconds)
-  @report(:read(Read { tube: job.tube, test: job.test, is_above_range: reading is :above_range }))
   if @rack[job.tube].record(job.test, reading, @setup.tests[job.test]) { @repeats.push_back(job) }
+  @report(:read(Read { tube: job.tube, test: job.test, is_above_range: reading is :above_range }))
   leaves = @rack[job.tube].leaves()
   if leaves is not :pending(_) { @resolve(job.tube, leaves) }
   @eject_finished()
@@ -208,11 +243,20 @@ fn Controller.report_any_doubt(edit self, job: Job, carryover: Carryover) {
 }
 
 fn Controller.eject_finished(edit self) {
-  for tube in copy @rack.filter((_, tube) => tube.is_finished()).values() { @eject(tube) }
+  finished = copy @rack.filter((_, tube) => tube.is_finished())
+  for _, tube in finished {
+    invariant every id, each in _rest { @rack.get(id) is some(aboard) and identical(aboard, each) }
+
+    @eject(tube)
+  }
 }
 
 fn Controller.eject(edit self, tube: Tube) {
   proved require tube.is_finished()
+  proved require @rack.get(tube.id) is some(aboard) and identical(aboard, tube)
+  claim every id: Text {
+    if id == tube.id { not @rack.has(id) } else { identical(@rack.get(id), (old @rack).get(id)) }
+  }
 
   var results = Map<Text, TestResult>()
   for test, progress in tube.tests {

@@ -3,44 +3,35 @@
 // it costs nothing, and it owes nothing to the controller's own bookkeeping.
 import ./analyzer { Analyzer }
 import ./arrival { Arrival }
+import ./history { History }
 import ./schedule { Job, Time }
 import ./setup { Microliters, Setup }
 import ./tube { Reading, Tube }
 
-pub spec data History {
-  setup: Setup,
-  pipette_busy_until: Int = 0,
-  tests_since_wash: SpecSet<Text> = SpecSet(),
-}
-
-// Whether the pipette is free of every test that's incompatible with this one.
-pub spec fn History.is_clean_for(self, test: Text) -> Bool {
-  every pair in @setup.incompatible {
-    not (pair.0 == test and @tests_since_wash.has(pair.1))
-      and not (pair.1 == test and @tests_since_wash.has(pair.0))
-  }
-}
-
 pub type Instrument { pub readonly history: ProofOnly<History> }
+  claim @history.is_numbered()
 
 pub fn Instrument.new(setup: Setup) -> Instrument {
+  claim identical(result.history, History { setup })
+
   Instrument { history: proof_only(History { setup }) }
 }
 
-pub fn Instrument.load(edit self, arrival: Arrival) { Analyzer.load(arrival) }
+pub fn Instrument.load(edit self, arrival: Arrival) {
+  proved require not @history.rack.has(arrival.id)
+  claim identical(@history, (old @history).after_load(arrival))
+
+  Analyzer.load(arrival)
+  @history = proof_only(@history.after_load(arrival))
+}
 
 pub fn Instrument.wash(edit self, began_at: Time) {
   // The pipette does one thing at a time.
   proved require began_at >= @history.pipette_busy_until
+  claim identical(@history, (old @history).after_wash(began_at))
 
   Analyzer.wash()
-  @history = proof_only(
-    History {
-      ..@history,
-      pipette_busy_until: began_at + @history.setup.wash_seconds,
-      tests_since_wash: SpecSet(),
-    }
-  )
+  @history = proof_only(@history.after_wash(began_at))
 }
 
 pub fn Instrument.dose(edit self, job: Job, ul: Microliters, began_at: Time) {
@@ -48,22 +39,40 @@ pub fn Instrument.dose(edit self, job: Job, ul: Microliters, began_at: Time) {
   proved require began_at >= @history.pipette_busy_until
   proved require @history.is_clean_for(job.test)
 
+  // The tube is on the rack, and all its draws together leave the dead volume in it.
+  proved require @history.sample(job.tube) is some(sample)
+    and sample.can_supply(sample.drawn_ul + ul, @history.setup)
+
+  // No cuvette is left unread.
+  proved require not @history.is_reacting(job)
+  claim identical(@history, (old @history).after_dose(job, ul, began_at))
+
   Analyzer.dose(job, ul, began_at)
-  @history = proof_only(
-    History {
-      ..@history,
-      pipette_busy_until: began_at + @history.setup.dose_seconds,
-      tests_since_wash: @history.tests_since_wash.with_key(job.test),
-    }
-  )
+  @history = proof_only(@history.after_dose(job, ul, began_at))
 }
 
 pub fn Instrument.measure(edit self, job: Job, began_at: Time) -> Reading {
-  Analyzer.measure(job, began_at)
+  // The reader is free, and the cuvette has reacted for exactly its test's time.
+  proved require began_at >= @history.reader_busy_until
+  proved require @history.is_reacting(job)
+  proved require @history.attempt(job) is some(attempt)
+    and @history.setup.tests.get(job.test) is some(assay)
+    and began_at == attempt.dosed_at + @history.setup.dose_seconds + assay.reaction_seconds
+  claim identical(@history, (old @history).after_reading(job, result, began_at))
+
+  reading = Analyzer.measure(job, began_at)
+  @history = proof_only(@history.after_reading(job, reading, began_at))
+  reading
 }
 
 pub fn Instrument.eject(edit self, tube: Tube) {
   proved require tube.is_finished()
 
+  // The tube is on the rack, each of its doses has been read, and its account of them is right.
+  proved require @history.sample(tube.id) is some(sample) and sample.drawn_ul == tube.drawn_ul
+  proved require every test: Text { not @history.is_reacting(Job { tube: tube.id, test }) }
+  claim identical(@history, (old @history).after_eject(tube.id))
+
   Analyzer.eject(tube)
+  @history = proof_only(@history.after_eject(tube.id))
 }
