@@ -1,5 +1,8 @@
 // Decides what the analyzer does next. It never waits: its caller asks when the next step is due,
 // and calls `step` then.
+import ./agreement {
+  describes, is_fresh, is_undecided, marks_agree, progress_of, source_of, test_agrees, tube_agrees,
+}
 import ./analyzer { Analyzer }
 import ./arrival { Arrival }
 import ./events { Booked, Dosed, Doubted, Ejected, Event, Loaded, Read, TestResult, What }
@@ -7,7 +10,7 @@ import ./instrument { Instrument }
 import ./pipette { Pipette }
 import ./schedule { Booking, Job, Schedule, Time }
 import ./setup { Setup }
-import ./tube { Carryover, Progress, Tube }
+import ./tube { Carryover, Tube }
 
 pub type Controller {
   setup: Setup,
@@ -50,17 +53,13 @@ pub type Controller {
       and @instrument.history.is_clean_for(booking.job.test)
   }
 
-  // So do the rack's.
+  // So do the rack's, and the marks that say which tube came before each draw.
   claim every id: Text { @rack.has(id) == @instrument.history.rack.has(id) }
-  claim every id, tube in @rack {
-    tube.id == id
-      and @instrument.history.sample(id) is some(sample)
-      and tube.drawn_ul == sample.drawn_ul
-      and sample.can_supply(tube.usable_ul, @setup)
-  }
+  claim every id, tube in @rack { tube.id == id and tube_agrees(@instrument.history, tube) }
   claim every job: Job {
-    @instrument.history.is_reacting(job) == (progress_of(@rack, job) is some(:reacting(_, _)))
+    test_agrees(@instrument.history, job, progress_of(@rack, job))
   }
+  claim marks_agree(@instrument.history, @pipette)
 
   // Each booking but the next dose's has a cuvette, and the reader will be free for it.
   claim every booking in @schedule.bookings {
@@ -75,13 +74,29 @@ pub type Controller {
     @instrument.history.reader_busy_until <= booking.read_at
   }
 
-spec fn progress_of(rack: Map<Text, Tube>, job: Job) -> Progress? {
-  (try rack.get(job.tube)).tests.get(job.test)
+  claim every pub method {
+    if (old self).is_up_to_date() { @is_up_to_date() }
+  }
+
+// A tube is only waited for until it has proved weak or strong. This holds between steps, but not
+// while a reading is being passed on.
+pub spec fn Controller.is_up_to_date(self) -> Bool {
+  every id: Text {
+    if @waits_for(id) { is_undecided(@instrument.history, id) }
+  }
+}
+
+spec fn Controller.waits_for(self, source: Text) -> Bool {
+  @pipette.brought == :pending(source)
+    or @pipette.carries == :pending(source)
+    or any job: Job { source_of(progress_of(@rack, job)) == source }
 }
 
 type Step = read | dose | book
 
 pub fn Controller.new(take setup: Setup) -> Controller {
+  claim result.is_up_to_date()
+
   Controller { instrument: Instrument.new(setup), schedule: Schedule.new(setup), setup }
 }
 
@@ -101,17 +116,31 @@ pub fn Controller.idle_until(edit self, time: Time) {
 
 pub fn Controller.load(edit self, arrival: Arrival) {
   require @has_room() and not @rack.has(arrival.id)
+  proved require @is_up_to_date()
 
   usable_ul = @setup.usable_ul(arrival.volume_ul)
   var tube = Tube.new(arrival.id, usable_ul)
+  spec var planned = SpecSet<Text>()
   for test, _ in arrival.tests {
     invariant tube.id == arrival.id and tube.usable_ul == usable_ul and tube.drawn_ul == 0
-    invariant every _, progress in tube.tests { progress is :queued(_) | :finished(_) }
+    invariant not tube.is_strong
+    invariant every each: Text {
+      tube.tests.has(each) == (arrival.tests.has(each) and not _rest.has(each))
+    }
 
-    if tube.order(test, @setup) { @waiting.push_back(Job { tube: arrival.id, test }) }
+    invariant every each: Text {
+      planned.has(each) == (tube.tests.get(each) is some(:queued(_)))
+    }
+
+    invariant every each, progress in tube.tests { is_fresh(@setup, each, progress) }
+
+    if tube.order(test, @setup) {
+      @waiting.push_back(Job { tube: arrival.id, test })
+      spec planned = planned.with_key(test)
+    }
   }
 
-  @instrument.load(arrival)
+  @instrument.load(arrival, proof_only(planned))
   @rack[arrival.id] = tube
   @report(:loaded(Loaded { tube: arrival.id, usable_ul }))
   @eject_finished()
@@ -140,6 +169,8 @@ pub fn Controller.next_step_at(self) -> Time? { (try @next_step()).0 }
 
 // Moves the clock on to the next step, and takes it.
 pub fn Controller.step(edit self) {
+  proved require @is_up_to_date()
+
   // The instrument doses and reads only at the booked times.
   claim before Analyzer.dose(job, _, time) {
     (old @next_dose) is some(booking) and booking.job == job and booking.dose_at == time
@@ -192,8 +223,14 @@ fn Controller.wash(edit self) {
 
 fn Controller.dose(edit self) {
   proved require @next_dose is some(booking) and booking.dose_at == @now
+  proved require @is_up_to_date()
+  claim @is_up_to_date()
 
   Booking { job, .. } = @next_dose.take() else panic("a dose is booked")
+  proof if @rack.has(job.tube) {
+    agreement.leaves_is_true(@instrument.history, @rack, job.tube)
+  }
+
   edit tube = @rack[job.tube]
   carryover = @pipette.dip(job, tube.next_draw(job.test), tube.leaves())
   draw = tube.draw(job.test, carryover)
@@ -203,32 +240,125 @@ fn Controller.dose(edit self) {
 }
 
 fn Controller.read(edit self) {
-  proved require @next_dose is none or @next_dose != @schedule.bookings.first()
-  proved require @schedule.bookings.first() is some(booking)
-    and booking.read_at + @setup.read_seconds == @now
+  proved require @is_reading_due()
+  proved require @is_up_to_date()
+  claim @is_up_to_date()
 
-  Booking { job, .. } = @schedule.finish_reading()
-  reading = @instrument.measure(job, @now - @setup.read_seconds)
-  if @rack[job.tube].record(job.test, reading, @setup.tests[job.test]) { @repeats.push_back(job) }
-  @report(:read(Read { tube: job.tube, test: job.test, is_above_range: reading is :above_range }))
-  leaves = @rack[job.tube].leaves()
-  if leaves is not :pending(_) { @resolve(job.tube, leaves) }
+  source = @take_reading()
+  proof agreement.leaves_is_true(@instrument.history, @rack, source)
+  leaves = @rack[source].leaves()
+  if leaves is not :pending(_) { @resolve(source, leaves) }
   @eject_finished()
+}
+
+spec fn Controller.is_reading_due(self) -> Bool {
+  @schedule.bookings.first() is some(booking)
+    and @next_dose != booking
+    and booking.read_at + @setup.read_seconds == @now
+}
+
+// Returns the id of the tube that was read.
+fn Controller.take_reading(edit self) -> Text {
+  proved require @is_reading_due()
+  claim @rack.has(result)
+  claim every id: Text {
+    if @waits_for(id) { (old self).waits_for(id) }
+  }
+
+  claim every id: Text {
+    if id != result {
+      is_undecided(@instrument.history, id) == is_undecided((old @instrument).history, id)
+    }
+  }
+
+  spec history = @instrument.history
+  spec rack = @rack
+  Booking { job, .. } = @schedule.finish_reading()
+  began_at = @now - @setup.read_seconds
+  reading = @instrument.measure(job, began_at)
+  if @rack[job.tube].record(job.test, reading, @setup.tests[job.test]) { @repeats.push_back(job) }
+  spec own = job
+  proof {
+    agreement.reading_keeps_marks(history, own, reading, began_at, @pipette)
+    prove test_agrees(@instrument.history, own, progress_of(@rack, own)) by {
+      prove test_agrees(history, own, progress_of(rack, own))
+    }
+
+    prove every other: Job {
+      if other != own {
+        test_agrees(@instrument.history, other, progress_of(@rack, other))
+      }
+    } by {
+      agreement.reading_leaves_others(
+        history,
+        own,
+        reading,
+        began_at,
+        other,
+        progress_of(rack, other),
+      )
+    }
+
+    prove every each: Job {
+      if source_of(progress_of(@rack, each)) is some(id) {
+        source_of(progress_of(rack, each)) == id
+      }
+    }
+  }
+
+  @report(:read(Read { tube: job.tube, test: job.test, is_above_range: reading is :above_range }))
+  job.tube
 }
 
 // Passes on what a tube turned out to leave, to the draws that came after it.
 fn Controller.resolve(edit self, source: Str, leaves: Carryover) {
+  proved require leaves is not :pending(_)
+  proved require @rack.has(source)
+    and describes(@instrument.history, leaves, @instrument.history.rack.get(source))
+  claim identical(@instrument, old @instrument)
+  claim every id: Text {
+    if @waits_for(id) { id != source and (old self).waits_for(id) }
+  }
+
   @pipette.resolve(source, leaves)
-  for job in @jobs_that_depend_on(source) {
+  spec before = self
+  jobs = @jobs_that_depend_on(source)
+  for done, job in jobs {
+    invariant identical(@instrument, before.instrument) and identical(@pipette, before.pipette)
+    invariant every each: Job {
+      if source_of(progress_of(@rack, each)) is some(id) {
+        source_of(progress_of(before.rack, each)) == id and (id != source or jobs[done..].has(each))
+      }
+    }
+
     @report_any_doubt(job, leaves)
     if @rack[job.tube].resolve(job.test, leaves) { @repeats.push_back(job) }
   }
 }
 
 fn Controller.jobs_that_depend_on(self, source: Str) -> List<Job> {
+  claim every job in result { source_of(progress_of(@rack, job)) == source }
+  claim every job: Job {
+    if source_of(progress_of(@rack, job)) == source { result.has(job) }
+  }
+
   var jobs = List<Job>()
   for id, tube in @rack {
+    invariant every job in jobs { source_of(progress_of(@rack, job)) == source }
+    invariant every job: Job {
+      if source_of(progress_of(@rack, job)) == source { jobs.has(job) or _rest.has(job.tube) }
+    }
+
+    spec earlier = jobs
     for test, progress in tube.tests {
+      invariant every job in jobs { source_of(progress_of(@rack, job)) == source }
+      invariant every job in earlier { jobs.has(job) }
+      invariant every each: Text {
+        if source_of(tube.tests.get(each)) == source {
+          jobs.has(Job { tube: id, test: each }) or _rest.has(each)
+        }
+      }
+
       if progress.depends_on(source) { jobs.push(Job { tube: id, test }) }
     }
   }
@@ -243,9 +373,13 @@ fn Controller.report_any_doubt(edit self, job: Job, carryover: Carryover) {
 }
 
 fn Controller.eject_finished(edit self) {
+  proved require @is_up_to_date()
+  claim @is_up_to_date()
+
   finished = copy @rack.filter((_, tube) => tube.is_finished())
   for _, tube in finished {
     invariant every id, each in _rest { @rack.get(id) is some(aboard) and identical(aboard, each) }
+    invariant @is_up_to_date()
 
     @eject(tube)
   }
@@ -254,6 +388,8 @@ fn Controller.eject_finished(edit self) {
 fn Controller.eject(edit self, tube: Tube) {
   proved require tube.is_finished()
   proved require @rack.get(tube.id) is some(aboard) and identical(aboard, tube)
+  proved require @is_up_to_date()
+  claim @is_up_to_date()
   claim every id: Text {
     if id == tube.id { not @rack.has(id) } else { identical(@rack.get(id), (old @rack).get(id)) }
   }
@@ -264,6 +400,7 @@ fn Controller.eject(edit self, tube: Tube) {
     results[test] = TestResult.of(outcome)
   }
 
+  proof agreement.leaves_is_true(@instrument.history, @rack, tube.id)
   @instrument.eject(tube)
   @rack.swap_remove(tube.id)
   @pipette.forget(tube.id)

@@ -3,20 +3,27 @@
 import ./arrival { Arrival }
 import ./schedule { Job }
 import ./setup { Setup }
-import ./tube { Reading }
+import ./tube { Outcome, Reading }
 
 // Ids come round again, so a tube is known by its place in the order of loading.
 pub spec data Number { place: Int }
 
-// A dose, and its reading once that has been taken.
-pub spec data Attempt { ul: Int, dosed_at: Int, reading: Reading? = none }
+// A dose, and its reading once that has been taken. `after` is the other tube that the pipette came
+// from unwashed.
+pub spec data Attempt { ul: Int, dosed_at: Int, after: Number?, reading: Reading? = none }
 
 // A tube that's on the rack, or once was.
 pub spec data Sample {
   arrival: Arrival,
   drawn_ul: Int = 0,
   attempts: SpecMap<Text, Attempt> = SpecMap(),  // The latest for each test.
+  unread: SpecSet<Text>,                         // The tests that have yet to get a first reading.
+  is_strong: Bool = false,                       // One of its readings was above the range.
+  was_strong_at_first: Bool = false,             // One of its first readings was.
 }
+
+// Whether each test that it's to have has had a first reading, and all those were in range.
+pub spec fn Sample.is_weak(self) -> Bool { @unread.is_empty() and not @was_strong_at_first }
 
 // Whether drawing this much in all would leave the dead volume untouched.
 pub spec fn Sample.can_supply(self, ul: Int, setup: Setup) -> Bool {
@@ -31,13 +38,19 @@ pub spec data History {
   reader_busy_until: Int = 0,
   pipette_busy_until: Int = 0,
   tests_since_wash: SpecSet<Text> = SpecSet(),
+
+  // Since its last wash, the pipette has been in `last_tube`, and before that in `tube_before`.
+  last_tube: Number? = none,
+  tube_before: Number? = none,
 }
 
 // Each number belongs to one tube.
 pub spec fn History.is_numbered(self) -> Bool {
-  (every number, _ in @samples { number.place < @loads }) and every id, number in @rack {
-    @samples.get(number) is some(sample) and sample.arrival.id == id
-  }
+  (every number, _ in @samples { number.place < @loads })
+    and (if @last_tube is some(number) { @samples.has(number) })
+    and every id, number in @rack {
+      @samples.get(number) is some(sample) and sample.arrival.id == id
+    }
 }
 
 // The tube that's on the rack with this id.
@@ -59,11 +72,47 @@ pub spec fn History.is_clean_for(self, test: Text) -> Bool {
   }
 }
 
-pub spec fn History.after_load(self, arrival: Arrival) -> History {
+// Whether a draw that came after this tube, or after none, is beyond doubt.
+pub spec fn History.is_harmless(self, source: Number?) -> Bool {
+  if source is some(number) { @samples.get(number) is some(sample) and sample.is_weak() }
+}
+
+pub spec fn History.is_strong(self, source: Number?) -> Bool {
+  source is some(number) and @samples.get(number) is some(sample) and sample.is_strong
+}
+
+// Whether the outcome is what the test's last cuvette read, at the dilution that it was dosed at.
+pub spec fn History.shows(self, job: Job, outcome: Outcome) -> Bool {
+  attempt = @attempt(job) else return false
+  assay = @setup.tests.get(job.test) else return false
+  match outcome {
+    :measured(value, dilution) => {
+      attempt.reading == :in_range(value) and attempt.ul * dilution == assay.sample_ul
+    }
+    :failed(reason) => {
+      attempt.reading == :above_range
+        and reason is :above_range | :above_range_and_not_enough_sample
+    }
+  }
+}
+
+// Whether a test may end with this outcome. No later reading can make that false.
+pub spec fn History.bears_out(self, job: Job, outcome: Outcome) -> Bool {
+  attempt = @attempt(job) else return outcome
+    == :failed(if @setup.tests.has(job.test) { :not_enough_sample } else { :unknown_test })
+
+  if outcome == :failed(:doubted_and_not_enough_sample) {
+    attempt.reading is not none and @is_strong(attempt.after)
+  } else {
+    @shows(job, outcome) and @is_harmless(attempt.after)
+  }
+}
+
+pub spec fn History.after_load(self, arrival: Arrival, planned: SpecSet<Text>) -> History {
   number = Number { place: @loads }
   History {
     ..self,
-    samples: @samples.with_entry(number, Sample { arrival }),
+    samples: @samples.with_entry(number, Sample { arrival, unread: planned }),
     loads: @loads + 1,
     rack: @rack.with_entry(arrival.id, number),
   }
@@ -74,21 +123,26 @@ pub spec fn History.after_wash(self, began_at: Int) -> History {
     ..self,
     pipette_busy_until: began_at + @setup.wash_seconds,
     tests_since_wash: SpecSet(),
+    last_tube: none,
+    tube_before: none,
   }
 }
 
 pub spec fn History.after_dose(self, job: Job, ul: Int, began_at: Int) -> History {
   number = @rack.get(job.tube) else return self
   sample = @samples.get(number) else return self
+  after = if @last_tube == number { @tube_before } else { @last_tube }
   History {
     ..self,
     samples: @samples.with_entry(number, Sample {
       ..sample,
       drawn_ul: sample.drawn_ul + ul,
-      attempts: sample.attempts.with_entry(job.test, Attempt { ul, dosed_at: began_at }),
+      attempts: sample.attempts.with_entry(job.test, Attempt { ul, dosed_at: began_at, after }),
     }),
     pipette_busy_until: began_at + @setup.dose_seconds,
     tests_since_wash: @tests_since_wash.with_key(job.test),
+    last_tube: number,
+    tube_before: after,
   }
 }
 
@@ -101,6 +155,10 @@ pub spec fn History.after_reading(self, job: Job, reading: Reading, began_at: In
     samples: @samples.with_entry(number, Sample {
       ..sample,
       attempts: sample.attempts.with_entry(job.test, Attempt { ..attempt, reading }),
+      unread: sample.unread.without(job.test),
+      is_strong: sample.is_strong or reading is :above_range,
+      was_strong_at_first: sample.was_strong_at_first
+        or (reading is :above_range and sample.unread.has(job.test)),
     }),
     reader_busy_until: began_at + @setup.read_seconds,
   }

@@ -17,12 +17,13 @@ pub fn Instrument.new(setup: Setup) -> Instrument {
   Instrument { history: proof_only(History { setup }) }
 }
 
-pub fn Instrument.load(edit self, arrival: Arrival) {
+// `planned` has the tests that the tube has enough sample for.
+pub fn Instrument.load(edit self, arrival: Arrival, planned: ProofOnly<SpecSet<Text>>) {
   proved require not @history.rack.has(arrival.id)
-  claim identical(@history, (old @history).after_load(arrival))
+  claim identical(@history, (old @history).after_load(arrival, planned))
 
   Analyzer.load(arrival)
-  @history = proof_only(@history.after_load(arrival))
+  @history = proof_only(@history.after_load(arrival, planned))
 }
 
 pub fn Instrument.wash(edit self, began_at: Time) {
@@ -42,6 +43,10 @@ pub fn Instrument.dose(edit self, job: Job, ul: Microliters, began_at: Time) {
   // The tube is on the rack, and all its draws together leave the dead volume in it.
   proved require @history.sample(job.tube) is some(sample)
     and sample.can_supply(sample.drawn_ul + ul, @history.setup)
+
+  // It's a planned test or a repeat, so a tube that has been found weak gets no new first reading.
+  proved require @history.sample(job.tube) is some(sample)
+    and (sample.unread.has(job.test) or sample.attempts.has(job.test))
 
   // No cuvette is left unread.
   proved require not @history.is_reacting(job)
@@ -71,6 +76,15 @@ pub fn Instrument.eject(edit self, tube: Tube) {
   // The tube is on the rack, each of its doses has been read, and its account of them is right.
   proved require @history.sample(tube.id) is some(sample) and sample.drawn_ul == tube.drawn_ul
   proved require every test: Text { not @history.is_reacting(Job { tube: tube.id, test }) }
+
+  // Each test that was ordered has an outcome that its own reading and the tube before it bear out.
+  proved require @history.sample(tube.id) is some(sample)
+    and sample.unread.is_empty()
+    and every test: Text { tube.tests.has(test) == sample.arrival.tests.has(test) }
+  proved require every test, progress in tube.tests {
+    progress is :finished(outcome) and @history.bears_out(Job { tube: tube.id, test }, outcome)
+  }
+
   claim identical(@history, (old @history).after_eject(tube.id))
 
   Analyzer.eject(tube)

@@ -7,9 +7,9 @@ import ./tube { Carryover, Draw }
 pub type Pipette {
   pub readonly tests: Set<Text> = Set(),  // Every test that it has dosed.
   has_dosed_repeat: Bool = false,
-  last_tube: Text? = none,
-  brought: Carryover = :harmless,  // What it brought to the last tube.
-  carries: Carryover = :harmless,  // What it would take from there to another.
+  pub readonly last_tube: Text? = none,
+  pub readonly brought: Carryover = :harmless,  // What it brought to the last tube.
+  pub readonly carries: Carryover = :harmless,  // What it would take from there to another.
 }
 
 pub fn Pipette.new() -> Pipette { Pipette {} }

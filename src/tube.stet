@@ -32,7 +32,7 @@ fn Progress.reserved_ul(self) -> Microliters {
   if self is :queued(draw) { draw.ul } else { 0 }
 }
 
-fn Progress.awaits_first_reading(self) -> Bool {
+pub fn Progress.awaits_first_reading(self) -> Bool {
   match self {
     :queued(draw) | :reacting(draw, _) => not draw.is_repeat
     :held(_, _, _) | :finished(_) => false

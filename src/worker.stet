@@ -21,6 +21,7 @@ pub data OutputLost { error: io.Error }
 data Stopped { line: Line? = none }
 
 type Worker { controller: Controller, pace: Pace, rejected_lines: Int = 0 }
+  claim @controller.is_up_to_date()
 
 // Returns when the input has ended or the task is canceled, and the rack has then emptied.
 pub fn run(setup: Setup, pace: Pace) -> Summary {

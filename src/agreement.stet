@@ -1,0 +1,144 @@
+// How the controller's bookkeeping agrees with the history of what the analyzer has done. These are
+// the reasons that the rules in instrument.stet hold, and are only for proofs.
+import ./history { History, Number }
+import ./pipette { Pipette }
+import ./schedule { Job }
+import ./setup { Setup }
+import ./tube { Carryover, Draw, Progress, Reading, Tube }
+
+pub spec fn progress_of(rack: Map<Text, Tube>, job: Job) -> Progress? {
+  (try rack.get(job.tube)).tests.get(job.test)
+}
+
+// The tube that a test is waiting to hear of.
+pub spec fn source_of(progress: Progress?) -> Text? {
+  if progress is some(:reacting(_, :pending(source)) | :held(_, _, source)) { source } else { none }
+}
+
+// Whether a tube on the rack may yet turn out weak or strong.
+pub spec fn is_undecided(history: History, id: Text) -> Bool {
+  history.sample(id) is some(sample) and not sample.is_strong and not sample.unread.is_empty()
+}
+
+// Whether a mark is true of the tube that the pipette really came from.
+pub spec fn describes(history: History, mark: Carryover, source: Number?) -> Bool {
+  match mark {
+    :harmless => history.is_harmless(source)
+    :pending(id) => source is some(number) and history.rack.get(id) == number
+    :strong(_) => history.is_strong(source)
+  }
+}
+
+pub spec fn marks_agree(history: History, pipette: Pipette) -> Bool {
+  describes(history, pipette.carries, history.last_tube)
+    and describes(history, pipette.brought, history.tube_before)
+    and (if pipette.last_tube is some(id) { history.rack.has(id) })
+    and every id, number in history.rack {
+      (pipette.last_tube == id) == (history.last_tube == number)
+    }
+}
+
+pub spec fn tube_agrees(history: History, tube: Tube) -> Bool {
+  history.sample(tube.id) is some(sample)
+    and tube.drawn_ul == sample.drawn_ul
+    and sample.can_supply(tube.usable_ul, history.setup)
+    and tube.is_strong == sample.is_strong
+    and (sample.is_strong or not sample.was_strong_at_first)
+}
+
+spec fn fits(setup: Setup, test: Text, draw: Draw) -> Bool {
+  setup.tests.get(test) is some(assay) and draw.ul * draw.dilution == assay.sample_ul
+}
+
+// How a test stands when its tube is loaded.
+pub spec fn is_fresh(setup: Setup, test: Text, progress: Progress) -> Bool {
+  match progress {
+    :queued(draw) => fits(setup, test, draw) and not draw.is_repeat
+    :finished(:failed(:not_enough_sample)) => setup.tests.has(test)
+    :finished(:failed(:unknown_test)) => not setup.tests.has(test)
+    else => false
+  }
+}
+
+pub spec fn test_agrees(history: History, job: Job, tracked: Progress?) -> Bool {
+  sample = history.sample(job.tube) else return tracked is none
+  is_unread = sample.unread.has(job.test)
+  progress = tracked
+    else return not (sample.arrival.tests.has(job.test)
+      or is_unread
+      or sample.attempts.has(job.test))
+
+  sample.arrival.tests.has(job.test) and match progress {
+    :queued(draw) => {
+      fits(history.setup, job.test, draw)
+        and is_unread != draw.is_repeat
+        and sample.attempts.has(job.test) == draw.is_repeat
+        and not history.is_reacting(job)
+    }
+    :reacting(draw, mark) => {
+      fits(history.setup, job.test, draw)
+        and is_unread != draw.is_repeat
+        and history.attempt(job) is some(attempt)
+        and attempt.reading is none
+        and attempt.ul == draw.ul
+        and describes(history, mark, attempt.after)
+    }
+    :held(draw, outcome, source) => {
+      fits(history.setup, job.test, draw)
+        and not is_unread
+        and history.shows(job, outcome)
+        and history.attempt(job) is some(attempt)
+        and describes(history, :pending(source), attempt.after)
+    }
+    :finished(outcome) => not is_unread and history.bears_out(job, outcome)
+  }
+}
+
+// The history has the same tests awaiting a first reading as the tube has, so what the tube says
+// that it leaves in the pipette is true.
+pub proof fn leaves_is_true(history: History, rack: Map<Text, Tube>, id: Text) {
+  require rack.get(id) is some(tube) and tube.id == id and tube_agrees(history, tube)
+  require every job: Job { test_agrees(history, job, progress_of(rack, job)) }
+  claim describes(history, rack[id].leaves(), history.rack.get(id))
+  claim (rack[id].leaves() is :pending(_)) == is_undecided(history, id)
+  claim if rack[id].is_finished() {
+    history.sample(id) is some(sample) and sample.unread.is_empty()
+  }
+
+  if history.sample(id) is some(sample) {
+    prove every test, progress in rack[id].tests {
+      progress.awaits_first_reading() == sample.unread.has(test)
+    } by {
+      prove test_agrees(history, Job { tube: id, test }, progress)
+    }
+
+    if sample.unread.keys().first() is some(test) {
+      prove test_agrees(history, Job { tube: id, test }, rack[id].tests.get(test))
+      prove rack[id].tests.get(test) is some(progress) and progress.awaits_first_reading()
+    }
+  }
+}
+
+// A reading changes nothing for any other test, since a tube that was weak or strong stays so.
+pub proof fn reading_leaves_others(
+  history: History,
+  job: Job,
+  reading: Reading,
+  at: Int,
+  other: Job,
+  progress: Progress?,
+) {
+  require history.is_numbered() and other != job and test_agrees(history, other, progress)
+  claim test_agrees(history.after_reading(job, reading, at), other, progress)
+}
+
+pub proof fn reading_keeps_marks(
+  history: History,
+  job: Job,
+  reading: Reading,
+  at: Int,
+  pipette: Pipette,
+) {
+  require history.is_numbered() and marks_agree(history, pipette)
+  claim marks_agree(history.after_reading(job, reading, at), pipette)
+}
