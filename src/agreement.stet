@@ -119,26 +119,46 @@ pub proof fn leaves_is_true(history: History, rack: Map<Text, Tube>, id: Text) {
   }
 }
 
-// A reading changes nothing for any other test, since a tube that was weak or strong stays so.
+// A reading leaves every other mark true, since a tube that was weak or strong stays so.
 pub proof fn reading_leaves_others(
   history: History,
-  job: Job,
-  reading: Reading,
-  at: Int,
-  other: Job,
-  progress: Progress?,
-) {
-  require history.is_numbered() and other != job and test_agrees(history, other, progress)
-  claim test_agrees(history.after_reading(job, reading, at), other, progress)
-}
-
-pub proof fn reading_keeps_marks(
-  history: History,
-  job: Job,
-  reading: Reading,
-  at: Int,
+  rack: Map<Text, Tube>,
   pipette: Pipette,
+  job: Job,
+  reading: Reading,
+  at: Int,
 ) {
   require history.is_numbered() and marks_agree(history, pipette)
-  claim marks_agree(history.after_reading(job, reading, at), pipette)
+  require every other: Job { test_agrees(history, other, progress_of(rack, other)) }
+
+  spec next = history.after_reading(job, reading, at)
+  claim marks_agree(next, pipette)
+  claim every other: Job {
+    other == job or test_agrees(next, other, progress_of(rack, other))
+  }
+}
+
+// A test that's held is waiting for a first reading, which is itself still queued or reacting.
+pub proof fn unfinished_tube_has_work(history: History, rack: Map<Text, Tube>, id: Text) {
+  require rack.get(id) is some(tube) and not tube.is_finished()
+  require every job: Job { test_agrees(history, job, progress_of(rack, job)) }
+  require every job: Job {
+    if source_of(progress_of(rack, job)) is some(source) { is_undecided(history, source) }
+  }
+
+  claim any job: Job {
+    progress_of(rack, job) is some(:queued(_)) or history.is_reacting(job)
+  }
+
+  if rack[id].tests.keys().first_where(test => rack[id].tests.get(test) is not some(:finished(_)))
+      is some(test) {
+    job = Job { tube: id, test }
+    prove test_agrees(history, job, progress_of(rack, job))
+    if source_of(progress_of(rack, job)) is some(source)
+        and history.sample(source) is some(sample)
+        and sample.unread.keys().first() is some(unread) {
+      awaited = Job { tube: source, test: unread }
+      prove test_agrees(history, awaited, progress_of(rack, awaited))
+    }
+  }
 }

@@ -74,13 +74,32 @@ pub type Controller {
     @instrument.history.reader_busy_until <= booking.read_at
   }
 
-  claim every pub method {
-    if (old self).is_up_to_date() { @is_up_to_date() }
+  // No test is forgotten: one that's queued is in line just once, and one that's reacting is
+  // booked.
+  claim every job: Job {
+    @repeats.items().count_of(job)
+        + @waiting.items().count_of(job)
+        + (if @next_dose is some(booking) and booking.job == job { 1 } else { 0 })
+      == if progress_of(@rack, job) is some(:queued(_)) { 1 } else { 0 }
+  }
+  claim every job: Job {
+    if @instrument.history.is_reacting(job) {
+      any booking in @schedule.bookings { booking.job == job }
+    }
   }
 
-// A tube is only waited for until it has proved weak or strong. This holds between steps, but not
-// while a reading is being passed on.
-pub spec fn Controller.is_up_to_date(self) -> Bool {
+  claim every pub method {
+    if (old self).is_at_rest() { @is_at_rest() }
+  }
+
+// How things stand between steps: all that has been read has been passed on, and each tube that's
+// finished has left.
+pub spec fn Controller.is_at_rest(self) -> Bool {
+  @is_up_to_date() and every _, tube in @rack { not tube.is_finished() }
+}
+
+// A tube is only waited for until it has proved weak or strong.
+spec fn Controller.is_up_to_date(self) -> Bool {
   every id: Text {
     if @waits_for(id) { is_undecided(@instrument.history, id) }
   }
@@ -95,7 +114,7 @@ spec fn Controller.waits_for(self, source: Text) -> Bool {
 type Step = read | dose | book
 
 pub fn Controller.new(take setup: Setup) -> Controller {
-  claim result.is_up_to_date()
+  claim result.is_at_rest()
 
   Controller { instrument: Instrument.new(setup), schedule: Schedule.new(setup), setup }
 }
@@ -116,7 +135,7 @@ pub fn Controller.idle_until(edit self, time: Time) {
 
 pub fn Controller.load(edit self, arrival: Arrival) {
   require @has_room() and not @rack.has(arrival.id)
-  proved require @is_up_to_date()
+  proved require @is_at_rest()
 
   usable_ul = @setup.usable_ul(arrival.volume_ul)
   var tube = Tube.new(arrival.id, usable_ul)
@@ -133,6 +152,11 @@ pub fn Controller.load(edit self, arrival: Arrival) {
     }
 
     invariant every each, progress in tube.tests { is_fresh(@setup, each, progress) }
+    invariant every job: Job {
+      @waiting.items().count_of(job)
+        == (old @waiting).items().count_of(job)
+          + if job.tube == arrival.id and planned.has(job.test) { 1 } else { 0 }
+    }
 
     if tube.order(test, @setup) {
       @waiting.push_back(Job { tube: arrival.id, test })
@@ -165,11 +189,20 @@ fn Controller.next_step(self) -> (Time, Step)? {
 }
 
 // Returns none if there's nothing to do until another tube arrives.
-pub fn Controller.next_step_at(self) -> Time? { (try @next_step()).0 }
+pub fn Controller.next_step_at(self) -> Time? {
+  // No tube is ever stranded on the rack.
+  claim if result is none and @is_at_rest() { @rack.is_empty() } by {
+    if @rack.keys().first() is some(id) {
+      agreement.unfinished_tube_has_work(@instrument.history, @rack, id)
+    }
+  }
+
+  (try @next_step()).0
+}
 
 // Moves the clock on to the next step, and takes it.
 pub fn Controller.step(edit self) {
-  proved require @is_up_to_date()
+  proved require @is_at_rest()
 
   // The instrument doses and reads only at the booked times.
   claim before Analyzer.dose(job, _, time) {
@@ -200,8 +233,9 @@ pub fn Controller.step(edit self) {
 fn Controller.book(edit self) {
   proved require @next_dose is none
 
-  job = @repeats.pop_front() else @waiting.pop_front() else panic("a job is waiting")
+  job = @repeats.first() else @waiting.first() else panic("a job is waiting")
   if @pipette.needs_wash(job, @rack[job.tube].next_draw(job.test), @setup) { @wash() }
+  if @repeats.is_empty() { @waiting.pop_front() } else { @repeats.pop_front() }
   booking = @schedule.book(job, @setup.tests[job.test].reaction_seconds, @now)
   @next_dose = booking
   @report(:booked(Booked {
@@ -223,18 +257,37 @@ fn Controller.wash(edit self) {
 
 fn Controller.dose(edit self) {
   proved require @next_dose is some(booking) and booking.dose_at == @now
-  proved require @is_up_to_date()
-  claim @is_up_to_date()
+  proved require @is_at_rest()
+  claim @is_at_rest()
 
+  spec history = @instrument.history
+  spec rack = @rack
   Booking { job, .. } = @next_dose.take() else panic("a dose is booked")
-  proof if @rack.has(job.tube) {
-    agreement.leaves_is_true(@instrument.history, @rack, job.tube)
-  }
-
+  proof agreement.leaves_is_true(history, rack, job.tube)
   edit tube = @rack[job.tube]
   carryover = @pipette.dip(job, tube.next_draw(job.test), tube.leaves())
   draw = tube.draw(job.test, carryover)
   @instrument.dose(job, draw.ul, @now)
+  proof {
+    prove every id: Text {
+      is_undecided(@instrument.history, id) == is_undecided(history, id)
+    }
+
+    prove every other: Job {
+      other == job or progress_of(@rack, other) == progress_of(rack, other)
+    }
+
+    prove if carryover is :pending(id) { (old self).waits_for(id) }
+    prove every id: Text {
+      if @waits_for(id) { (old self).waits_for(id) or @pipette.carries == :pending(id) }
+    }
+
+    prove @is_up_to_date()
+    prove @rack[job.tube].tests[job.test] is :reacting(_, _)
+    prove every id, each in @rack { id == job.tube or identical(each, rack[id]) }
+    prove @is_at_rest()
+  }
+
   @report(:dosed(Dosed { tube: job.tube, test: job.test, ul: draw.ul, dilution: draw.dilution }))
   @report_any_doubt(job, carryover)
 }
@@ -242,7 +295,7 @@ fn Controller.dose(edit self) {
 fn Controller.read(edit self) {
   proved require @is_reading_due()
   proved require @is_up_to_date()
-  claim @is_up_to_date()
+  claim @is_at_rest()
 
   source = @take_reading()
   proof agreement.leaves_is_true(@instrument.history, @rack, source)
@@ -278,32 +331,13 @@ fn Controller.take_reading(edit self) -> Text {
   reading = @instrument.measure(job, began_at)
   if @rack[job.tube].record(job.test, reading, @setup.tests[job.test]) { @repeats.push_back(job) }
   spec own = job
-  proof {
-    agreement.reading_keeps_marks(history, own, reading, began_at, @pipette)
-    prove test_agrees(@instrument.history, own, progress_of(@rack, own)) by {
-      prove test_agrees(history, own, progress_of(rack, own))
-    }
+  proof agreement.reading_leaves_others(history, rack, @pipette, own, reading, began_at)
+  prove every other: Job {
+    other == own or progress_of(@rack, other) == progress_of(rack, other)
+  }
 
-    prove every other: Job {
-      if other != own {
-        test_agrees(@instrument.history, other, progress_of(@rack, other))
-      }
-    } by {
-      agreement.reading_leaves_others(
-        history,
-        own,
-        reading,
-        began_at,
-        other,
-        progress_of(rack, other),
-      )
-    }
-
-    prove every each: Job {
-      if source_of(progress_of(@rack, each)) is some(id) {
-        source_of(progress_of(rack, each)) == id
-      }
-    }
+  prove test_agrees(@instrument.history, own, progress_of(@rack, own)) by {
+    prove test_agrees(history, own, progress_of(rack, own))
   }
 
   @report(:read(Read { tube: job.tube, test: job.test, is_above_range: reading is :above_range }))
@@ -374,12 +408,15 @@ fn Controller.report_any_doubt(edit self, job: Job, carryover: Carryover) {
 
 fn Controller.eject_finished(edit self) {
   proved require @is_up_to_date()
-  claim @is_up_to_date()
+  claim @is_at_rest()
 
   finished = copy @rack.filter((_, tube) => tube.is_finished())
   for _, tube in finished {
     invariant every id, each in _rest { @rack.get(id) is some(aboard) and identical(aboard, each) }
     invariant @is_up_to_date()
+    invariant every id, each in @rack {
+      if each.is_finished() { _rest.has(id) }
+    }
 
     @eject(tube)
   }

@@ -21,7 +21,7 @@ pub data OutputLost { error: io.Error }
 data Stopped { line: Line? = none }
 
 type Worker { controller: Controller, pace: Pace, rejected_lines: Int = 0 }
-  claim @controller.is_up_to_date()
+  claim @controller.is_at_rest()
 
 // Returns when the input has ended or the task is canceled, and the rack has then emptied.
 pub fn run(setup: Setup, pace: Pace) -> Summary {
@@ -43,6 +43,9 @@ pub fn run(setup: Setup, pace: Pace) -> Summary {
 }
 
 fn Worker.serve(edit self, lines: concurrent fn(take queue.Request<Line>) -> queue.Response<Line>) {
+  // Unless its output is lost, it doesn't stop until every tube that was loaded has left.
+  claim if succeeds { @controller.rack.is_empty() }
+
   {
     while @next_line(lines) is some(line) { @admit(line) }
     @finish_rack()
@@ -70,6 +73,8 @@ fn Worker.turn_away(edit self, line: Line) {
 }
 
 fn Worker.finish_rack(edit self) {
+  claim if succeeds { @controller.rack.is_empty() }
+
   while @controller.next_step_at() is not none { @step() }
 }
 
