@@ -42,6 +42,7 @@ pub spec fn tube_agrees(history: History, tube: Tube) -> Bool {
   history.sample(tube.id) is some(sample)
     and tube.drawn_ul == sample.drawn_ul
     and sample.can_supply(tube.usable_ul, history.setup)
+    and not sample.can_supply(tube.usable_ul + 1, history.setup)
     and tube.is_strong == sample.is_strong
     and (sample.is_strong or not sample.was_strong_at_first)
 }

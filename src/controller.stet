@@ -170,8 +170,12 @@ pub fn Controller.load(edit self, arrival: Arrival) {
   @eject_finished()
 }
 
-// A reading wins a tie, so that what it shows is known to the dose or the booking.
 fn Controller.next_step(self) -> (Time, Step)? {
+  // A reading wins a tie, so that what it shows is known to the dose or the booking.
+  claim if result is some((time, :dose | :book)) {
+    every booking in @schedule.bookings { time < booking.read_at + @setup.read_seconds }
+  }
+
   pipette_step: (Time, Step)? = if @next_dose is some(booking) {
     (booking.dose_at, :dose)
   } else if not @repeats.is_empty() or not @waiting.is_empty() {
@@ -232,6 +236,11 @@ pub fn Controller.step(edit self) {
 
 fn Controller.book(edit self) {
   proved require @next_dose is none
+
+  // It books the job at the front of the line, where repeats stand ahead of the rest.
+  claim @next_dose is some(booking)
+    and (old @repeats).items() + (old @waiting).items()
+      == [booking.job] + @repeats.items() + @waiting.items()
 
   job = @repeats.first() else @waiting.first() else panic("a job is waiting")
   if @pipette.needs_wash(job, @rack[job.tube].next_draw(job.test), @setup) { @wash() }
@@ -431,8 +440,29 @@ fn Controller.eject(edit self, tube: Tube) {
     if id == tube.id { not @rack.has(id) } else { identical(@rack.get(id), (old @rack).get(id)) }
   }
 
+  // What's reported is what the instrument's rules were proved of.
+  claim @events.last() is some(event)
+    and event.what.value is :ejected(ejected)
+    and ejected.tube == tube.id
+    and ejected.drawn_ul == tube.drawn_ul
+    and every test: Text {
+      if tube.tests.get(test) is some(:finished(outcome)) {
+        ejected.results.get(test) == TestResult.of(outcome)
+      } else {
+        not ejected.results.has(test)
+      }
+    }
+
   var results = Map<Text, TestResult>()
   for test, progress in tube.tests {
+    invariant every each: Text {
+      if tube.tests.get(each) is some(:finished(outcome)) and not _rest.has(each) {
+        results.get(each) == TestResult.of(outcome)
+      } else {
+        not results.has(each)
+      }
+    }
+
     :finished(outcome) = progress else panic("the tube is finished")
     results[test] = TestResult.of(outcome)
   }

@@ -36,6 +36,15 @@ pub TestResult is Json
 pub What is Json { tag = :member("event") }
 
 pub fn TestResult.of(outcome: Outcome) -> TestResult {
+  // A value is corrected for its dilution, and never comes with a reason.
+  claim match outcome {
+    :measured(reading, dilution) => result.value is some(value)
+      and value.units == reading.units * dilution
+      and result.dilution == dilution
+      and result.reason is none
+    :failed(reason) => result.value is none and result.reason == reason
+  }
+
   match outcome {
     :measured(reading, dilution) => TestResult { value: Amount(reading) * dilution, dilution }
     :failed(reason) => TestResult { reason }

@@ -79,6 +79,11 @@ fn Tube.spare_ul(self) -> Int {
 pub fn Tube.order(edit self, test: Str, setup: Setup) -> Bool {
   require not @tests.has(test)
 
+  // A test is run, undiluted, whenever it's offered and its sample fits.
+  claim result
+    == (setup.tests.get(test) is some(assay) and assay.sample_ul <= (old self).spare_ul())
+  claim if result { @tests[test] is :queued(draw) and draw.dilution == 1 }
+
   progress = first_attempt(setup.tests.get(test), @spare_ul())
   @tests[test] = progress
   progress is :queued(_)
@@ -128,6 +133,17 @@ pub fn Tube.record(edit self, test: Str, reading: Reading, assay: Assay) -> Bool
     @tests[test] == :finished(:measured(value, draw.dilution))
   }
 
+  // A reading above the range gets its diluted repeat if one fits, and a doubted one is only given
+  // up if its repeat doesn't.
+  spec spare_ul = (old self).spare_ul()
+  claim if before is :reacting(draw, _)
+      and reading is :above_range
+      and diluted_repeat(assay, draw.dilution, spare_ul) is :queued(repeat) {
+    @tests[test] == :queued(repeat)
+  }
+
+  claim if before is :reacting(draw, :strong(_)) and draw.ul <= spare_ul { result }
+
   some(:reacting(draw, carryover)) = @tests.get(test) else panic("only a reacting test is read")
   progress = match reading {
     :in_range(value) => judge(draw, :measured(value, draw.dilution), carryover, @spare_ul())
@@ -158,6 +174,11 @@ pub fn Tube.resolve(edit self, test: Str, take carryover: Carryover) -> Bool {
   }
 
   claim if before is :reacting(draw, _) { @tests[test] == :reacting(draw, old carryover) }
+
+  // A doubted test is repeated whenever its sample fits.
+  claim if before is :held(draw, _, _) and old carryover is :strong(_) {
+    result == (draw.ul <= (old self).spare_ul())
+  }
 
   progress: Progress = match @tests[test] {
     :reacting(draw, :pending(_)) => :reacting(draw, carryover)
