@@ -235,7 +235,9 @@ pub fn Controller.step(edit self) {
 }
 
 fn Controller.book(edit self) {
-  proved require @next_dose is none
+  proved require @next_dose is none and @is_at_rest()
+  claim @is_at_rest()
+  claim before Instrument.wash(_, time) { time == old @now }
 
   // It books the job at the front of the line, where repeats stand ahead of the rest.
   claim @next_dose is some(booking)
@@ -268,6 +270,12 @@ fn Controller.dose(edit self) {
   proved require @next_dose is some(booking) and booking.dose_at == @now
   proved require @is_at_rest()
   claim @is_at_rest()
+  claim before Analyzer.dose(job, ul, time) {
+    (old @next_dose)?.job == job
+      and time == old @now
+      and last Tube.draw returned draw
+      and draw.ul == ul
+  }
 
   spec history = @instrument.history
   spec rack = @rack
@@ -305,6 +313,11 @@ fn Controller.read(edit self) {
   proved require @is_reading_due()
   proved require @is_up_to_date()
   claim @is_at_rest()
+  claim before Analyzer.measure(job, time) {
+    (old @schedule).bookings.first() is some(booking)
+      and booking.job == job
+      and booking.read_at == time
+  }
 
   source = @take_reading()
   proof agreement.leaves_is_true(@instrument.history, @rack, source)

@@ -98,8 +98,10 @@ pub spec fn History.shows(self, job: Job, outcome: Outcome) -> Bool {
 
 // Whether a test may end with this outcome. No later reading can make that false.
 pub spec fn History.bears_out(self, job: Job, outcome: Outcome) -> Bool {
-  attempt = @attempt(job) else return outcome
-    == :failed(if @setup.tests.has(job.test) { :not_enough_sample } else { :unknown_test })
+  attempt = @attempt(job) else {
+    is_offered = @setup.tests.has(job.test)
+    return outcome == :failed(if is_offered { :not_enough_sample } else { :unknown_test })
+  }
 
   if outcome == :failed(:doubted_and_not_enough_sample) {
     attempt.reading is not none and @is_strong(attempt.after)

@@ -11,6 +11,16 @@ import ./tube { Reading, Tube }
 pub type Instrument { pub readonly history: ProofOnly<History> }
   claim @history.is_numbered()
 
+  // A method makes no call but the one that it notes.
+  claim every method {
+    Analyzer.load.calls.size
+        + Analyzer.wash.calls.size
+        + Analyzer.dose.calls.size
+        + Analyzer.measure.calls.size
+        + Analyzer.eject.calls.size
+      <= 1
+  }
+
 pub fn Instrument.new(setup: Setup) -> Instrument {
   claim identical(result.history, History { setup })
 
@@ -20,6 +30,8 @@ pub fn Instrument.new(setup: Setup) -> Instrument {
 // `planned` has the tests that the tube has enough sample for.
 pub fn Instrument.load(edit self, arrival: Arrival, planned: ProofOnly<SpecSet<Text>>) {
   proved require not @history.rack.has(arrival.id)
+
+  claim Analyzer.load(arrival) called
   claim identical(@history, (old @history).after_load(arrival, planned))
 
   Analyzer.load(arrival)
@@ -29,6 +41,8 @@ pub fn Instrument.load(edit self, arrival: Arrival, planned: ProofOnly<SpecSet<T
 pub fn Instrument.wash(edit self, began_at: Time) {
   // The pipette does one thing at a time.
   proved require began_at >= @history.pipette_busy_until
+
+  claim Analyzer.wash called
   claim identical(@history, (old @history).after_wash(began_at))
 
   Analyzer.wash()
@@ -50,6 +64,8 @@ pub fn Instrument.dose(edit self, job: Job, ul: Microliters, began_at: Time) {
 
   // No cuvette is left unread.
   proved require not @history.is_reacting(job)
+
+  claim Analyzer.dose(job, ul, began_at) called
   claim identical(@history, (old @history).after_dose(job, ul, began_at))
 
   Analyzer.dose(job, ul, began_at)
@@ -63,6 +79,11 @@ pub fn Instrument.measure(edit self, job: Job, began_at: Time) -> Reading {
   proved require @history.attempt(job) is some(attempt)
     and @history.setup.tests.get(job.test) is some(assay)
     and began_at == attempt.dosed_at + @history.setup.dose_seconds + assay.reaction_seconds
+
+  claim any Analyzer.measure(read, at) returned reading {
+    read == job and at == began_at and reading == result
+  }
+
   claim identical(@history, (old @history).after_reading(job, result, began_at))
 
   reading = Analyzer.measure(job, began_at)
@@ -85,6 +106,7 @@ pub fn Instrument.eject(edit self, tube: Tube) {
     progress is :finished(outcome) and @history.bears_out(Job { tube: tube.id, test }, outcome)
   }
 
+  claim Analyzer.eject(tube) called
   claim identical(@history, (old @history).after_eject(tube.id))
 
   Analyzer.eject(tube)
