@@ -115,7 +115,6 @@ pub proof fn leaves_is_true(history: History, rack: Map<Text, Tube>, id: Text) {
 
     if sample.unread.keys().first() is some(test) {
       prove test_agrees(history, Job { tube: id, test }, rack[id].tests.get(test))
-      prove rack[id].tests.get(test) is some(progress) and progress.awaits_first_reading()
     }
   }
 }
@@ -154,7 +153,6 @@ pub proof fn unfinished_tube_has_work(history: History, rack: Map<Text, Tube>, i
   if rack[id].tests.keys().first_where(test => rack[id].tests.get(test) is not some(:finished(_)))
       is some(test) {
     job = Job { tube: id, test }
-    prove test_agrees(history, job, progress_of(rack, job))
     if source_of(progress_of(rack, job)) is some(source)
         and history.sample(source) is some(sample)
         and sample.unread.keys().first() is some(unread) {
