@@ -41,11 +41,29 @@ Each line is an event, with its second on the analyzer's clock: `loaded`, `wash`
 | `doubted_and_not_enough_sample` | It followed a strong sample, and too little was left for a repeat |
 
 ## What's proved
-- No two bookings share the reader, and a booked reading begins exactly its test's reaction time after its dose ends. A dose is only made with such a booking, and doses and readings happen at their booked seconds on the analyzer's clock.
-- The draws that are charged to a tube never exceed its usable microliters, and each dose is the amount that was charged. The usable amount is the whole microliters above the dead volume.
-- The dilution that's picked for a repeat is the mildest further one that fits in the spare volume, and one is picked whenever one fits.
-- A tube is ejected only when each of its tests has an outcome, and its outcomes never change.
-- A reading above the range never becomes a value. Nor does one that's marked as following a strong tube, and one that's marked as waiting for the tube before it isn't final. Setting and updating those marks is only tested.
+Every call to the analyzer goes through [src/instrument.stet](src/instrument.stet), which states the rules on a history of those calls. They're proved for any setup, any tubes and any readings.
+
+- A cuvette is read exactly its test's reaction time after its dose ends, and no two readings overlap. A dose is only made with its turn at the reader booked.
+- No dose or wash overlaps another, and there's a wash between any two incompatible tests.
+- The doses from a tube never add up to more than its usable microliters, which are the whole ones above the dead volume.
+- A tube is ejected only when all its doses have been read and each test that was ordered has an outcome. An outcome never changes.
+- A value is its test's last reading, which was in range, times the dilution that was dosed. If that dose came unwashed from another tube, then that tube has had a first reading for each test that it's to have, and all of them were in range. An `above_range` reason waits for the same, and a test is only given up as doubted if that tube did read above the range.
+- A test is run if it's offered and fits in what its tube can spare. So is a doubted test's repeat, and a reading above the range is repeated at the mildest further dilution that fits.
+- The controller has a next step for as long as a tube is on the rack, and the worker doesn't finish until the rack is empty, unless its output is lost.
+- A waiting repeat is booked ahead of any first attempt, and a reading wins a tie with a dose or a booking.
+
+### Where the proofs stop
+- Times are on the analyzer's clock, and not the real one.
+- They cover calls that return. They don't rule out a panic, or show that the steps come to an end.
+- The tube before is judged by its first readings. If a repeat of it were to read above the range after those were all in range, nothing would be called back. The simulator can't do that.
+- They end at the `ejected` event that the controller builds. Printing it, and the other events, aren't covered, and nor is the simulator.
 
 ## What's only tested
-That the pipette does one thing at a time and is washed when it should be, that every tube does leave, that the printed values are right, and all of the input, output, pacing and signals. src/audit.tests checks each rule in [NOTES.md](NOTES.md) against the events of hand-written and random runs. The rack's size is checked on every load.
+- That every tube does leave, and that each line of input is answered once and on time.
+- The order within the repeats and within the first attempts, the washes around a repeat and after a strong tube, and that no other wash or wait is needless.
+- The `booked`, `doubted` and other events, which of the two `above_range` reasons is given, and that the printed values match the samples.
+- Input, output, pacing and signals.
+
+src/audit.tests checks the rules in [NOTES.md](NOTES.md) against the events of hand-written and random runs. The random ones vary the whole setup and reuse ids. src/transcript.tests applies it to what the whole program prints, in instant and live runs, with bad lines and a signal at a random time. test/run.sh runs the built program with a real pipe and signal, and on 50,000 tubes.
+
+That the rack has room, and that the id isn't on it already, is checked at run time on every load.
