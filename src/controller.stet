@@ -88,6 +88,15 @@ pub type Controller {
     }
   }
 
+  // Repeats have their own line, and no first attempt stands in it.
+  claim every job: Job {
+    if @instrument.history.attempt(job) is none {
+      @repeats.items().count_of(job) == 0
+    } else {
+      @waiting.items().count_of(job) == 0
+    }
+  }
+
   claim every pub method {
     if (old self).is_at_rest() { @is_at_rest() }
   }
@@ -247,6 +256,15 @@ fn Controller.book(edit self) {
   job = @repeats.first() else @waiting.first() else panic("a job is waiting")
   if @pipette.needs_wash(job, @rack[job.tube].next_draw(job.test), @setup) { @wash() }
   if @repeats.is_empty() { @waiting.pop_front() } else { @repeats.pop_front() }
+
+  // Only this job has left the line.
+  prove every each: Job {
+    @repeats.items().count_of(each)
+        + @waiting.items().count_of(each)
+        + (if each == job { 1 } else { 0 })
+      == (old @repeats).items().count_of(each) + (old @waiting).items().count_of(each)
+  }
+
   booking = @schedule.book(job, @setup.tests[job.test].reaction_seconds, @now)
   @next_dose = booking
   @report(:booked(Booked {

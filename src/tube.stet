@@ -72,6 +72,12 @@ pub fn Tube.new(take id: Text, usable_ul: Microliters) -> Tube { Tube { id, usab
 
 // The volume that no test has a claim on.
 fn Tube.spare_ul(self) -> Int {
+  // Other claims are stated with this, so it's pinned down here without the code's helper.
+  claim result
+      + @drawn_ul
+      + @tests.values().sum(progress => if progress is :queued(draw) { draw.ul } else { 0 })
+    == @usable_ul
+
   @usable_ul - @drawn_ul - @tests.values().sum(progress => Int(progress.reserved_ul()))
 }
 
