@@ -60,3 +60,21 @@ awk -F '[:,"]+' '
   $3 == "ejected" { if (gone[$7]++) wrong++; ejected++ }
   END { exit wrong || ejected != 50000 || doses < 50000 }
 ' out || fail "the long run broke a rule"
+
+# A signal comes while nobody is reading the output. Standard error gets its one line, and no more.
+mkfifo outlet
+"$PROGRAM" setup.json --instant < tubes > outlet 2> err &
+feeder=$!
+trap 'kill -9 "$feeder" 2> /dev/null || true' EXIT
+exec 3< outlet
+read -r _ <&3
+sleep 1
+kill -TERM "$feeder"
+sleep 6
+cat <&3 > out
+code=0
+wait "$feeder" || code=$?
+trap - EXIT
+[ "$code" = 143 ] || fail "SIGTERM behind a slow reader gave exit code $code"
+[ "$(sed 's/[0-9]*$/N/' err)" = "feeder: stopped, and read no input after line N" ] ||
+  fail "standard error had: $(cat err)"
