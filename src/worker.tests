@@ -1,8 +1,12 @@
 // These tests run the worker with a slow reader of its output, which a scenario can't play.
+import json
+import random
 import system { FakeStdin }
 import ./analyzer { Analyzer }
+import ./generate { random_lines, random_setup }
 import ./helpers { bench }
 import ./simulator { Simulator }
+import ./transcript { check_output }
 
 // Each write takes a second.
 type SlowStdout {}
@@ -47,4 +51,17 @@ test "a stop that comes as an ejection is printed turns away the tube that waite
     `{"event":"stopping","at":15}`,
     `{"event":"rejected","at":15,"line":2,"tube":"B","reason":"the feeder was stopped"}`,
   ]
+}
+
+test "whichever write a stop comes in, no tube is loaded after it, and the rules hold" (seed: Int) {
+  var rng = random.new(seed)
+  setup = random_setup(edit rng)
+  lines = random_lines(edit rng, setup, longest_pause: 0)
+  (before, after) = run_and_stop(setup, lines.map(line => line.text()).join(""), rng.below(120))
+  later = after.lines().map(line => json.decode_strict<Event>(line))
+  expect later.all(event => event.what.value is not :loaded(_))
+
+  stopping = later.first_where(event => event.what.value is :stopping)
+  expect later.is_empty() or stopping is not none
+  _ = check_output(setup, lines, before + after, stopping?.at)
 }
