@@ -135,6 +135,7 @@ fn Worker.step(edit self) {
   @wait_until(@controller.next_step_at() else panic("there's a step to take"))
   @controller.step()
   print(@controller.take_events())
+  if tasks.is_canceled() { fail Stopped {} }  // The print may have waited long for its reader.
 }
 
 fn Worker.wait_until(self, time: Time) {
