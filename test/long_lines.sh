@@ -1,0 +1,36 @@
+#!/bin/sh
+# A line of a few megabytes mustn't hold up the tubes around it.
+set -eu
+
+cat > setup.json <<'END'
+{
+  "rack_positions": 3, "dead_volume_ul": 10,
+  "dose_seconds": 2, "wash_seconds": 5, "read_seconds": 3,
+  "tests": { "a": { "sample_ul": 100, "reaction_seconds": 60, "max_reading": 50, "dilutions": [5] } }
+}
+END
+
+fail() { echo "$1"; exit 1; }
+
+# Prints a piece 200,000 times, with its number in place of any %d.
+many() { awk -v piece="$1" 'BEGIN { for (n = 0; n < 200000; n++) printf piece, n }'; }
+
+# check NAME CODE TEXT: between two ordinary tubes, the line on standard input has to be answered
+# with TEXT. Each run takes well under a second, unless its time grows faster than the line.
+check() {
+  {
+    echo '{"id":"before","volume_ul":500,"tests":{"a":200}}'
+    cat
+    echo
+    echo '{"id":"after","volume_ul":500,"tests":{"a":2}}'
+  } > tubes
+  code=0
+  timeout -s KILL 20 "$PROGRAM" setup.json --instant < tubes > out 2> err || code=$?
+  [ "$code" = "$2" ] || fail "$1: exit code $code"
+  grep -qF "$3" out || fail "$1: never printed $3"
+  grep -q '"ejected".*"before".*"value":200.000' out || fail "$1: the tube before had no result"
+  grep -q '"ejected".*"after".*"value":2.000' out || fail "$1: the tube after had no result"
+}
+
+printf '{"id":"X","volume_ul":500,"tests":{%s"a":7}}' "$(many '"t%d":1,')" |
+  check "many tests" 0 '"t199999":{"reason":"unknown_test"},"a":{"value":7.000'
