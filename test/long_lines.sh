@@ -1,5 +1,5 @@
 #!/bin/sh
-# A line of a few megabytes mustn't hold up the tubes around it.
+# A line of a few megabytes mustn't hold up the tubes around it, whichever part of it is long.
 set -eu
 
 cat > setup.json <<'END'
@@ -32,5 +32,20 @@ check() {
   grep -q '"ejected".*"after".*"value":2.000' out || fail "$1: the tube after had no result"
 }
 
+long=$(many 'abcdefghij')
+printf '{"id":"%s","volume_ul":500,"tests":{"a":70}}' "$long" |
+  check "a long id" 0 '"a":{"value":70.000'
+printf '{"id":"X","volume_ul":500,"tests":{"%s":1}}' "$long" |
+  check "a long test name" 0 'hij":{"reason":"unknown_test"}'
+printf '{"id":"X","volume_ul":5%s,"tests":{"a":1}}' "$(many '0000000000')" |
+  check "a long number" 1 '"rejected","at":0,"line":2'
+printf '{"id":"X",%s"volume_ul":500,"tests":{"a":7}}' "$(many '          ')" |
+  check "much space" 0 '"a":{"value":7.000'
+printf '{"id":"X","volume_ul":500,"tests":{"a":%s' "$(many '[[[[[[[[[[')" |
+  check "deep nesting" 1 '"rejected","at":0,"line":2'
+printf '{%s"id":"X","volume_ul":500,"tests":{"a":7}}' "$(many '"f%d":1,')" |
+  check "many fields" 1 '"rejected","at":0,"line":2'
+printf '{"id":"X","volume_ul":500,"tests":{%s"t0":1}}' "$(many '"t%d":1,')" |
+  check "a test that's named again after many" 1 '"rejected","at":0,"line":2'
 printf '{"id":"X","volume_ul":500,"tests":{%s"a":7}}' "$(many '"t%d":1,')" |
   check "many tests" 0 '"t199999":{"reason":"unknown_test"},"a":{"value":7.000'
