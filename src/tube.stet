@@ -90,13 +90,17 @@ pub fn Tube.order(edit self, test: Str, setup: Setup) -> Bool {
     == (setup.tests.get(test) is some(assay) and assay.sample_ul <= (old self).spare_ul())
   claim if result { @tests[test] is :queued(draw) and draw.dilution == 1 }
 
-  progress = first_attempt(setup.tests.get(test), @spare_ul())
+  // Finding the spare volume visits every test, and a tube may name any number that aren't offered.
+  progress: Progress = match setup.tests.get(test) {
+    some(assay) => first_attempt(assay, @spare_ul())
+    none => :finished(:failed(:unknown_test))
+  }
+
   @tests[test] = progress
   progress is :queued(_)
 }
 
-fn first_attempt(offered: read Assay?, spare_ul: Int) -> Progress {
-  assay = offered else return :finished(:failed(:unknown_test))
+fn first_attempt(assay: Assay, spare_ul: Int) -> Progress {
   if assay.sample_ul > spare_ul { return :finished(:failed(:not_enough_sample)) }
   :queued(Draw { ul: assay.sample_ul, dilution: 1 })
 }
