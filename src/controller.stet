@@ -146,6 +146,9 @@ pub fn Controller.load(edit self, arrival: Arrival) {
   require @has_room() and not @rack.has(arrival.id)
   proved require @is_at_rest()
 
+  // Which tests fit is judged by this analyzer's own setup.
+  claim before Tube.order(_, _, setup) { identical(setup, old @setup) }
+
   usable_ul = @setup.usable_ul(arrival.volume_ul)
   var tube = Tube.new(arrival.id, usable_ul)
   spec var planned = SpecSet<Text>()
@@ -233,6 +236,9 @@ pub fn Controller.step(edit self) {
 
   // It draws just what has been charged to the tube.
   claim before Analyzer.dose(_, ul, _) { last Tube.draw returned draw and draw.ul == ul }
+
+  // A repeat is chosen from all the dilutions that the setup gives its test.
+  claim before Tube.record(_, test, _, assay) { identical(assay, (old @setup).tests[test]) }
 
   (time, step) = @next_step() else panic("a step is due")
   @now = time
