@@ -5,12 +5,17 @@
 - **Does a wash remove the doubt?** We assume so. Otherwise a repeat could be doubted in its turn, without end.
 - **Does a compatible test in between stand in for a wash?** We assume not, and that two tests are incompatible in either order.
 - **What makes a volume "usable"?** We take what's above the analyzer's dead volume, rounded down to a whole microliter.
+- **Should a tube also wait for the repeats of the tube before it?** We wait only for first readings. If a doubted tube read in range and its repeat then read above it, the tube after it would keep its results, and might have left. The simulator can't do that, but a noisy reader could. Waiting would close the gap, and hold such tubes for another reaction time.
+- **Should a sample that wasn't measured be trusted?** We doubt only after a reading above the range. So a tube that's strong in a test that it had too little sample for, or didn't order, taints the next one unseen: at 1% carryover, 900 turns a true 1 into a reported 10. Only a wash between all tubes would rule that out.
+- **Should a repeat keep enough back for a further one?** We take the mildest dilution that fits, for precision. If that's still above the range there may be nothing left, so a tube can get a reason where a slightly emptier one gets a value.
+- **May a doubted test be diluted when a full repeat doesn't fit?** We give a reason. Diluting would give a less precise value.
+- **Should a booked dose be called off when the tube before proves strong?** We keep every booking, so that draw is made and doubted, even if it's the tube's last. Washing and booking again would save the sample.
 
 ## Rules that must always hold
 1. A test starts only when the reader is free at the end of its reaction time, and it's read at exactly that moment.
 2. The pipette does one thing at a time, and is washed between any two incompatible tests.
 3. Draws from a tube never exceed its usable whole microliters.
-4. A reading that's above the range, or that a strong sample may have tainted, is never given as a result.
+4. A reading is never given as a result if it's above the range, or if its dose came unwashed from a tube that has a first reading above the range.
 5. A tube isn't ejected while any result could still call for a repeat.
 6. Every tube leaves once, with a result or a reason for each test that was ordered.
 
@@ -19,7 +24,7 @@
 - Tests are dosed in the order given, and repeats go ahead of them. The pipette waits if the next test's turn at the reader isn't free.
 - A tube's sample is set aside for its tests in their order, and one that doesn't fit is skipped. A repeat only uses what's left after that.
 - A reaction is timed from the end of its dose to the start of its reading. A reading of exactly `max_reading` is in range.
-- A repeat has a wash on each side. The pipette is also washed on leaving a tube that's already known to be strong, so the next isn't doubted.
+- A repeat has a wash on each side. The pipette is also washed on leaving a tube that's known to be strong when the next dose is booked, so that dose isn't doubted.
 - A tube that follows another with no wash stays until that one has had a first reading for each test, or has proved strong.
 - A doubted test is repeated undiluted. If it read above the range and can be diluted, it gets just the diluted repeat.
 - A tube is rejected if its id is still on the rack when its turn comes, or if it has no tests. Blank lines are skipped.

@@ -3,31 +3,36 @@ import random
 import ./audit { check_run }
 import ./generate { random_arrivals, random_setup }
 import ./helpers { bench }
-import ./setup { Concentration, Volume }
+import ./setup { Concentration, Microliters, Volume }
 import ./simulator { Simulator }
+import ./tube { Reading }
 
 // `tests` is what goes between the braces of the JSON object.
 fn arrival(id: Str, volume_ul: Int, tests: Str, at: Int = 0) -> Arrival {
   Arrival.parse("\{\"id\":\"{id}\",\"volume_ul\":{volume_ul},\"tests\":\{{tests}},\"at\":{at}}")
 }
 
-// Loads each tube as soon as it can, runs until nothing is left to do, and audits the run.
-fn run(arrivals: [Arrival], setup: Setup = bench()) -> List<Event> {
+// Loads each tube as soon as it can, and runs until nothing is left to do.
+fn feed(arrivals: [Arrival], setup: Setup) -> List<Event> {
   var controller = Controller.new(setup)
-  with Analyzer = Simulator.new(setup) {
-    for each in arrivals {
-      while controller.next_step_at() is some(due) and due < each.at { controller.step() }
-      controller.idle_until(each.at)
-      while not controller.has_room() or controller.rack.has(each.id) { controller.step() }
-      controller.load(each)
-    }
-
-    while controller.next_step_at() is not none { controller.step() }
+  for each in arrivals {
+    while controller.next_step_at() is some(due) and due < each.at { controller.step() }
+    controller.idle_until(each.at)
+    while not controller.has_room() or controller.rack.has(each.id) { controller.step() }
+    controller.load(each)
   }
 
-  events = controller.take_events()
-  check_run(setup, arrivals, events)
-  events
+  while controller.next_step_at() is not none { controller.step() }
+  controller.take_events()
+}
+
+// Feeds the tubes to the simulator, and audits the run.
+fn run(arrivals: [Arrival], setup: Setup = bench()) -> List<Event> {
+  with Analyzer = Simulator.new(setup) {
+    events = feed(arrivals, setup)
+    check_run(setup, arrivals, events)
+    events
+  }
 }
 
 // The instrument's actions, each with its time.
@@ -244,4 +249,71 @@ test "the rules hold for any dilutions and incompatible pairs, and when ids recu
   var rng = random.new(seed)
   setup = random_setup(edit rng)
   _ = run(random_arrivals(edit rng, setup, 30), setup)
+}
+
+// Unlike the simulator's, its readings needn't agree with each other. Those whose places are in
+// `above_range` are above the range, and the rest are 1.
+type Erratic { above_range: List<Int>, readings: Int = 0 }
+
+Erratic is Analyzer {
+  fn load(self, _arrival: Arrival) {}
+  fn wash(self) {}
+  fn dose(self, _job: Job, _ul: Microliters, _began_at: Time) {}
+  fn eject(self, _tube: Tube) {}
+
+  fn measure(edit self, _job: Job, _began_at: Time) -> Reading {
+    @readings += 1
+    if @above_range.has(@readings - 1) { :above_range } else { :in_range(1) }
+  }
+}
+
+test "every tube leaves, whatever the analyzer reads" (seed: Int) {
+  var rng = random.new(seed)
+  setup = random_setup(edit rng)
+  arrivals = random_arrivals(edit rng, setup, 30)
+  odds = 1 + rng.below(8)
+  with Analyzer = Erratic {
+    above_range: List.filled_by(rng.below(200), _ => rng.below(50 * odds)),
+  } {
+    events = feed(arrivals, setup)
+    ejected = events.filter_map(event => {
+      if event.what.value is :ejected(ejected) { copy ejected.tube } else { none }
+    })
+
+    expect ejected.sorted() == arrivals.map(each => each.id).sorted()
+  }
+}
+
+// This and the tests below show what's built where NOTES.md has an open question.
+test "a tube doesn't wait for the repeat of a doubted tube before it" {
+  with Analyzer = Erratic { above_range: [0, 3] } {
+    events = feed(["A", "B", "C"].map(id => arrival(id, 70, `"acid":1`)), bench())
+    expect timeline(events).filter(line => line.contains("eject"))
+      == ["25 eject A", "31 eject C", "58 eject B"]
+    expect results(events, "B") == `{"acid":{"reason":"above_range"}}`
+    expect results(events, "C") == `{"acid":{"value":1.000,"dilution":1}}`
+  }
+}
+
+test "a strong sample that's never read as one taints the next without a doubt" {
+  events = run([arrival("A", 60, `"slow":900,"quick":1`), arrival("B", 500, `"slow":1`)])
+  expect results(events, "B") == `{"slow":{"value":10.000,"dilution":1}}`
+}
+
+test "a doubted test isn't repeated at a dilution, even if only that would fit" {
+  events = run([arrival("A", 500, `"slow":900`), arrival("B", 130, `"slow":1`)])
+  expect results(events, "B") == `{"slow":{"reason":"doubted_and_not_enough_sample"}}`
+}
+
+test "the mildest dilution can use up the sample that a further one would have needed" {
+  expect results(run([arrival("A", 129, `"slow":600`)]), "A")
+    == `{"slow":{"value":600.000,"dilution":20}}`
+  expect results(run([arrival("A", 130, `"slow":600`)]), "A")
+    == `{"slow":{"reason":"above_range_and_not_enough_sample"}}`
+}
+
+test "a draw that's sure to be doubted is still made if it was booked, even with none to spare" {
+  events = run([arrival("A", 500, `"quick":20,"acid":1`), arrival("B", 50, `"quick":1`, at: 13)])
+  expect timeline(events)[2..4] == ["15 read A quick", "15 dose B quick 40"]
+  expect results(events, "B") == `{"quick":{"reason":"doubted_and_not_enough_sample"}}`
 }

@@ -28,7 +28,7 @@ pub fn Pipette.needs_wash(self, job: Job, draw: Draw, setup: Setup) -> Bool {
   // A repeat has a wash on each side, so that it can't be tainted, and can't taint another sample.
   if draw.is_repeat or @has_dosed_repeat { return true }
 
-  // No sample is spent on a draw that's sure to be doubted.
+  // No draw is booked that's sure to be doubted.
   if @carryover_to(job.tube) is :strong(_) { return true }
 
   @tests.any(earlier => setup.are_incompatible(earlier, job.test))
