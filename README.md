@@ -15,7 +15,7 @@ Ctrl-C, SIGTERM or SIGHUP turns away the waiting tubes and finishes those on the
 
 | Field | Meaning |
 |-|-|
-| `rack_positions` | How many tubes it holds. Others wait their turn |
+| `rack_positions` | How many tubes it holds. Others wait their turn. Each reading looks over the whole rack, so thousands of places slow a replay |
 | `dead_volume_ul` | What the pipette can't reach in a tube |
 | `dose_seconds`, `wash_seconds`, `read_seconds` | How long each occupies the pipette or the reader |
 | `tests` | For each: `sample_ul`, `reaction_seconds`, `max_reading`, and optionally `dilutions`, each of which has to divide `sample_ul` |
@@ -56,14 +56,15 @@ Every call to the analyzer goes through [src/instrument.stet](src/instrument.ste
 - Times are on the analyzer's clock, and not the real one.
 - They cover calls that return. They don't rule out a panic, or show that the steps come to an end.
 - The tube before is judged by its first readings. If a repeat of it were to read above the range after those were all in range, nothing would be called back. The simulator can't do that.
+- A value that isn't doubted may still hold carryover, from a tube that read in range or that was strong in a test that wasn't run on it.
 - They end at the `ejected` event that the controller builds. Printing it, and the other events, aren't covered, and nor is the simulator.
 
 ## What's only tested
-- That every tube does leave, and that each line of input is answered once and on time.
+- That every tube does leave, even if the readings disagree with each other, and that each line of input is answered once and on time.
 - The order within the repeats and within the first attempts, the washes around a repeat and after a strong tube, and that no other wash or wait is needless.
 - The `booked`, `doubted` and other events, which of the two `above_range` reasons is given, and that the printed values match the samples.
 - Input, output, pacing and signals.
 
-src/audit.tests checks the rules in [NOTES.md](NOTES.md) against the events of hand-written and random runs. The random ones vary the whole setup and reuse ids. src/transcript.tests applies it to what the whole program prints, in instant and live runs, with bad lines and a signal at a random time. test/run.sh runs the built program with a real pipe and signal, and on 50,000 tubes.
+src/audit.tests checks the rules in [NOTES.md](NOTES.md) against the events of hand-written and random runs. The random ones vary the whole setup and reuse ids. src/transcript.tests applies it to what the whole program prints, in instant and live runs, with bad lines and a signal at a random time. src/worker.tests does the same with a stop in the middle of a slow write. test/run.sh runs the built program with real pipes and signals, and on 50,000 tubes, and test/long_lines.sh on lines of a few megabytes.
 
-That the rack has room, and that the id isn't on it already, is checked at run time on every load.
+Every load requires that the rack has room, and that the id isn't on it already. The compiler proves that, or else checks it at run time.
