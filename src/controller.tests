@@ -2,7 +2,7 @@ import json
 import random
 import ./audit { check_run }
 import ./generate { random_arrivals, random_setup }
-import ./helpers { bench }
+import ./helpers { bench, demo }
 import ./setup { Concentration, Microliters, Volume }
 import ./simulator { Simulator }
 import ./tube { Reading }
@@ -209,6 +209,62 @@ test "repeats are dosed in the order that they were called for" {
     == ["20 dose A quick 10", "27 dose B quick 10", "34 dose C quick 10"]
 }
 
+test "a strong sample that's too short to be read as one doesn't taint the next" {
+  events = run([arrival("A", 60, `"slow":900,"quick":1`), arrival("B", 500, `"slow":1`)])
+  expect results(events, "B") == `{"slow":{"value":1.000,"dilution":1}}`
+}
+
+test "a tube with a skipped test is followed by a wash, and casts no doubt" {
+  events =
+    run([arrival("A", 150, `"iron":1,"nitrate":5000`), arrival("B", 600, `"nitrate":1`)], demo())
+  expect results(events, "B") == `{"nitrate":{"value":1.000,"dilution":1}}`
+  expect timeline(events) == [
+    "0 dose A iron 60",
+    "6 wash",
+    "16 dose B nitrate 100",
+    "70 read A iron",
+    "70 eject A",
+    "326 read B nitrate",
+    "326 eject B",
+  ]
+}
+
+test "that wash is made after the tube has left, whatever the next id and test are" {
+  events = run(
+    [
+      arrival("A", 200, `"nitrate":2,"phosphate":1,"ammonium":900`),
+      arrival("A", 600, `"iron":1,"phosphate":0.5`, at: 1000),
+    ],
+    demo(),
+  )
+  expect pipette_work(events) == [
+    "0 dose A nitrate 100",
+    "1000 wash",
+    "1010 dose A iron 60",
+    "1016 wash",
+    "1026 dose A phosphate 120",
+  ]
+}
+
+test "that wash comes after all the tube's doses, and is shared with any other that's due" {
+  events = run([arrival("A", 80, `"slow":1,"quick":1,"acid":1`), arrival("B", 500, `"slow":1`)])
+  expect pipette_work(events)
+    == ["0 dose A quick 40", "2 dose A acid 30", "4 wash", "9 dose B slow 100"]
+}
+
+test "an unknown test calls for no wash, and nor does a tube that gave no draw" {
+  events = run(
+    [
+      arrival("A", 600, `"iron":1,"lead":9000`),
+      arrival("X", 120, `"nitrate":5000`, at: 1),
+      arrival("B", 600, `"nitrate":1`, at: 2),
+    ],
+    demo(),
+  )
+  expect pipette_work(events) == ["0 dose A iron 60", "6 dose B nitrate 100"]
+  expect results(events, "B") == `{"nitrate":{"value":1.000,"dilution":1}}`
+}
+
 // These lie at and around the top of each test's range, plain and diluted.
 const concentrations: List<Concentration> = [
   0, 0.001, 1, 3.5, 9.999, 10, 10.001, 40, 49.999, 50, 50.001, 251, 1000, 5000,
@@ -293,11 +349,6 @@ test "a tube doesn't wait for the repeat of a doubted tube before it" {
     expect results(events, "B") == `{"acid":{"reason":"above_range"}}`
     expect results(events, "C") == `{"acid":{"value":1.000,"dilution":1}}`
   }
-}
-
-test "a strong sample that's never read as one taints the next without a doubt" {
-  events = run([arrival("A", 60, `"slow":900,"quick":1`), arrival("B", 500, `"slow":1`)])
-  expect results(events, "B") == `{"slow":{"value":10.000,"dilution":1}}`
 }
 
 test "a doubted test isn't repeated at a dilution, even if only that would fit" {

@@ -17,3 +17,9 @@ pub const bench_json = """
 pub fn bench() -> Setup {
   Setup.parse(bench_json) catch _ { panic("the bench setup is valid") }
 }
+
+pub const demo_json: [u8] = embed "../demo/analyzer.json"
+
+pub fn demo() -> Setup {
+  Setup.parse(demo_json) catch _ { panic("the demo's setup is valid") }
+}

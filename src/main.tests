@@ -3,7 +3,7 @@ import json
 import random
 import server/scenarios { CommandResult, run_command, start_command, wait }
 import ./generate { random_lines, random_setup }
-import ./helpers { bench_json }
+import ./helpers { bench_json, demo_json }
 import ./transcript { check_output }
 
 fn with_feeder(scene: fn()) {
@@ -256,11 +256,10 @@ test "a wash, a doubt, a reason, a rejection and a stop are printed in full" wit
   })
 }
 
-const demo_setup: [u8] = embed "../demo/analyzer.json"
 const demo_tubes: [u8] = embed "../demo/tubes.jsonl"
 
 test "the demo prints what README.md shows" with scenarios {
-  scenarios.run(main, autostart: false, files: [("setup", demo_setup)], () => {
+  scenarios.run(main, autostart: false, files: [("setup", demo_json)], () => {
     run = run_command("setup --instant", demo_tubes)
     expect run.exit_code == 0
     expect times(run.stdout, "ejected")
