@@ -274,6 +274,13 @@ fn Audit.has_read_weak(self, tube: Number) -> Bool {
   })
 }
 
+// Whether the water is above the range in an offered test that was ordered, read or not.
+fn Audit.is_truly_strong(self, tube: Number) -> Bool {
+  @arrivals[tube].tests.any((test, truth) => {
+    @setup.tests.get(test) is some(assay) and truth > assay.max_reading
+  })
+}
+
 fn Audit.check_result(self, tube: Number, test: Str, outcome: TestResult) {
   expect (outcome.value is none) != (outcome.reason is none)
   assay = @setup.tests.get(test) else {
@@ -303,6 +310,7 @@ fn Audit.check_result(self, tube: Number, test: Str, outcome: TestResult) {
 
   // The value is the truth, but for the reader's rounding and what a weak sample carries over.
   value = outcome.value else panic("a good reading has to give a value")
+  if last.after is some(source) { expect not @is_truly_strong(source) }
   dilution = assay.sample_ul / last.ul
   expect outcome.dilution == dilution
   error = value.units - @arrivals[tube].tests[test].units

@@ -18,12 +18,15 @@ pub spec data Sample {
   drawn_ul: Int = 0,
   attempts: SpecMap<Text, Attempt> = SpecMap(),  // The latest for each test.
   unread: SpecSet<Text>,                         // The tests that have yet to get a first reading.
+  is_short: Bool,                                // It ordered an offered test that won't get one.
   is_strong: Bool = false,                       // One of its readings was above the range.
   was_strong_at_first: Bool = false,             // One of its first readings was.
 }
 
-// Whether each test that it's to have has had a first reading, and all those were in range.
-pub spec fn Sample.is_weak(self) -> Bool { @unread.is_empty() and not @was_strong_at_first }
+// Whether each offered test that was ordered has had a first reading, and all those were in range.
+pub spec fn Sample.is_weak(self) -> Bool {
+  not @is_short and @unread.is_empty() and not @was_strong_at_first
+}
 
 // Whether drawing this much in all would leave the dead volume untouched.
 pub spec fn Sample.can_supply(self, ul: Int, setup: Setup) -> Bool {
@@ -112,9 +115,13 @@ pub spec fn History.bears_out(self, job: Job, outcome: Outcome) -> Bool {
 
 pub spec fn History.after_load(self, arrival: Arrival, planned: SpecSet<Text>) -> History {
   number = Number { place: @loads }
+  is_short = any test: Text {
+    arrival.tests.has(test) and @setup.tests.has(test) and not planned.has(test)
+  }
+
   History {
     ..self,
-    samples: @samples.with_entry(number, Sample { arrival, unread: planned }),
+    samples: @samples.with_entry(number, Sample { arrival, unread: planned, is_short }),
     loads: @loads + 1,
     rack: @rack.with_entry(arrival.id, number),
   }
