@@ -6,7 +6,6 @@
 - **Does a compatible test in between stand in for a wash?** We assume not, and that two tests are incompatible in either order.
 - **What makes a volume "usable"?** We take what's above the analyzer's dead volume, rounded down to a whole microliter.
 - **Should a tube also wait for the repeats of the tube before it?** We wait only for first readings. If a doubted tube read in range and its repeat then read above it, the tube after it would keep its results, and might have left. The simulator can't do that, but a noisy reader could. Waiting would close the gap, and hold such tubes for another reaction time.
-- **Should a sample that wasn't measured be trusted?** We doubt only after a reading above the range. So a tube that's strong in a test that it had too little sample for, or didn't order, taints the next one unseen: at 1% carryover, 900 turns a true 1 into a reported 10. Only a wash between all tubes would rule that out.
 - **Should a repeat keep enough back for a further one?** We take the mildest dilution that fits, for precision. If that's still above the range there may be nothing left, so a tube can get a reason where a slightly emptier one gets a value.
 - **May a doubted test be diluted when a full repeat doesn't fit?** We give a reason. Diluting would give a less precise value.
 - **Should a booked dose be called off when the tube before proves strong?** We keep every booking, so that draw is made and doubted, even if it's the tube's last. Washing and booking again would save the sample.
@@ -15,7 +14,7 @@
 1. A test starts only when the reader is free at the end of its reaction time, and it's read at exactly that moment.
 2. The pipette does one thing at a time, and is washed between any two incompatible tests.
 3. Draws from a tube never exceed its usable whole microliters.
-4. A reading is never given as a result if it's above the range, or if its dose came unwashed from a tube that has a first reading above the range.
+4. A reading above the range is never given as a result. No value comes from a dose that followed, unwashed, a tube that's above the range in an offered test that was ordered on it, whether or not that test was run.
 5. A tube isn't ejected while any result could still call for a repeat.
 6. Every tube leaves once, with a result or a reason for each test that was ordered.
 
@@ -25,6 +24,7 @@
 - A tube's sample is set aside for its tests in their order, and one that doesn't fit is skipped. A repeat only uses what's left after that.
 - A reaction is timed from the end of its dose to the start of its reading. A reading of exactly `max_reading` is in range.
 - A repeat has a wash on each side. The pipette is also washed on leaving a tube that's known to be strong when the next dose is booked, so that dose isn't doubted.
+- If a tube had a test skipped as `not_enough_sample`, the pipette is washed between its doses and the next dose from any other tube, even if it has left the rack, and whatever the next test is. It's one ordinary wash, shared with any other that's due, and casts no doubt. An `unknown_test` calls for no wash, and nor does a tube that gave no draw.
 - A tube that follows another with no wash stays until that one has had a first reading for each test, or has proved strong.
 - A doubted test is repeated undiluted. If it read above the range and can be diluted, it gets just the diluted repeat.
 - A tube is rejected if its id is still on the rack when its turn comes, or if it has no tests. Blank lines are skipped.

@@ -32,6 +32,7 @@ type Audit {
   reader_busy_until: Int = 0,
   loaded: Int = 0,
   aboard: Map<Text, Number> = Map(),
+  short: Set<Number> = Set(),  // The tubes that had a test skipped for want of sample.
   now: Int = 0,
   repeats: List<Order> = [],
   waiting: List<Order> = [],
@@ -113,8 +114,11 @@ fn Audit.load(edit self, loaded: Loaded) {
   expect not @aboard.has(loaded.tube) and @aboard.size < @setup.rack_positions
   @aboard[loaded.tube] = tube
   for test in @arrivals[tube].tests.keys() {
-    if @setup.tests.get(test) is some(assay) and @can_spare(tube, assay.sample_ul) {
+    assay = @setup.tests.get(test) else continue
+    if @can_spare(tube, assay.sample_ul) {
       @waiting.push(Order { tube, test, ul: assay.sample_ul, is_first: true })
+    } else {
+      @short.add(tube)
     }
   }
 }
@@ -149,7 +153,8 @@ fn Audit.tube_before(self, tube: Number) -> Number? {
 
 fn Audit.needs_wash(self, order: Order) -> Bool {
   not order.is_first
-    or (@tube_before(order.tube) is some(source) and @has_read_strong(source))
+    or (@tube_before(order.tube) is some(source)
+      and (@has_read_strong(source) or @short.has(source)))
     or @since_wash.any(earlier => {
       not earlier.is_first
         or @setup.incompatible.has((earlier.test, order.test))
@@ -263,13 +268,12 @@ fn Audit.has_read_strong(self, tube: Number) -> Bool {
   @attempts.any(attempt => attempt.tube == tube and attempt.is_above_range == true)
 }
 
-// Whether each of the tube's tests has had its first reading in range, or will never have one.
+// Whether each offered test that was ordered on the tube has had its first reading in range.
 fn Audit.has_read_weak(self, tube: Number) -> Bool {
   @arrivals[tube].tests.keys().all(test => {
     match @attempts.first_where(attempt => attempt.tube == tube and attempt.test == test) {
       some(first) => first.is_above_range == false
-      none =>
-        not (@setup.tests.get(test) is some(assay) and assay.sample_ul * 1000 <= @left_nl(tube))
+      none => not @setup.tests.has(test)
     }
   })
 }

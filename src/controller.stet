@@ -51,6 +51,7 @@ pub type Controller {
   claim if @next_dose is some(booking) {
     @instrument.history.pipette_busy_until <= booking.dose_at
       and @instrument.history.is_clean_for(booking.job.test)
+      and not @instrument.history.would_follow_short_tube(booking.job.tube)
   }
 
   // So do the rack's, and the marks that say which tube came before each draw.
@@ -161,6 +162,10 @@ pub fn Controller.load(edit self, arrival: Arrival) {
 
     invariant every each: Text {
       planned.has(each) == (tube.tests.get(each) is some(:queued(_)))
+    }
+
+    invariant tube.is_short == any each: Text {
+      tube.tests.has(each) and @setup.tests.has(each) and not planned.has(each)
     }
 
     invariant every each, progress in tube.tests { is_fresh(@setup, each, progress) }
@@ -306,7 +311,7 @@ fn Controller.dose(edit self) {
   Booking { job, .. } = @next_dose.take() else panic("a dose is booked")
   proof agreement.leaves_is_true(history, rack, job.tube)
   edit tube = @rack[job.tube]
-  carryover = @pipette.dip(job, tube.next_draw(job.test), tube.leaves())
+  carryover = @pipette.dip(job, tube)
   draw = tube.draw(job.test, carryover)
   @instrument.dose(job, draw.ul, @now)
   proof {
@@ -393,8 +398,9 @@ fn Controller.take_reading(edit self) -> Text {
 // Passes on what a tube turned out to leave, to the draws that came after it.
 fn Controller.resolve(edit self, source: Str, leaves: Carryover) {
   proved require leaves is not :pending(_)
-  proved require @rack.has(source)
-    and describes(@instrument.history, leaves, @instrument.history.rack.get(source))
+  proved require @rack.get(source) is some(tube)
+    and (tube.is_short
+      or describes(@instrument.history, leaves, @instrument.history.rack.get(source)))
   claim identical(@instrument, old @instrument)
   claim every id: Text {
     if @waits_for(id) { id != source and (old self).waits_for(id) }

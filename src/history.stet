@@ -84,6 +84,15 @@ pub spec fn History.is_strong(self, source: Number?) -> Bool {
   source is some(number) and @samples.get(number) is some(sample) and sample.is_strong
 }
 
+pub spec fn History.is_short(self, source: Number?) -> Bool {
+  source is some(number) and @samples.get(number) is some(sample) and sample.is_short
+}
+
+// Whether a draw from this tube would come unwashed from another that had a test skipped.
+pub spec fn History.would_follow_short_tube(self, id: Text) -> Bool {
+  @is_short(if @last_tube == @rack.get(id) { @tube_before } else { @last_tube })
+}
+
 // Whether the outcome is what the test's last cuvette read, at the dilution that it was dosed at.
 pub spec fn History.shows(self, job: Job, outcome: Outcome) -> Bool {
   attempt = @attempt(job) else return false

@@ -54,6 +54,9 @@ pub fn Instrument.dose(edit self, job: Job, ul: Microliters, began_at: Time) {
   proved require began_at >= @history.pipette_busy_until
   proved require @history.is_clean_for(job.test)
 
+  // It's also washed on leaving a tube that had a test skipped for want of sample.
+  proved require not @history.would_follow_short_tube(job.tube)
+
   // The tube is on the rack, and all its draws together leave the dead volume in it.
   proved require @history.sample(job.tube) is some(sample)
     and sample.can_supply(sample.drawn_ul + ul, @history.setup)

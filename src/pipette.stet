@@ -1,15 +1,16 @@
 // What's left in the shared pipette, and when it has to be washed.
 import ./schedule { Job }
 import ./setup { Setup }
-import ./tube { Carryover, Draw }
+import ./tube { Carryover, Draw, Tube }
 
 // All of this is since the last wash.
 pub type Pipette {
   pub readonly tests: Set<Text> = Set(),  // Every test that it has dosed.
   has_dosed_repeat: Bool = false,
   pub readonly last_tube: Text? = none,
-  pub readonly brought: Carryover = :harmless,  // What it brought to the last tube.
-  pub readonly carries: Carryover = :harmless,  // What it would take from there to another.
+  pub readonly is_last_tube_short: Bool = false,  // This stays when that tube has left the rack.
+  pub readonly brought: Carryover = :harmless,    // What it brought to the last tube.
+  pub readonly carries: Carryover = :harmless,    // What it would take from there to another.
 }
 
 pub fn Pipette.new() -> Pipette { Pipette {} }
@@ -28,6 +29,9 @@ pub fn Pipette.needs_wash(self, job: Job, draw: Draw, setup: Setup) -> Bool {
   // A repeat has a wash on each side, so that it can't be tainted, and can't taint another sample.
   if draw.is_repeat or @has_dosed_repeat { return true }
 
+  // A short tube may be strong in the test that was skipped, and no reading would show it.
+  if @is_last_tube_short and @last_tube != job.tube { return true }
+
   // No draw is booked that's sure to be doubted.
   if @carryover_to(job.tube) is :strong(_) { return true }
 
@@ -36,15 +40,16 @@ pub fn Pipette.needs_wash(self, job: Job, draw: Draw, setup: Setup) -> Bool {
 
 pub fn Pipette.wash(edit self) { self = Pipette {} }
 
-// Notes a draw from a tube that `leaves` something behind, and returns what the draw picks up.
-pub fn Pipette.dip(edit self, job: Job, draw: Draw, take leaves: Carryover) -> Carryover {
+// Notes the job's draw from its tube, and returns what the draw picks up.
+pub fn Pipette.dip(edit self, job: Job, tube: Tube) -> Carryover {
   claim @tests.has(job.test) and @tests.has_all(old @tests)
 
   @tests.add(job.test)
-  @has_dosed_repeat = draw.is_repeat
+  @has_dosed_repeat = tube.next_draw(job.test).is_repeat
   @brought = @carryover_to(job.tube)
   @last_tube = job.tube
-  @carries = leaves
+  @is_last_tube_short = tube.is_short
+  @carries = tube.leaves()
   @brought
 }
 

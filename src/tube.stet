@@ -53,6 +53,7 @@ pub type Tube {
   pub readonly drawn_ul: Microliters = 0,
   pub readonly tests: Map<Text, Progress> = Map(),
   pub readonly is_strong: Bool = false,
+  pub readonly is_short: Bool = false,  // A test was skipped for want of sample.
 }
   // The draws that have been made and those still to come fit in the usable volume.
   claim @drawn_ul + @tests.values().sum(progress => progress.reserved_ul()) <= @usable_ul
@@ -97,6 +98,7 @@ pub fn Tube.order(edit self, test: Str, setup: Setup) -> Bool {
   }
 
   @tests[test] = progress
+  if progress is :finished(:failed(:not_enough_sample)) { @is_short = true }
   progress is :queued(_)
 }
 
