@@ -105,6 +105,56 @@ test "a strong sample is diluted further until it can be read" {
   expect results(events, "A") == `{"slow":{"value":600.000,"dilution":20}}`
 }
 
+// The microliters of each dose from a tube.
+fn draws(events: [Event], tube: Str) -> List<Int> {
+  events.filter_map(event => {
+    if event.what.value is :dosed(dose) and dose.tube == tube { Int(dose.ul) } else { none }
+  })
+}
+
+test "a mild dilution doesn't use up the sample that a further one needs" {
+  expect results(run([arrival("A", each(129, 130), `"slow":600`)]), "A")
+    == `{"slow":{"value":600.000,"dilution":20}}`
+}
+
+test "a repeat leaves enough for the highest dilution, which itself needs only to fit" {
+  events = run(
+    [
+      arrival("A", 170, `"nitrate":600`),
+      arrival("B", 174, `"nitrate":60`, at: 1000),
+      arrival("C", 175, `"nitrate":600`, at: 2000),
+      arrival("D", 154, `"nitrate":60`, at: 4000),
+    ],
+    demo(),
+  )
+  expect results(events, "A") == `{"nitrate":{"value":600.000,"dilution":20}}`
+  expect results(events, "B") == `{"nitrate":{"value":60.000,"dilution":20}}`
+  expect results(events, "C") == `{"nitrate":{"value":600.000,"dilution":20}}`
+  expect results(events, "D") == `{"nitrate":{"reason":"above_range_and_not_enough_sample"}}`
+  expect ["A", "B", "C", "D"].map(id => draws(events, id))
+    == [[100, 5], [100, 5], [100, 20, 5], [100]]
+}
+
+test "it's still the mildest of the dilutions that leave enough" {
+  events = run(
+    [arrival("A", 202, `"phosphate":38`), arrival("B", 203, `"phosphate":100`, at: 1000)],
+    demo(),
+  )
+  expect results(events, "A") == `{"phosphate":{"value":38.000,"dilution":10}}`
+  expect results(events, "B") == `{"phosphate":{"value":100.000,"dilution":40}}`
+  expect draws(events, "A") == [120, 12] and draws(events, "B") == [120, 30, 3]
+}
+
+// Nitrate's repeat leaves 5 µl, and iron's takes them while that's reacting.
+test "nothing is set aside for the highest dilution, so another test's repeat may use it" {
+  var setup = demo()
+  setup.tests["iron"].reaction_seconds = 400
+  events = run([arrival("A", 235, `"nitrate":600,"iron":6`)], setup)
+  expect draws(events, "A") == [100, 60, 20, 5]
+  expect results(events, "A")
+    == `{"nitrate":{"reason":"above_range_and_not_enough_sample"},"iron":{"value":6.000,"dilution":12}}`
+}
+
 test "a sample that's too strong for every dilution gets a reason" {
   events = run([arrival("A", 500, `"quick":41,"acid":11`)])
   expect results(events, "A")
@@ -354,13 +404,6 @@ test "a tube doesn't wait for the repeat of a doubted tube before it" {
 test "a doubted test isn't repeated at a dilution, even if only that would fit" {
   events = run([arrival("A", 500, `"slow":900`), arrival("B", 130, `"slow":1`)])
   expect results(events, "B") == `{"slow":{"reason":"doubted_and_not_enough_sample"}}`
-}
-
-test "the mildest dilution can use up the sample that a further one would have needed" {
-  expect results(run([arrival("A", 129, `"slow":600`)]), "A")
-    == `{"slow":{"value":600.000,"dilution":20}}`
-  expect results(run([arrival("A", 130, `"slow":600`)]), "A")
-    == `{"slow":{"reason":"above_range_and_not_enough_sample"}}`
 }
 
 test "a draw that's sure to be doubted is still made if it was booked, even with none to spare" {
