@@ -292,6 +292,14 @@ fn Audit.check_result(self, tube: Number, test: Str, outcome: TestResult) {
     return
   }
 
+  // A tube with one test, and enough for a first draw and the smallest, isn't short of sample.
+  arrival = @arrivals[tube]
+  enough_ul = assay.sample_ul + assay.sample_ul / (assay.dilutions.max() else 1)
+  if arrival.tests.size == 1
+      and arrival.volume_ul.units >= @setup.dead_volume_ul.units + 1000 * enough_ul {
+    expect outcome.reason is not some(:not_enough_sample | :above_range_and_not_enough_sample)
+  }
+
   last = @attempts.last_where(attempt => attempt.tube == tube and attempt.test == test) else {
     expect outcome.reason == :not_enough_sample and @left_nl(tube) < assay.sample_ul * 1000
     return

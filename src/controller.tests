@@ -1,7 +1,7 @@
 import json
 import random
 import ./audit { check_run }
-import ./generate { random_arrivals, random_setup }
+import ./generate { random_arrivals, random_concentration, random_setup }
 import ./helpers { bench, demo }
 import ./setup { Concentration, Microliters, Volume }
 import ./simulator { Simulator }
@@ -355,6 +355,25 @@ test "the rules hold for any dilutions and incompatible pairs, and when ids recu
   var rng = random.new(seed)
   setup = random_setup(edit rng)
   _ = run(random_arrivals(edit rng, setup, 30), setup)
+}
+
+test "a fuller tube with one test never gets a worse answer" (seed: Int) {
+  var rng = random.new(seed)
+  setup = Setup { ..random_setup(edit rng), dead_volume_ul: 0 }
+  assay = setup.tests["a"]
+  truth = random_concentration(edit rng, assay, may_be_strong: true)
+  var has_had_value = false
+  for ul in assay.sample_ul..=3 * assay.sample_ul {
+    tube = Arrival {
+      id: "A",
+      volume_ul: Volume.units(1000 * ul),
+      tests: Map.of_pairs([("a", truth)]),
+    }
+
+    has_value = results(run([tube], setup), "A").contains("value")
+    expect has_value or not has_had_value
+    has_had_value = has_value
+  }
 }
 
 // Unlike the simulator's, its readings needn't agree with each other. Those whose places are in

@@ -41,7 +41,7 @@ pub fn random_setup(edit rng: Rng) -> Setup {
 }
 
 // Half of these lie at or just above the top of the range, plain or diluted.
-fn random_concentration(edit rng: Rng, assay: Assay, may_be_strong: Bool) -> Concentration {
+pub fn random_concentration(edit rng: Rng, assay: Assay, may_be_strong: Bool) -> Concentration {
   top = assay.max_reading.units * if may_be_strong { rng.choice(assay.dilutions) else 1 } else { 1 }
   Concentration.units(match rng.below(4) {
     0 => top

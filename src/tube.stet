@@ -156,6 +156,19 @@ pub fn Tube.record(edit self, test: Str, reading: Reading, assay: Assay) -> Bool
 
   claim if before is :reacting(draw, :strong(_)) and draw.ul <= spare_ul { result }
 
+  // A strong test that can still reach its highest dilution never loses that chance to its own
+  // repeat.
+  claim if before is :reacting(draw, _) and reading is :above_range {
+    every highest in assay.dilutions {
+      if is_highest(assay, highest)
+          and highest > draw.dilution
+          and assay.sample_ul / highest <= spare_ul {
+        @tests[test] is :queued(repeat)
+          and (repeat.dilution == highest or assay.sample_ul / highest <= @spare_ul())
+      }
+    }
+  }
+
   some(:reacting(draw, carryover)) = @tests.get(test) else panic("only a reacting test is read")
   progress = match reading {
     :in_range(value) => judge(draw, :measured(value, draw.dilution), carryover, @spare_ul())
@@ -228,6 +241,10 @@ fn judge(draw: Draw, outcome: Outcome, carryover: Carryover, spare_ul: Int) -> P
     :strong(_) if draw.ul <= spare_ul => :queued(Draw { ..draw, is_repeat: true })
     :strong(_) => :finished(:failed(:doubted_and_not_enough_sample))
   }
+}
+
+spec fn is_highest(assay: Assay, dilution: Int) -> Bool {
+  every other in assay.dilutions { other <= dilution }
 }
 
 // Picks the mildest dilution that's beyond the last one and that the tube can supply, since each
