@@ -6,7 +6,6 @@
 - **Does a compatible test in between stand in for a wash?** We assume not, and that two tests are incompatible in either order.
 - **What makes a volume "usable"?** We take what's above the analyzer's dead volume, rounded down to a whole microliter.
 - **Should a tube also wait for the repeats of the tube before it?** We wait only for first readings. If a doubted tube read in range and its repeat then read above it, the tube after it would keep its results, and might have left. The simulator can't do that, but a noisy reader could. Waiting would close the gap, and hold such tubes for another reaction time.
-- **Should a repeat keep enough back for a further one?** We take the mildest dilution that fits, for precision. If that's still above the range there may be nothing left, so a tube can get a reason where a slightly emptier one gets a value.
 - **May a doubted test be diluted when a full repeat doesn't fit?** We give a reason. Diluting would give a less precise value.
 - **Should a booked dose be called off when the tube before proves strong?** We keep every booking, so that draw is made and doubted, even if it's the tube's last. Washing and booking again would save the sample.
 
@@ -26,6 +25,7 @@
 - A repeat has a wash on each side. The pipette is also washed on leaving a tube that's known to be strong when the next dose is booked, so that dose isn't doubted.
 - If a tube had a test skipped as `not_enough_sample`, the pipette is washed between its doses and the next dose from any other tube, even if it has left the rack, and whatever the next test is. It's one ordinary wash, shared with any other that's due, and casts no doubt. An `unknown_test` calls for no wash, and nor does a tube that gave no draw.
 - A tube that follows another with no wash stays until that one has had a first reading for each test, or has proved strong.
+- After a reading above the range, the repeat takes the mildest further dilution that fits and still leaves enough to spare for a draw at the test's highest. The highest itself needs only to fit. Nothing is set aside for that later draw, so another test's repeat may use it.
 - A doubted test is repeated undiluted. If it read above the range and can be diluted, it gets just the diluted repeat.
 - A tube is rejected if its id is still on the rack when its turn comes, or if it has no tests. Blank lines are skipped.
 - Volumes and concentrations have at most three decimal places. Volumes go up to a liter, concentrations and `at` to a billion, and durations to a million seconds.

@@ -224,12 +224,18 @@ fn Audit.read(edit self, tube: Number, test: Str, is_above_range: Bool) {
   for other in 0..@attempts.size { @settle(other) }
 }
 
-// Orders the largest smaller draw that the tube can spare, if there is one.
+// Orders the largest smaller draw that the tube can spare along with the smallest, which itself has
+// only to fit.
 fn Audit.dilute(edit self, place: Int) {
   Attempt { tube, test, ul: last_ul, .. } = @attempts[place]
   assay = @setup.tests[test]
   draws = assay.dilutions.map(dilution => assay.sample_ul / dilution)
-  ul = draws.filter(each => each < last_ul and @can_spare(tube, each)).max() else return
+  smallest = draws.min() else return
+  possible = draws.filter(each => {
+    each < last_ul and @can_spare(tube, if each == smallest { each } else { each + smallest })
+  })
+
+  ul = possible.max() else return
   @repeats.push(Order { tube, test, ul, is_first: false })
   @attempts[place].is_settled = true
 }

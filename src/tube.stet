@@ -247,8 +247,16 @@ spec fn is_highest(assay: Assay, dilution: Int) -> Bool {
   every other in assay.dilutions { other <= dilution }
 }
 
-// Picks the mildest dilution that's beyond the last one and that the tube can supply, since each
-// step of dilution costs precision.
+// Whether a draw at this dilution fits, and then one at the highest too, unless it's that one.
+spec fn leaves_enough(assay: Assay, dilution: Dilution, spare_ul: Int) -> Bool {
+  left_ul = spare_ul - assay.sample_ul / dilution
+  left_ul >= 0 and every highest in assay.dilutions {
+    if is_highest(assay, highest) and highest != dilution { assay.sample_ul / highest <= left_ul }
+  }
+}
+
+// Picks the mildest dilution beyond the last one, since each step costs precision, but not one that
+// would leave too little to try the highest. Nothing is set aside for that.
 fn diluted_repeat(assay: Assay, last: Dilution, spare_ul: Int) -> Progress {
   claim (result is :queued(_)) == any dilution in assay.dilutions {
     dilution > last and assay.sample_ul / dilution <= spare_ul
@@ -259,15 +267,22 @@ fn diluted_repeat(assay: Assay, last: Dilution, spare_ul: Int) -> Progress {
   }
 
   claim if result is :queued(draw) {
-    every milder in assay.dilutions {
-      if last < milder < draw.dilution { assay.sample_ul / milder > spare_ul }
-    }
+    assay.dilutions.has(draw.dilution)
+      and leaves_enough(assay, draw.dilution, spare_ul)
+      and every milder in assay.dilutions {
+        if last < milder < draw.dilution { not leaves_enough(assay, milder, spare_ul) }
+      }
   }
 
   further = assay.dilutions.filter(dilution => dilution > last)
-  if further.is_empty() { return :finished(:failed(:above_range)) }
-  dilution = further.filter(each => assay.sample_ul / each <= spare_ul).min()
-    else return :finished(:failed(:above_range_and_not_enough_sample))
+  highest = further.max() else return :finished(:failed(:above_range))
+  smallest_ul = assay.sample_ul / highest
+  if smallest_ul > spare_ul {
+    return :finished(:failed(:above_range_and_not_enough_sample))
+  }
+
+  dilution =
+    further.filter(each => assay.sample_ul / each + smallest_ul <= spare_ul).min() else highest
   :queued(Draw { ul: assay.sample_ul / dilution, dilution, is_repeat: true })
 }
 

@@ -42,8 +42,10 @@ fn after_strong_reading(usable_ul: Microliters, tests: [Str] = ["slow"]) -> Prog
   tube.tests["slow"]
 }
 
-test "a repeat uses the mildest dilution that the remaining volume allows" {
-  expect after_strong_reading(120) == :queued(Draw { ul: 20, dilution: 5, is_repeat: true })
+test "a repeat uses the mildest dilution that leaves enough for the highest" {
+  expect after_strong_reading(125) == :queued(Draw { ul: 20, dilution: 5, is_repeat: true })
+  expect after_strong_reading(124) == :queued(Draw { ul: 5, dilution: 20, is_repeat: true })
+  expect after_strong_reading(120) == :queued(Draw { ul: 5, dilution: 20, is_repeat: true })
   expect after_strong_reading(119) == :queued(Draw { ul: 5, dilution: 20, is_repeat: true })
   expect after_strong_reading(105) == :queued(Draw { ul: 5, dilution: 20, is_repeat: true })
   expect after_strong_reading(104) == :finished(:failed(:above_range_and_not_enough_sample))
@@ -57,4 +59,5 @@ test "a repeat doesn't take the sample that another test is waiting for" {
 test "dilutions needn't be listed in order" {
   assay = Assay { ..bench().tests["slow"], dilutions: [20, 2, 5, 5] }
   expect diluted_repeat(assay, 2, 100) == :queued(Draw { ul: 20, dilution: 5, is_repeat: true })
+  expect diluted_repeat(assay, 1, 54) == :queued(Draw { ul: 20, dilution: 5, is_repeat: true })
 }
