@@ -224,12 +224,16 @@ fn Audit.read(edit self, tube: Number, test: Str, is_above_range: Bool) {
   for other in 0..@attempts.size { @settle(other) }
 }
 
+fn Audit.diluted_draws(self, test: Str) -> List<Int> {
+  assay = @setup.tests[test]
+  assay.dilutions.map(dilution => assay.sample_ul / dilution)
+}
+
 // Orders the largest smaller draw that the tube can spare along with the smallest, which itself has
 // only to fit.
 fn Audit.dilute(edit self, place: Int) {
   Attempt { tube, test, ul: last_ul, .. } = @attempts[place]
-  assay = @setup.tests[test]
-  draws = assay.dilutions.map(dilution => assay.sample_ul / dilution)
+  draws = @diluted_draws(test)
   smallest = draws.min() else return
   possible = draws.filter(each => {
     each < last_ul and @can_spare(tube, if each == smallest { each } else { each + smallest })
@@ -251,8 +255,11 @@ fn Audit.settle(edit self, place: Int) {
       @attempts[place].is_doubted = true
     }
 
-    if is_above_range is not none and @can_spare(tube, ul) {
-      @repeats.push(Order { tube, test, ul, is_first: false })
+    // One that read above the range is only here if it couldn't be diluted.
+    draws = if is_above_range == false { [ul] + @diluted_draws(test) } else { [ul] }
+    if is_above_range is not none
+        and draws.filter(each => @can_spare(tube, each)).max() is some(most) {
+      @repeats.push(Order { tube, test, ul: most, is_first: false })
     }
   }
 
@@ -303,7 +310,7 @@ fn Audit.check_result(self, tube: Number, test: Str, outcome: TestResult) {
   enough_ul = assay.sample_ul + assay.sample_ul / (assay.dilutions.max() else 1)
   if arrival.tests.size == 1
       and arrival.volume_ul.units >= @setup.dead_volume_ul.units + 1000 * enough_ul {
-    expect outcome.reason is not some(:not_enough_sample | :above_range_and_not_enough_sample)
+    expect outcome.reason is none | some(:above_range)
   }
 
   last = @attempts.last_where(attempt => attempt.tube == tube and attempt.test == test) else {
@@ -313,13 +320,13 @@ fn Audit.check_result(self, tube: Number, test: Str, outcome: TestResult) {
 
   if outcome.reason == :doubted_and_not_enough_sample {
     expect last.after is some(source) and @has_read_strong(source)
-    expect @left_nl(tube) < last.ul * 1000
+    expect ([last.ul] + @diluted_draws(test)).all(ul => @left_nl(tube) < ul * 1000)
     return
   }
 
   if last.after is some(source) { expect @has_read_weak(source) }
   if last.is_above_range == true {
-    smaller = assay.dilutions.map(each => assay.sample_ul / each).filter(ul => ul < last.ul)
+    smaller = @diluted_draws(test).filter(ul => ul < last.ul)
     expect smaller.all(ul => @left_nl(tube) < ul * 1000)
     expect outcome.reason
       == if smaller.is_empty() { :above_range } else { :above_range_and_not_enough_sample }

@@ -244,6 +244,7 @@ pub fn Controller.step(edit self) {
 
   // A repeat is chosen from all the dilutions that the setup gives its test.
   claim before Tube.record(_, test, _, assay) { identical(assay, (old @setup).tests[test]) }
+  claim before Tube.resolve(_, test, _, assay) { identical(assay, (old @setup).tests[test]) }
 
   (time, step) = @next_step() else panic("a step is due")
   @now = time
@@ -418,7 +419,7 @@ fn Controller.resolve(edit self, source: Str, leaves: Carryover) {
     }
 
     @report_any_doubt(job, leaves)
-    if @rack[job.tube].resolve(job.test, leaves) { @repeats.push_back(job) }
+    if @rack[job.tube].resolve(job.test, leaves, @setup.tests[job.test]) { @repeats.push_back(job) }
   }
 }
 

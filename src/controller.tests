@@ -201,9 +201,57 @@ test "every draw from the next tube is doubted, and none from the one after" {
     == `{"slow":{"value":1.000,"dilution":1},"quick":{"value":2.000,"dilution":1}}`
 }
 
-test "a doubted reading is withheld if the tube can't supply a repeat" {
-  events = run([arrival("A", 500, `"slow":900`), arrival("B", 209, `"slow":1`)])
-  expect results(events, "B") == `{"slow":{"reason":"doubted_and_not_enough_sample"}}`
+test "a doubted test is repeated in full if that fits, or else at the mildest dilution that does" {
+  (volume_ul, dilution) = each((210, 1), (209, 5), (130, 5), (129, 20), (115, 20))
+  events = run([arrival("A", 500, `"slow":900`), arrival("B", volume_ul, `"slow":1`)])
+  expect results(events, "B") == "\{\"slow\":\{\"value\":1.000,\"dilution\":{dilution}}}"
+}
+
+test "a doubted test's diluted repeat keeps nothing back, and takes its place in line" {
+  events = run([arrival("A", 600, `"nitrate":200`), arrival("B", 170, `"nitrate":7`)], demo())
+  expect pipette_work(events) == [
+    "0 dose A nitrate 100",
+    "6 dose B nitrate 100",
+    "310 wash",
+    "320 dose A nitrate 20",
+    "326 wash",
+    "336 dose B nitrate 20",
+  ]
+  expect results(events, "B") == `{"nitrate":{"value":7.000,"dilution":5}}`
+}
+
+test "a doubted test is diluted to fit what the tube's other tests have left" {
+  events =
+    run([arrival("A", 600, `"iron":6`), arrival("B", 260, `"ammonium":0.5,"nitrate":8`)], demo())
+  expect pipette_work(events).last_items(2) == ["436 wash", "446 dose B ammonium 20"]
+  expect results(events, "B")
+    == `{"ammonium":{"value":0.500,"dilution":4},"nitrate":{"value":8.000,"dilution":1}}`
+}
+
+test "a test that was read before it was doubted is diluted too" {
+  events = run([arrival("A", 104, `"acid":11`), arrival("B", 60, `"quick":1`)])
+  expect pipette_work(events)[2..] == ["25 wash", "30 dose B quick 10"]
+  expect results(events, "B") == `{"quick":{"value":1.000,"dilution":4}}`
+}
+
+test "a doubted test that read above the range leaves enough for its highest dilution" {
+  events = run([arrival("A", 500, `"slow":900`), arrival("B", 130, `"slow":600`)])
+  expect draws(events, "B") == [100, 5]
+  expect results(events, "B") == `{"slow":{"value":600.000,"dilution":20}}`
+}
+
+test "a doubted reading is withheld only if no draw fits" {
+  events = run(
+    [
+      arrival("A", 600, `"nitrate":200`),
+      arrival("B", 154, each(`"nitrate":7`, `"nitrate":70`)),
+      arrival("C", 600, `"nitrate":200`, at: 1000),
+      arrival("D", 250, `"nitrate":7`, at: 1001),
+    ],
+    demo(),
+  )
+  expect results(events, "B") == `{"nitrate":{"reason":"doubted_and_not_enough_sample"}}`
+  expect results(events, "D") == `{"nitrate":{"value":7.000,"dilution":1}}`
 }
 
 test "a wash between two tubes leaves no doubt, and nothing to wait for" {
@@ -362,6 +410,10 @@ test "a fuller tube with one test never gets a worse answer" (seed: Int) {
   setup = Setup { ..random_setup(edit rng), dead_volume_ul: 0 }
   assay = setup.tests["a"]
   truth = random_concentration(edit rng, assay, may_be_strong: true)
+
+  // Half of the runs have a strong tube first, which may cast doubt.
+  strong = Arrival { id: "S", volume_ul: 1000, tests: Map.of_pairs([("b", Concentration(100))]) }
+  before: List<Arrival> = if rng.below(2) == 0 { [] } else { [strong] }
   var has_had_value = false
   for ul in assay.sample_ul..=3 * assay.sample_ul {
     tube = Arrival {
@@ -370,7 +422,7 @@ test "a fuller tube with one test never gets a worse answer" (seed: Int) {
       tests: Map.of_pairs([("a", truth)]),
     }
 
-    has_value = results(run([tube], setup), "A").contains("value")
+    has_value = results(run(before + [tube], setup), "A").contains("value")
     expect has_value or not has_had_value
     has_had_value = has_value
   }
@@ -409,7 +461,7 @@ test "every tube leaves, whatever the analyzer reads" (seed: Int) {
   }
 }
 
-// This and the tests below show what's built where NOTES.md has an open question.
+// This and the tests below show limits that README.md gives.
 test "a tube doesn't wait for the repeat of a doubted tube before it" {
   with Analyzer = Erratic { above_range: [0, 3] } {
     events = feed(["A", "B", "C"].map(id => arrival(id, 70, `"acid":1`)), bench())
@@ -420,9 +472,12 @@ test "a tube doesn't wait for the repeat of a doubted tube before it" {
   }
 }
 
-test "a doubted test isn't repeated at a dilution, even if only that would fit" {
-  events = run([arrival("A", 500, `"slow":900`), arrival("B", 130, `"slow":1`)])
-  expect results(events, "B") == `{"slow":{"reason":"doubted_and_not_enough_sample"}}`
+test "a doubted test's repeat can leave nothing to dilute, if it reads above the range after all" {
+  with Analyzer = Erratic { above_range: [0, 2] } {
+    events = feed([arrival("A", 110, `"slow":1`), arrival("B", 130, `"slow":1`)], bench())
+    expect draws(events, "B") == [100, 20]
+    expect results(events, "B") == `{"slow":{"reason":"above_range_and_not_enough_sample"}}`
+  }
 }
 
 test "a draw that's sure to be doubted is still made if it was booked, even with none to spare" {

@@ -263,7 +263,7 @@ test "the demo prints what README.md shows" with scenarios {
     run = run_command("setup --instant", demo_tubes)
     expect run.exit_code == 0
     expect times(run.stdout, "ejected")
-      == ["lake@310", "well@386", "outfall@468", "farm-drain@642", "spring@904"]
+      == ["lake@310", "outfall@468", "farm-drain@642", "well@706", "spring@904"]
     expect run.stdout.contains(
       `"drawn_ul":123,"results":{"phosphate":{"value":38.000,"dilution":40}}`
     )

@@ -146,7 +146,7 @@ pub fn Tube.record(edit self, test: Str, reading: Reading, assay: Assay) -> Bool
   }
 
   // A reading above the range gets its diluted repeat if one fits, and a doubted one is only given
-  // up if its repeat doesn't.
+  // up if no draw does.
   spec spare_ul = (old self).spare_ul()
   claim if before is :reacting(draw, _)
       and reading is :above_range
@@ -154,7 +154,10 @@ pub fn Tube.record(edit self, test: Str, reading: Reading, assay: Assay) -> Bool
     @tests[test] == :queued(repeat)
   }
 
-  claim if before is :reacting(draw, :strong(_)) and draw.ul <= spare_ul { result }
+  claim if before is :reacting(draw, :strong(_)) and can_repeat(assay, draw, spare_ul) { result }
+  claim if before is :reacting(draw, :strong(_)) and reading is :in_range(_) {
+    @tests[test] == doubted_repeat(assay, draw, spare_ul)
+  }
 
   // A strong test that can still reach its highest dilution never loses that chance to its own
   // repeat.
@@ -171,10 +174,10 @@ pub fn Tube.record(edit self, test: Str, reading: Reading, assay: Assay) -> Bool
 
   some(:reacting(draw, carryover)) = @tests.get(test) else panic("only a reacting test is read")
   progress = match reading {
-    :in_range(value) => judge(draw, :measured(value, draw.dilution), carryover, @spare_ul())
+    :in_range(value) => judge(assay, draw, :measured(value, draw.dilution), carryover, @spare_ul())
     :above_range => match diluted_repeat(assay, draw.dilution, @spare_ul()) {
       // It may be only the carryover that's too strong.
-      :finished(outcome) => judge(draw, outcome, carryover, @spare_ul())
+      :finished(outcome) => judge(assay, draw, outcome, carryover, @spare_ul())
       repeat => repeat
     }
   }
@@ -185,7 +188,7 @@ pub fn Tube.record(edit self, test: Str, reading: Reading, assay: Assay) -> Bool
 }
 
 // Tells a test what the tube before it turned out to leave. Returns true as `record` does.
-pub fn Tube.resolve(edit self, test: Str, take carryover: Carryover) -> Bool {
+pub fn Tube.resolve(edit self, test: Str, take carryover: Carryover, assay: Assay) -> Bool {
   claim result == (@tests[test] is :queued(_))
 
   // A held outcome is released as it was, and only if the tube before it was harmless.
@@ -200,14 +203,16 @@ pub fn Tube.resolve(edit self, test: Str, take carryover: Carryover) -> Bool {
 
   claim if before is :reacting(draw, _) { @tests[test] == :reacting(draw, old carryover) }
 
-  // A doubted test is repeated whenever its sample fits.
+  // A doubted test is repeated whenever any draw fits.
+  spec spare_ul = (old self).spare_ul()
   claim if before is :held(draw, _, _) and old carryover is :strong(_) {
-    result == (draw.ul <= (old self).spare_ul())
+    result == can_repeat(assay, draw, spare_ul)
+      and @tests[test] == doubted_repeat(assay, draw, spare_ul)
   }
 
   progress: Progress = match @tests[test] {
     :reacting(draw, :pending(_)) => :reacting(draw, carryover)
-    :held(draw, outcome, _) => judge(draw, outcome, carryover, @spare_ul())
+    :held(draw, outcome, _) => judge(assay, draw, outcome, carryover, @spare_ul())
     else => panic("the test is waiting to hear of another tube")
   }
 
@@ -234,13 +239,43 @@ pub fn Tube.leaves(self) -> Carryover {
 }
 
 // Decides whether a draw's outcome can be believed.
-fn judge(draw: Draw, outcome: Outcome, carryover: Carryover, spare_ul: Int) -> Progress {
+fn judge(
+  assay: Assay,
+  draw: Draw,
+  outcome: Outcome,
+  carryover: Carryover,
+  spare_ul: Int,
+) -> Progress {
   match carryover {
     :harmless => :finished(outcome)
     :pending(source) => :held(draw, outcome, source)
-    :strong(_) if draw.ul <= spare_ul => :queued(Draw { ..draw, is_repeat: true })
-    :strong(_) => :finished(:failed(:doubted_and_not_enough_sample))
+    :strong(_) => doubted_repeat(assay, draw, spare_ul)
   }
+}
+
+// Whether the same draw fits again, or one at any dilution does.
+spec fn can_repeat(assay: Assay, draw: Draw, spare_ul: Int) -> Bool {
+  draw.ul <= spare_ul or any dilution in assay.dilutions { assay.sample_ul / dilution <= spare_ul }
+}
+
+// Makes the same draw again if it fits, or else the mildest dilution that does. Nothing is kept
+// back.
+fn doubted_repeat(assay: Assay, draw: Draw, spare_ul: Int) -> Progress {
+  claim (result is :queued(_)) == can_repeat(assay, draw, spare_ul)
+  claim if draw.ul <= spare_ul { result == :queued(Draw { ..draw, is_repeat: true }) }
+  claim if draw.ul > spare_ul and result is :queued(repeat) {
+    assay.dilutions.has(repeat.dilution)
+      and repeat.ul <= spare_ul
+      and repeat.ul * repeat.dilution == assay.sample_ul
+      and every milder in assay.dilutions {
+        if milder < repeat.dilution { assay.sample_ul / milder > spare_ul }
+      }
+  }
+
+  if draw.ul <= spare_ul { return :queued(Draw { ..draw, is_repeat: true }) }
+  dilution = assay.dilutions.filter(each => assay.sample_ul / each <= spare_ul).min()
+    else return :finished(:failed(:doubted_and_not_enough_sample))
+  :queued(Draw { ul: assay.sample_ul / dilution, dilution, is_repeat: true })
 }
 
 spec fn is_highest(assay: Assay, dilution: Int) -> Bool {
