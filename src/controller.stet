@@ -407,6 +407,8 @@ fn Controller.resolve(edit self, source: Str, leaves: Carryover) {
     if @waits_for(id) { id != source and (old self).waits_for(id) }
   }
 
+  claim before Tube.resolve(_, test, _, assay) { identical(assay, (old @setup).tests[test]) }
+
   @pipette.resolve(source, leaves)
   spec before = self
   jobs = @jobs_that_depend_on(source)
@@ -419,7 +421,17 @@ fn Controller.resolve(edit self, source: Str, leaves: Carryover) {
     }
 
     @report_any_doubt(job, leaves)
+    spec rack = @rack
     if @rack[job.tube].resolve(job.test, leaves, @setup.tests[job.test]) { @repeats.push_back(job) }
+    prove every other: Job {
+      other == job or progress_of(@rack, other) == progress_of(rack, other)
+    }
+
+    prove test_agrees(@instrument.history, job, progress_of(@rack, job)) by {
+      prove test_agrees(@instrument.history, job, progress_of(rack, job))
+      prove source_of(progress_of(rack, job)) == source
+      prove describes(@instrument.history, leaves, @instrument.history.rack.get(source))
+    }
   }
 }
 
