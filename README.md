@@ -1,6 +1,6 @@
 # Analyzer sample feeder
 
-A worker that feeds arriving water samples through a simulated analyzer, which has one pipette and one reader. It books each test's dose and reading together, washes between incompatible tests, repeats strong samples at a dilution, and repeats the sample that came after a strong one. Each tube leaves with a result or a reason for every test.
+A worker that feeds arriving water samples through a simulated analyzer, which has one pipette and one reader. It books each test's dose and reading together, washes between incompatible tests and after a tube that was too short for one of its tests, repeats strong samples at a dilution, and repeats the sample that came after a strong one, diluted if need be. Each tube leaves with a result or a reason for every test.
 
     stet build
     tmp/main demo/analyzer.json --instant < demo/tubes.jsonl | grep ejected
@@ -38,29 +38,37 @@ Each line is an event, with its second on the analyzer's clock: `loaded`, `wash`
 | `not_enough_sample` | The tube couldn't supply the first draw |
 | `above_range` | It was too strong even at the highest dilution |
 | `above_range_and_not_enough_sample` | It was too strong, and too little was left for any further dilution |
-| `doubted_and_not_enough_sample` | It followed a strong sample, and too little was left for a repeat |
+| `doubted_and_not_enough_sample` | It followed a strong sample, and too little was left for a repeat at any dilution |
+
+## Limits
+- A value may still hold carryover from a tube that's in range, or that's strong in a test that wasn't ordered on it. Neither calls for a wash or a doubt.
+- The reader's readings of one tube are taken to agree, as the simulator's do. If a doubted test reads in range and its repeat reads above it, the tube after it isn't called back, and the repeat may have left too little for a further dilution. And a strong tube that's misread as in range casts no doubt.
+- A diluted value is coarser, since the reading's error is multiplied by the dilution. At 20, it moves in steps of 0.020. A doubted test may be diluted though it's weak, so look at the result's `dilution`.
 
 ## What's proved
 Every call to the analyzer goes through [src/instrument.stet](src/instrument.stet), which states the rules on a history of those calls. They're proved for any setup, any tubes and any readings.
 
 - A cuvette is read exactly its test's reaction time after its dose ends, and no two readings overlap. A dose is only made with its turn at the reader booked.
-- No dose or wash overlaps another, and there's a wash between any two incompatible tests.
+- No dose or wash overlaps another, and there's a wash between any two incompatible tests. There's also one between the doses from a tube that had a test skipped for want of sample and the next dose from any other.
 - The doses from a tube never add up to more than its usable microliters, which are the whole ones above the dead volume.
 - A tube is ejected only when all its doses have been read and each test that was ordered has an outcome. An outcome never changes.
-- A value is its test's last reading, which was in range, times the dilution that was dosed. If that dose came unwashed from another tube, then that tube has had a first reading for each test that it's to have, and all of them were in range. An `above_range` reason waits for the same, and a test is only given up as doubted if that tube did read above the range.
-- A test is run if it's offered and fits in what its tube can spare. So is a doubted test's repeat, and a reading above the range is repeated at the mildest further dilution that fits.
+- A value is its test's last reading, which was in range, times the dilution that was dosed. If that dose came unwashed from another tube, then that tube has had a first reading for each offered test that was ordered on it, and all of them were in range. An `above_range` reason waits for the same, and a test is only given up as doubted if that tube did read above the range.
+- A test is run if it's offered and fits in what its tube can spare.
+- A reading above the range is repeated whenever a further dilution fits. It's the mildest that leaves enough to spare for a draw at the highest, or else the highest itself.
+- A doubted test is repeated whenever any draw fits. If it read in range, that's the same draw again, or if that doesn't fit, the mildest dilution that does.
 - The controller has a next step for as long as a tube is on the rack, and the worker doesn't finish until the rack is empty, unless its output is lost.
 - A waiting repeat is booked ahead of any first attempt, and a reading wins a tie with a dose or a booking.
 
 ### Where the proofs stop
 - Times are on the analyzer's clock, and not the real one.
 - They cover calls that return. They don't rule out a panic, or show that the steps come to an end.
-- The tube before is judged by its first readings. If a repeat of it were to read above the range after those were all in range, nothing would be called back. The simulator can't do that.
-- A value that isn't doubted may still hold carryover, from a tube that read in range or that was strong in a test that wasn't run on it.
+- The tube before is judged by its first readings, and not by what's really in it.
 - They end at the `ejected` event that the controller builds. Printing it, and the other events, aren't covered, and nor is the simulator.
 
 ## What's only tested
 - That every tube does leave, even if the readings disagree with each other, and that each line of input is answered once and on time.
+- That no value follows, unwashed, a tube whose water really is above the range in an offered test that was ordered on it.
+- That a tube with a single test, and enough for its first draw and one at the highest dilution, never gets a reason for want of sample, and that filling it further never loses it a value. Each choice of a repeat is proved, but not the whole run.
 - The order within the repeats and within the first attempts, the washes around a repeat and after a strong tube, and that no other wash or wait is needless.
 - The `booked`, `doubted` and other events, which of the two `above_range` reasons is given, and that the printed values match the samples.
 - Input, output, pacing and signals.
