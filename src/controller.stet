@@ -267,6 +267,11 @@ fn Controller.book(edit self) {
 
   job = @repeats.first() else @waiting.first() else panic("a job is waiting")
   if @pipette.needs_wash(job, @rack[job.tube].next_draw(job.test), @setup) { @wash() }
+
+  // Washed or not, the pipette is now ready for this job.
+  prove @instrument.history.is_clean_for(job.test)
+  prove not @instrument.history.would_follow_short_tube(job.tube)
+
   if @repeats.is_empty() { @waiting.pop_front() } else { @repeats.pop_front() }
 
   // Only this job has left the line.
