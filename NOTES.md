@@ -1,7 +1,7 @@
 # Notes
 
 ## Open questions about the spec
-- **Should a doubted test's repeat keep something back for a noisy reader?** It keeps nothing, as the owner asked. If the test read in range and its repeat then reads above it, too little may be left to dilute it, so rule 7 holds only while a tube's readings agree. The simulator's always do.
+None.
 
 ## Rules that must always hold
 1. A test starts only when the reader is free at the end of its reaction time, and it's read at exactly that moment.
@@ -10,17 +10,26 @@
 4. A reading above the range is never given as a result. No value comes from a dose that followed, unwashed, a tube that's above the range in an offered test that was ordered on it, whether or not that test was run.
 5. A tube isn't ejected while any result could still call for a repeat.
 6. Every tube leaves once, with a result or a reason for each test that was ordered.
-7. A tube with a single test, and enough for its first draw and one at that test's highest dilution, never leaves with a reason for want of sample. For a test with no dilutions, that's two full draws.
+7. A tube with a single test, and enough for its first draw and one at that test's highest dilution, never leaves with a reason for want of sample. For a test with no dilutions, that's two full draws. This holds while the tube's readings agree.
+8. No routine dose is booked while an urgent test is waiting to be booked, and no urgent result waits for a routine tube's readings or is doubted because of them.
+9. A result that's printed early is the one that its tube leaves with.
+10. The rack never holds more than `rack_positions` tubes, nor more routine ones than `rack_positions` minus `urgent_positions`.
 
 ## Other rules
-- Tubes are loaded in the order of their lines, so one with a late `at` holds up those behind it.
-- Tests are dosed in the order given, and repeats go ahead of them. The pipette waits if the next test's turn at the reader isn't free.
+- Lines arrive in order, each after the steps that are due by its `at`, so one with a late `at` holds up those behind it. A tube that's waiting for a place doesn't, but while 10,000 are waiting no line arrives, not even a rush.
+- A bad line is rejected as it arrives, and any `at` in it is ignored. A line that has `rush` and no `id` is judged as a rush, and any other as a tube.
+- Places are filled before the next step or line: urgent tubes first, and each kind in its order of arrival. A tube's turn comes when there's a place that it may take.
+- A rush makes the first waiting routine tube with its id urgent, behind the urgent ones that are waiting. It's rejected if there's no such tube.
+- Urgent repeats are booked first, then urgent first attempts, routine repeats and routine first attempts. Repeats go in the order that they were called for, and first attempts in the order of their tubes' loading and then as given. The pipette waits if the next test's turn at the reader isn't free.
+- Before an urgent dose, the pipette is washed if it has dosed a routine tube since its last wash, even one that has left. It's one ordinary wash, shared with any other that's due.
+- An urgent tube can cast doubt on the next tube of either kind, including the remaining draws of one that it interrupted.
+- Each test of an urgent tube is printed once, as soon as its outcome is final. One that isn't run comes just after `loaded`. Those that a reading settles come after its `read` and `doubted` events and before any `ejected`: the test just read, then the others in their tube's order.
 - A tube's usable volume is the whole microliters above the dead volume.
 - A tube's sample is set aside for its tests in their order, and one that doesn't fit is skipped. A repeat only uses what's left after that.
 - A reaction is timed from the end of its dose to the start of its reading. A reading of exactly `max_reading` is in range.
 - A pair of tests is incompatible in either order, and a compatible test between them doesn't stand in for the wash.
 - A reading above the range casts doubt on every draw from the next tube that the pipette visits, whichever test was strong. A wash between the two tubes clears the doubt.
-- A booked dose is never called off. If the tube before proves strong meanwhile, the draw is made and doubted, even if it's the tube's last.
+- A booked dose is never moved or called off, even for an urgent tube. If the tube before proves strong meanwhile, the draw is made and doubted, even if it's the tube's last.
 - A repeat has a wash on each side. The pipette is also washed on leaving a tube that's known to be strong when the next dose is booked, so that dose isn't doubted.
 - If a tube had a test skipped as `not_enough_sample`, the pipette is washed between its doses and the next dose from any other tube, even if it has left the rack, and whatever the next test is. It's one ordinary wash, shared with any other that's due, and casts no doubt. An `unknown_test` calls for no wash, and nor does a tube that gave no draw.
 - A tube that follows another with no wash stays until that one has had a first reading for each test, or has proved strong. It doesn't wait for that one's repeats.
@@ -29,6 +38,6 @@
 - A doubted test that read above the range gets just the diluted repeat, if it can be diluted. Otherwise it's repeated undiluted if that fits.
 - A tube is rejected if its id is still on the rack when its turn comes, or if it has no tests. Blank lines are skipped.
 - Volumes and concentrations have at most three decimal places. Volumes go up to a liter, concentrations and `at` to a billion, and durations to a million seconds.
-- After a signal, each line that had been read is answered. If the input hadn't ended, standard error names the last such line.
+- A signal turns away every waiting tube, in the order of their lines, and then each later line that had been read, a rush included. If the input hadn't ended, standard error names the last such line.
 - The simulated analyzer never breaks down or runs out of cuvettes. If the process is held up, as by a slow reader of its output, the analyzer's clock waits and then catches up, so no reaction is mistimed.
 - Nothing is saved, so a run that's killed loses the tubes on its rack.
