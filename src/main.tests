@@ -65,6 +65,34 @@ test "a bad line or an id that's in use is rejected, and the rest carry on" with
   })
 }
 
+test "a tube that's waiting for a place doesn't hold up the next line" with scenarios {
+  input =
+    ["A", "B", "C", "D"].map(id => quick_tube(id)).join("") + quick_tube("A", at: 5) + "nonsense\n"
+  with_feeder(() => {
+    output = run_command("bench --instant", input).stdout
+    expect times(output, "rejected") == ["?@5"]
+
+    // The first A has left by the time of the second's turn.
+    expect times(output, "loaded") == ["A@0", "B@0", "C@0", "D@15", "A@18"]
+  })
+}
+
+// Three tubes that fill the rack until 15, and then some to wait behind them. Those have nothing to
+// run, so each leaves as it's loaded.
+fn crowd(waiting: Int) -> Text {
+  ["A", "B", "C"].map(id => quick_tube(id)).join("")
+    + List.filled_by(waiting, n => quick_tube("T{n}").replace("quick", "gold")).join("")
+}
+
+test "no line arrives while 10,000 tubes are waiting" with scenarios {
+  (waiting, rejected) = each((9_999, "?@0"), (10_000, "?@15"))
+  with_feeder(() => {
+    output = run_command("bench --instant", input: crowd(waiting) + "nonsense\n").stdout
+    expect times(output, "rejected") == [rejected]
+    expect times(output, "ejected").size == 3 + waiting
+  })
+}
+
 test "it doesn't start without a good setup" with scenarios {
   with_feeder(() => {
     expect run_command("x")
@@ -123,22 +151,42 @@ test "a signal turns waiting tubes away, and lets those on the rack finish" with
   with_feeder(() => {
     feeder = start_command("bench")
     feeder.type_text(strong + List.filled_by(100, n => quick_tube("T{n}")).join(""))
-    if each(true, false) { feeder.close_input() }
+    has_ended = each(true, false)
+    if has_ended { feeder.close_input() }
     wait(7.5s)
     feeder.signal(:term)
     wait(100ms)
     expect times(feeder.stdout(), "stopping") == ["?@7"]
     expect times(feeder.stdout(), "rejected").first() == "T2@7"
     expect feeder.wait_for_exit(1m) == 143
+    expect times(feeder.stdout(), "rejected") == List.filled_by(98, n => "T{n + 2}@7")
     expect times(feeder.stdout(), "ejected") == ["T1@21", "A@35", "T0@42"]
+    expect feeder.stderr()
+      == if has_ended {
+        "feeder: rejected 98 lines\n"
+      } else {
+        "feeder: stopped, and read no input after line 101\n"
+      }
+  })
+}
 
-    // It answers every line up to the one that it names. T2 is on line 4.
+test "a signal says how far the input was read, if too many tubes were waiting" with scenarios {
+  with_feeder(() => {
+    feeder = start_command("bench")
+    feeder.type_text(crowd(10_100))
+    if each(true, false) { feeder.close_input() }
+    wait(7.5s)
+    feeder.signal(:term)
+    expect feeder.wait_for_exit(1m) == 143
+
+    // It answers every line up to the one that it names. T0 is on line 4.
     last_line = feeder.stderr()
         .trim()
         .strip_prefix("feeder: stopped, and read no input after line ")
         ?.to_int()
       else panic("it has to say where it stopped")
-    expect times(feeder.stdout(), "rejected") == List.filled_by(last_line - 3, n => "T{n + 2}@7")
+    expect last_line > 10_003
+    expect times(feeder.stdout(), "rejected") == List.filled_by(last_line - 3, n => "T{n}@7")
   })
 }
 

@@ -2,7 +2,7 @@
 import json
 import ./arrival { Arrival }
 import ./audit { check_run }
-import ./events { Event }
+import ./events { Event, Rejected, What }
 import ./setup { Setup }
 
 // `junk` is a line that's neither blank nor a tube.
@@ -19,53 +19,121 @@ pub fn Sent.text(self) -> Text {
   }
 }
 
+// A tube that has arrived, and the number of its line.
+data Waiting { line: Int, tube: Arrival }
+
+// What should be printed next about a line.
+type Answer =
+  | load(Arrival)
+  | refuse(Rejected)
+  | refuse_junk(line: Int)  // Any reason will do but the one for a stop.
+
+const stopped_reason = "the feeder was stopped"
+
+// A plain model of how lines arrive and tubes wait. It's written from NOTES.md, and learns of the
+// analyzer's steps from the events. No random run has enough tubes to meet the limit on waiting.
+type Desk {
+  setup: Setup,
+  lines: List<Sent>,
+  arrived: Int = 0,  // How many of the lines have.
+  waiting: List<Waiting> = [],
+  aboard: Map<Text, Arrival> = Map(),
+  now: Int = 0,
+  is_stopped: Bool = false,
+}
+
+// Lets the lines that are due before `time` arrive, until something has to be printed.
+fn Desk.next_answer(edit self, time: Int) -> Answer? {
+  loop {
+    if @next_turn() is some(answer) { return answer }
+    line = try @lines.get(@arrived)
+    due = match line.content {
+      :tube(tube) => max(line.at, tube.at)
+      :junk(_) => line.at
+      :blank => 0
+    }
+
+    if not @is_stopped {
+      if due >= time { return none }
+      @now = max(@now, due)
+    }
+
+    @arrived += 1
+    match line.content {
+      :tube(tube) => @waiting.push(Waiting { line: @arrived, tube })
+      :junk(_) if @is_stopped => return refusal(@arrived, none, stopped_reason)
+      :junk(_) => return :refuse_junk(@arrived)
+      :blank => {}
+    }
+  }
+}
+
+fn refusal(line: Int, tube: Text?, reason: Str) -> Answer {
+  :refuse(Rejected { line, tube, reason })
+}
+
+fn Desk.next_turn(edit self) -> Answer? {
+  if @is_stopped {
+    first = @waiting.remove(try @waiting.find_min_by(each => each.line))
+    return refusal(first.line, first.tube.id, stopped_reason)
+  }
+
+  if @waiting.is_empty() or @aboard.size == @setup.rack_positions { return none }
+  Waiting { line, tube } = @waiting.remove(0)
+  if @aboard.has(tube.id) {
+    return refusal(line, tube.id, "a tube with this id is still on the rack")
+  }
+
+  @aboard[tube.id] = tube
+  :load(tube)
+}
+
+fn Answer.check(self, what: What) {
+  match self {
+    :load(tube) => { expect what is :loaded(loaded) and loaded.tube == tube.id }
+    :refuse(rejected) => { expect what == :rejected(rejected) }
+    :refuse_junk(line) => {
+      expect what is :rejected(Rejected { line: number, tube: none, reason })
+        and number == line
+        and reason != stopped_reason
+    }
+  }
+}
+
 // Each line that isn't blank has to be answered once, in its turn and as soon as it can be.
 // `stopped_at` is the second in which a signal came, if one did. Returns how many were rejected.
 pub fn check_output(setup: Setup, lines: [Sent], stdout: Str, stopped_at: Int? = none) -> Int {
   events = stdout.lines().map(line => json.decode_strict<Event>(line))
-  var unanswered = List.filled_by(lines.size, index => index)
-  unanswered.retain(index => lines[index].content is not :blank)
-  var loaded = List<Arrival>(), aboard = Set<Text>(), rejected_lines = 0
-  var answered_at = 0, has_room_since = 0, stopping_at: Int? = none
+  var desk = Desk { setup, lines: copy lines }, loaded = List<Arrival>()
   for event in events {
     what = event.what.value
-    if what is :ejected(ejected) {
-      if aboard.size == setup.rack_positions { has_room_since = event.at }
-      aboard.swap_remove(ejected.tube)
-    } else if what is :stopping {
-      expect stopping_at is none
-      stopping_at = event.at
-    } else if what is :read(_) {
-      expect event.at > answered_at  // A reading may free a place or an id, so it wins a tie.
-    }
-
-    if what is not :loaded(_) | :rejected(_) { continue }
-    index = unanswered.remove(0)
-    line = lines[index]
-    arrival: Arrival? = if line.content is :tube(tube) { tube } else { none }
-    due = stopping_at else match arrival {
-      some(tube) => max(max(answered_at, line.at), max(tube.at, has_room_since))
-      none => max(answered_at, line.at)
-    }
-
-    expect event.at == due
-    answered_at = event.at
-    if what is :rejected(rejected) {
-      rejected_lines += 1
-      expect rejected.line == index + 1 and rejected.tube == arrival?.id
-      expect (rejected.reason == "the feeder was stopped") == (stopping_at is not none)
-      if stopping_at is none and arrival is some(tube) {
-        expect aboard.has(tube.id) and rejected.reason == "a tube with this id is still on the rack"
+    match what {
+      :loaded(_) | :rejected(_) => {
+        answer = desk.next_answer(event.at + 1) else panic("no line is due an answer")
+        expect event.at == desk.now
+        answer.check(what)
+        if answer is :load(tube) { loaded.push(tube) }
       }
-    } else {
-      tube = arrival else panic("a line that isn't a tube was loaded")
-      expect stopping_at is none
-      aboard.add(tube.id)
-      loaded.push(tube)
+      :wash | :booked(_) | :dosed(_) | :read(_) => {
+        expect desk.next_answer(event.at) is none
+
+        // A reading may free a place or an id, so it wins a tie.
+        if what is :read(_) { expect event.at > desk.now }
+      }
+      :stopping => {
+        expect not desk.is_stopped and event.at == stopped_at
+        if event.at > desk.now { expect desk.next_answer(event.at) is none }
+        desk.is_stopped = true
+      }
+      :ejected(ejected) => { desk.aboard.swap_remove(ejected.tube) }
+      :doubted(_) => {}
     }
+
+    desk.now = event.at
   }
 
-  expect unanswered.is_empty() and stopping_at == stopped_at
+  expect desk.next_answer(Int.max_value()) is none and desk.waiting.is_empty()
+  expect desk.is_stopped == (stopped_at is not none)
   check_run(setup, loaded, events)
-  rejected_lines
+  events.count(event => event.what.value is :rejected(_))
 }

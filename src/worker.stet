@@ -7,12 +7,15 @@ import ./arrival { Arrival }
 import ./controller { Controller }
 import ./events { Event, Rejected }
 import ./intake { InputEnd, Line }
+import ./lobby { Lobby, Waiting }
 import ./pace { Pace }
 import ./schedule { Time }
 import ./setup { Setup }
 
-// Once this many lines are waiting for the rack, the rest stay in the input.
+// Once this many lines have been read and have yet to arrive, the rest stay in the input.
 const read_ahead = 64
+
+const stopped_reason = "the feeder was stopped"
 
 pub data Summary { rejected_lines: Int, input_end: InputEnd }
 pub data OutputLost { error: io.Error }
@@ -20,7 +23,12 @@ pub data OutputLost { error: io.Error }
 // The task was canceled. `line` had been taken from the queue, and not yet answered.
 data Stopped { line: Line? = none }
 
-type Worker { controller: Controller, pace: Pace, rejected_lines: Int = 0 }
+type Worker {
+  controller: Controller,
+  pace: Pace,
+  lobby: Lobby = Lobby.new(),
+  rejected_lines: Int = 0,
+}
   claim @controller.is_at_rest()
 
 // Returns when the input has ended or the task is canceled, and the rack has then emptied.
@@ -60,8 +68,10 @@ fn Worker.wind_down(
   in_hand: Line?,
   lines: concurrent fn(take queue.Request<Line>) -> queue.Response<Line>,
 ) {
+  waiting = @lobby.take_all()  // This comes first, so that no step loads them.
   @run_until(@pace.now())
   print([Event.new(@controller.now, :stopping)])
+  for tube in waiting { @reject(tube.line, tube.arrival.id, stopped_reason) }
   if in_hand is some(line) { @turn_away(line) }
   while queue.pop(lines) is :ok(line) { @turn_away(line) }
   @finish_rack()
@@ -69,7 +79,7 @@ fn Worker.wind_down(
 
 fn Worker.turn_away(edit self, line: Line) {
   id: Text? = Arrival.parse(line.text).id catch _ { none }
-  @reject(line, id, "the feeder was stopped")
+  @reject(line.number, id, stopped_reason)
 }
 
 fn Worker.finish_rack(edit self) {
@@ -78,11 +88,12 @@ fn Worker.finish_rack(edit self) {
   while @controller.next_step_at() is not none { @step() }
 }
 
-// Keeps the analyzer running until there's a line, or the input ends.
+// Keeps the analyzer running until there's a line that may arrive, or the input ends.
 fn Worker.next_line(
   edit self,
   lines: concurrent fn(take queue.Request<Line>) -> queue.Response<Line>,
 ) -> Line? {
+  while @lobby.is_full() { @step() }
   loop {
     // An instant run can't move on without the next line, which may be due before the next step.
     patience = if @pace is :live(_, _) and @controller.next_step_at() is some(due) {
@@ -102,26 +113,36 @@ fn Worker.next_line(
 }
 
 fn Worker.admit(edit self, line: Line) {
-  @load_when_due(line) catch Stopped(_) { fail Stopped { line } }
+  @receive_when_due(line) catch Stopped(_) { fail Stopped { line } }
+  @fill_places()
 }
 
-// Runs the analyzer until the line's tube has arrived and there's room for it, and loads it.
-fn Worker.load_when_due(edit self, line: Line) {
+// Runs the analyzer until the line has arrived, and has its tube wait for a place.
+fn Worker.receive_when_due(edit self, line: Line) {
   @run_until(line.received_at)
-  arrival = Arrival.parse(line.text) catch e { return @reject(line, none, "{e}") }
+  arrival = Arrival.parse(line.text) catch e { return @reject(line.number, none, "{e}") }
   @run_until(arrival.at)
-  while not @controller.has_room() { @step() }
-  if @controller.rack.has(arrival.id) {
-    return @reject(line, arrival.id, "a tube with this id is still on the rack")
-  }
-
-  @controller.load(arrival)
-  print(@controller.take_events())
+  @lobby.add(Waiting { line: line.number, arrival })
 }
 
-fn Worker.reject(edit self, line: Line, take tube: Text?, take reason: Text) {
+// Gives each waiting tube its turn, for as long as there's a place for the next.
+fn Worker.fill_places(edit self) {
+  loop {
+    if tasks.is_canceled() { fail Stopped {} }  // A print may have waited long for its reader.
+    if @lobby.first() is none or not @controller.has_room() { return }
+    Waiting { line, arrival } = @lobby.pop_first()
+    if @controller.rack.has(arrival.id) {
+      @reject(line, arrival.id, "a tube with this id is still on the rack")
+    } else {
+      @controller.load(arrival)
+      print(@controller.take_events())
+    }
+  }
+}
+
+fn Worker.reject(edit self, line: Int, take tube: Text?, take reason: Text) {
   @rejected_lines += 1
-  print([Event.new(@controller.now, :rejected(Rejected { line: line.number, tube, reason }))])
+  print([Event.new(@controller.now, :rejected(Rejected { line, tube, reason }))])
 }
 
 fn Worker.run_until(edit self, time: Time) {
@@ -130,12 +151,12 @@ fn Worker.run_until(edit self, time: Time) {
   @controller.idle_until(time)
 }
 
-// Waits for the controller's next step, and takes it.
+// Waits for the controller's next step, takes it, and fills any places that it frees.
 fn Worker.step(edit self) {
   @wait_until(@controller.next_step_at() else panic("there's a step to take"))
   @controller.step()
   print(@controller.take_events())
-  if tasks.is_canceled() { fail Stopped {} }  // The print may have waited long for its reader.
+  @fill_places()
 }
 
 fn Worker.wait_until(self, time: Time) {
