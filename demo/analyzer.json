@@ -1,5 +1,6 @@
 {
   "rack_positions": 12,
+  "urgent_positions": 0,
   "dead_volume_ul": 50,
   "dose_seconds": 6,
   "wash_seconds": 10,

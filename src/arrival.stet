@@ -12,11 +12,12 @@ pub data Arrival {
   volume_ul: Volume,
   tests: Water,
   at: ArrivalTime = 0,  // The tube doesn't arrive before this second.
+  is_urgent: Bool = false,
 }
   where not id.is_blank(), "id can't be blank",
     not tests.is_empty(), "a tube needs at least one test"
 
-pub Arrival is Json
+pub Arrival is Json { is_urgent as "urgent" }
 
 pub fn Arrival.parse(line: [u8]) -> Arrival { json.decode_strict<Arrival>(line) }
 
@@ -34,6 +35,7 @@ test "a line that isn't a whole tube is refused" {
     `{"id":"A","volume_ul":100,"tests":{"a":1,"a":2}}`,
     `{"id":"A","volume_ul":100,"tests":{"a":1},"at":-1}`,
     `{"id":"A","volume_ul":100,"tests":{"a":1},"ta":1}`,
+    `{"id":"A","volume_ul":100,"tests":{"a":1},"urgent":"yes"}`,
     `{"id":"A","volume_ul":100`,
   )
   expect Arrival.parse(line) fails json.Error { .. }

@@ -84,6 +84,8 @@ fn Audit.check_nothing_is_overdue(self, event: Event) {
 
 fn Audit.number(self, id: Str) -> Number { @aboard.get(id) else panic("it isn't on the rack") }
 
+fn Audit.is_urgent(self, tube: Number) -> Bool { @arrivals[tube].is_urgent }
+
 // What's left above the dead volume, in nanoliters.
 fn Audit.left_nl(self, tube: Number) -> Int {
   drawn_ul = @attempts.sum(attempt => if attempt.tube == tube { attempt.ul } else { 0 })
@@ -112,7 +114,10 @@ fn Audit.load(edit self, loaded: Loaded) {
   expect loaded.tube == @arrivals[tube].id and @now >= @arrivals[tube].at
   expect loaded.usable_ul == max(0, @left_nl(tube) / 1000)
   expect not @aboard.has(loaded.tube) and @aboard.size < @setup.rack_positions
+  expect loaded.urgent == if @is_urgent(tube) { some(true) } else { none }
   @aboard[loaded.tube] = tube
+  expect @aboard.count((_, each) => not @is_urgent(each))
+    <= @setup.rack_positions - @setup.urgent_positions
   for test in @arrivals[tube].tests.keys() {
     assay = @setup.tests.get(test) else continue
     if @can_spare(tube, assay.sample_ul) {

@@ -129,7 +129,12 @@ pub fn Controller.new(take setup: Setup) -> Controller {
   Controller { instrument: Instrument.new(setup), schedule: Schedule.new(setup), setup }
 }
 
-pub fn Controller.has_room(self) -> Bool { @rack.size < @setup.rack_positions }
+pub fn Controller.has_room_for(self, arrival: Arrival) -> Bool {
+  @rack.size < @setup.rack_positions
+    and (arrival.is_urgent
+      or @rack.count((_, tube) => not tube.is_urgent)
+        < @setup.rack_positions - @setup.urgent_positions)
+}
 
 // Returns what has happened since the last call.
 pub fn Controller.take_events(edit self) -> List<Event> { replace(edit @events, []) }
@@ -144,14 +149,14 @@ pub fn Controller.idle_until(edit self, time: Time) {
 }
 
 pub fn Controller.load(edit self, arrival: Arrival) {
-  require @has_room() and not @rack.has(arrival.id)
+  require @has_room_for(arrival) and not @rack.has(arrival.id)
   proved require @is_at_rest()
 
   // Which tests fit is judged by this analyzer's own setup.
   claim before Tube.order(_, _, setup) { identical(setup, old @setup) }
 
   usable_ul = @setup.usable_ul(arrival.volume_ul)
-  var tube = Tube.new(arrival.id, usable_ul)
+  var tube = Tube.new(arrival.id, usable_ul, arrival.is_urgent)
   spec var planned = SpecSet<Text>()
   for test, _ in arrival.tests {
     invariant tube.id == arrival.id and tube.usable_ul == usable_ul and tube.drawn_ul == 0
@@ -183,7 +188,8 @@ pub fn Controller.load(edit self, arrival: Arrival) {
 
   @instrument.load(arrival, proof_only(planned))
   @rack[arrival.id] = tube
-  @report(:loaded(Loaded { tube: arrival.id, usable_ul }))
+  urgent: Bool? = if arrival.is_urgent { true } else { none }
+  @report(:loaded(Loaded { tube: arrival.id, usable_ul, urgent }))
   @eject_finished()
 }
 

@@ -18,7 +18,7 @@ fn feed(arrivals: [Arrival], setup: Setup) -> List<Event> {
   for each in arrivals {
     while controller.next_step_at() is some(due) and due < each.at { controller.step() }
     controller.idle_until(each.at)
-    while not controller.has_room() or controller.rack.has(each.id) { controller.step() }
+    while not controller.has_room_for(each) or controller.rack.has(each.id) { controller.step() }
     controller.load(each)
   }
 

@@ -18,7 +18,9 @@ pub type What =
   | rejected(Rejected)
   | stopping
 
-pub data Loaded { tube: Text, usable_ul: Microliters }
+// `urgent` is left out for a routine tube.
+pub data Loaded { tube: Text, usable_ul: Microliters, urgent: Bool? = none }
+
 pub data Booked { tube: Text, test: Text, dose_at: Time, read_at: Time }
 pub data Dosed { tube: Text, test: Text, ul: Microliters, dilution: Dilution }
 pub data Read { tube: Text, test: Text, is_above_range: Bool }

@@ -28,8 +28,10 @@ pub fn random_setup(edit rng: Rng) -> Setup {
     incompatible.push((offered[rng.below(4)], offered[rng.below(4)]))
   }
 
+  rack_positions = 1 + rng.below(8)
   Setup {
-    rack_positions: 1 + rng.below(8),
+    rack_positions,
+    urgent_positions: rng.below(2) * rng.below(rack_positions),
     dead_volume_ul: Volume.units(250 * rng.below(80)),
     dose_seconds: 1 + rng.below(5),
     wash_seconds: 1 + rng.below(5),
@@ -52,9 +54,11 @@ pub fn random_concentration(edit rng: Rng, assay: Assay, may_be_strong: Bool) ->
 }
 
 // The ids come round again in most streams, and some tubes ask for a test that isn't offered.
+// Some streams have no urgent tubes, and others a few or mostly those.
 pub fn random_arrivals(edit rng: Rng, setup: Setup, count: Int) -> List<Arrival> {
   ids = [1, 3, 8, 1000][rng.below(4)]
   longest_gap = [1, 10, 30, 100][rng.below(4)]
+  urgent_percent = [0, 10, 30, 70][rng.below(4)]
   var arrivals = List<Arrival>(), at = 0
   for _ in 0..count {
     var names = offered + ["gold"], tests = Map<Text, Concentration>()
@@ -67,7 +71,8 @@ pub fn random_arrivals(edit rng: Rng, setup: Setup, count: Int) -> List<Arrival>
 
     at += rng.below(2) * rng.below(longest_gap)
     volume_ul = Volume.units(500 * rng.below(700))
-    arrivals.push(Arrival { id: "T{rng.below(ids)}", volume_ul, tests, at })
+    is_urgent = rng.below(100) < urgent_percent
+    arrivals.push(Arrival { id: "T{rng.below(ids)}", volume_ul, tests, at, is_urgent })
   }
 
   arrivals

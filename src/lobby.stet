@@ -7,18 +7,25 @@ const capacity = 10_000
 // A tube, and the number of the line that announced it.
 pub data Waiting { line: Int, arrival: Arrival }
 
-pub type Lobby { tubes: Deque<Waiting> = Deque() }
+pub type Lobby { urgent: Deque<Waiting> = Deque(), routine: Deque<Waiting> = Deque() }
 
 pub fn Lobby.new() -> Lobby { Lobby {} }
 
-pub fn Lobby.is_full(self) -> Bool { @tubes.size >= capacity }
+pub fn Lobby.is_full(self) -> Bool { @urgent.size + @routine.size >= capacity }
 
-pub fn Lobby.add(edit self, take tube: Waiting) { @tubes.push_back(tube) }
+pub fn Lobby.add(edit self, take tube: Waiting) {
+  if tube.arrival.is_urgent { @urgent.push_back(tube) } else { @routine.push_back(tube) }
+}
 
-// Returns the tube whose turn is next.
-pub fn Lobby.first(self) -> read Waiting? { @tubes.first() }
+// Returns the tube whose turn is next. If there's no place for it, there's none for the others.
+pub fn Lobby.first(self) -> read Waiting? { @urgent.first() else @routine.first() }
 
-pub fn Lobby.pop_first(edit self) -> Waiting { @tubes.pop_front() else panic("a tube is waiting") }
+pub fn Lobby.pop_first(edit self) -> Waiting {
+  @urgent.pop_front() else @routine.pop_front() else panic("a tube is waiting")
+}
 
 // Removes every tube, and returns them in the order of their lines.
-pub fn Lobby.take_all(edit self) -> List<Waiting> { replace(edit @tubes, Deque()).into_list() }
+pub fn Lobby.take_all(edit self) -> List<Waiting> {
+  Lobby { urgent, routine } = replace(edit self, Lobby {})
+  (urgent.into_list() + routine.into_list()).sorted_by(tube => tube.line)
+}

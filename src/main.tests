@@ -7,12 +7,18 @@ import ./helpers { bench_json, demo_json }
 import ./transcript { check_output }
 
 fn with_feeder(scene: fn()) {
-  scenarios.run(main, autostart: false, files: [("bench", bench_json), ("empty", "\{}")], scene)
+  reserved = bench_json.replace(`"carryover"`, `"urgent_positions": 2, "carryover"`)
+  files: [(Str, [u8])] = [("bench", bench_json), ("reserved", reserved), ("empty", "\{}")]
+  scenarios.run(main, autostart: false, files: files, scene)
 }
 
 // A line for a tube that needs only the test "quick", which is over 15 seconds after it starts.
 fn quick_tube(id: Str, at: Int = 0) -> Text {
   "\{\"id\":\"{id}\",\"volume_ul\":200,\"tests\":\{\"quick\":1},\"at\":{at}}\n"
+}
+
+fn urgent_tube(id: Str, at: Int = 0) -> Text {
+  quick_tube(id, at).replace(`"at"`, `"urgent":true,"at"`)
 }
 
 // Lists the events of one kind, each as its tube and its time, such as "A@15".
@@ -74,6 +80,32 @@ test "a tube that's waiting for a place doesn't hold up the next line" with scen
 
     // The first A has left by the time of the second's turn.
     expect times(output, "loaded") == ["A@0", "B@0", "C@0", "D@15", "A@18"]
+  })
+}
+
+// The ids of the tubes that were loaded, in their order.
+fn loads(output: Str) -> Text {
+  times(output, "loaded").map(each => each.cut('@').0).join(" ")
+}
+
+test "urgent tubes take the next places, in their order of arrival" with scenarios {
+  input = ["A", "B", "C", "D", "E"].map(id => quick_tube(id)).join("")
+    + urgent_tube("S1", at: 5)
+    + urgent_tube("S2", at: 5)
+  with_feeder(() => {
+    output = run_command("bench --instant", input).stdout
+    expect loads(output) == "A B C S1 S2 D E"
+    expect output.contains(`{"event":"loaded","at":15,"tube":"S1","usable_ul":190,"urgent":true}`)
+  })
+}
+
+test "routine tubes leave the urgent places free, and urgent ones may take any" with scenarios {
+  routine = quick_tube("A") + quick_tube("B")
+  urgent = ["S1", "S2", "S3"].map(id => urgent_tube(id, at: 5)).join("")
+  with_feeder(() => {
+    expect times(run_command("reserved --instant", routine).stdout, "loaded") == ["A@0", "B@15"]
+    output = run_command("reserved --instant", input: routine + urgent).stdout
+    expect times(output, "loaded")[..4] == ["A@0", "S1@5", "S2@5", "S3@15"]
   })
 }
 
@@ -187,6 +219,17 @@ test "a signal says how far the input was read, if too many tubes were waiting" 
       else panic("it has to say where it stopped")
     expect last_line > 10_003
     expect times(feeder.stdout(), "rejected") == List.filled_by(last_line - 3, n => "T{n}@7")
+  })
+}
+
+test "a signal turns away both kinds of tube in the order of their lines" with scenarios {
+  with_feeder(() => {
+    feeder = start_command("bench")
+    feeder.type_text(crowd(1) + urgent_tube("S") + quick_tube("D") + urgent_tube("L", at: 9))
+    wait(1.5s)
+    feeder.signal(:term)
+    expect feeder.wait_for_exit(1m) == 143
+    expect times(feeder.stdout(), "rejected") == ["T0@1", "S@1", "D@1", "L@1"]
   })
 }
 

@@ -26,7 +26,8 @@ pub data Assay {
 
 pub data Setup {
   rack_positions: Positions,
-  dead_volume_ul: Volume,  // The pipette can't reach this much at the bottom of a tube.
+  urgent_positions: Int = 0,  // Routine tubes can't take this many of them.
+  dead_volume_ul: Volume,     // The pipette can't reach this much at the bottom of a tube.
   dose_seconds: Seconds,
   wash_seconds: Seconds,
   read_seconds: Seconds,
@@ -35,7 +36,9 @@ pub data Setup {
   incompatible: List<(Text, Text)> = [],
 }
   where incompatible.all(pair => tests.has(pair.0) and tests.has(pair.1)),
-    "incompatible names a test that isn't in tests"
+    "incompatible names a test that isn't in tests",
+    0 <= urgent_positions < rack_positions,
+    "urgent_positions must be from 0 to one below rack_positions"
 
 pub Setup is Json
 

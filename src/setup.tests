@@ -19,6 +19,16 @@ test "a setup that can't work is refused, with the reason" {
   expect complaint("incompatible", "incompatibel").contains("incompatibel")
 }
 
+fn complaint_about_urgent(positions: Str) -> Text {
+  complaint(`"rack_positions": 3`, "\"rack_positions\": 3, \"urgent_positions\": {positions}")
+}
+
+test "any of the places but one may be kept for urgent tubes" {
+  expect bench().urgent_positions == 0
+  expect complaint_about_urgent(each("0", "2")) == "accepted"
+  expect complaint_about_urgent(each("3", "-1", "1.5", "null", `"1"`)).contains("urgent_positions")
+}
+
 test "only whole microliters above the dead volume are usable" {
   expect bench().usable_ul(110) == 100
   expect bench().usable_ul(109.999) == 99

@@ -78,8 +78,12 @@ fn Desk.next_turn(edit self) -> Answer? {
     return refusal(first.line, first.tube.id, stopped_reason)
   }
 
-  if @waiting.is_empty() or @aboard.size == @setup.rack_positions { return none }
-  Waiting { line, tube } = @waiting.remove(0)
+  if @aboard.size == @setup.rack_positions { return none }
+  routine_places = @setup.rack_positions - @setup.urgent_positions
+  has_routine_place = @aboard.count((_, tube) => not tube.is_urgent) < routine_places
+  place = @waiting.find_where(each => each.tube.is_urgent)
+    else @waiting.find_where(_ => has_routine_place)
+  Waiting { line, tube } = @waiting.remove(try place)
   if @aboard.has(tube.id) {
     return refusal(line, tube.id, "a tube with this id is still on the rack")
   }

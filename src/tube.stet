@@ -50,6 +50,7 @@ pub fn Progress.depends_on(self, tube: Str) -> Bool {
 pub type Tube {
   pub readonly id: Text,
   pub readonly usable_ul: Microliters,
+  pub readonly is_urgent: Bool,
   pub readonly drawn_ul: Microliters = 0,
   pub readonly tests: Map<Text, Progress> = Map(),
   pub readonly is_strong: Bool = false,
@@ -69,7 +70,9 @@ pub type Tube {
     }
   }
 
-pub fn Tube.new(take id: Text, usable_ul: Microliters) -> Tube { Tube { id, usable_ul } }
+pub fn Tube.new(take id: Text, usable_ul: Microliters, is_urgent: Bool = false) -> Tube {
+  Tube { id, usable_ul, is_urgent }
+}
 
 // The volume that no test has a claim on.
 fn Tube.spare_ul(self) -> Int {

@@ -129,7 +129,8 @@ fn Worker.receive_when_due(edit self, line: Line) {
 fn Worker.fill_places(edit self) {
   loop {
     if tasks.is_canceled() { fail Stopped {} }  // A print may have waited long for its reader.
-    if @lobby.first() is none or not @controller.has_room() { return }
+    next = @lobby.first() else return
+    if not @controller.has_room_for(next.arrival) { return }
     Waiting { line, arrival } = @lobby.pop_first()
     if @controller.rack.has(arrival.id) {
       @reject(line, arrival.id, "a tube with this id is still on the rack")
