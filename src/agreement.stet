@@ -48,6 +48,7 @@ pub spec fn tube_agrees(history: History, tube: Tube) -> Bool {
     and tube.drawn_ul == sample.drawn_ul
     and sample.can_supply(tube.usable_ul, history.setup)
     and not sample.can_supply(tube.usable_ul + 1, history.setup)
+    and tube.is_urgent == sample.arrival.is_urgent
     and tube.is_strong == sample.is_strong
     and tube.is_short == sample.is_short
     and (sample.is_strong or not sample.was_strong_at_first)

@@ -92,9 +92,15 @@ fn Audit.left_nl(self, tube: Number) -> Int {
   @arrivals[tube].volume_ul.units - @setup.dead_volume_ul.units - 1000 * drawn_ul
 }
 
-// The draws that are still to be made, in their order.
+// The draws that are still to be made.
 fn Audit.orders(self) -> List<Order> {
   if @booked is some((order, _)) { [order] + @repeats + @waiting } else { @repeats + @waiting }
+}
+
+// The draw that has to be booked next.
+fn Audit.next_order(self) -> Order {
+  unbooked = @repeats + @waiting
+  unbooked.first_where(order => @is_urgent(order.tube)) else unbooked[0]
 }
 
 // Whether a tube can supply this much, beyond what's set aside for its other tests.
@@ -162,13 +168,14 @@ fn Audit.needs_wash(self, order: Order) -> Bool {
       and (@has_read_strong(source) or @short.has(source)))
     or @since_wash.any(earlier => {
       not earlier.is_first
+        or (@is_urgent(order.tube) and not @is_urgent(earlier.tube))
         or @setup.incompatible.has((earlier.test, order.test))
         or @setup.incompatible.has((order.test, earlier.test))
     })
 }
 
 fn Audit.wash(edit self) {
-  expect @booked is none and @needs_wash(@orders()[0])
+  expect @booked is none and @needs_wash(@next_order())
   @use_pipette(@setup.wash_seconds)
   @since_wash.clear()
   @has_just_washed = true
@@ -178,7 +185,9 @@ fn Audit.wash(edit self) {
 fn Audit.book(edit self, booked: Booked) {
   @check_readings_came_first()
   expect @booked is none
-  order = if @repeats.is_empty() { @waiting.remove(0) } else { @repeats.remove(0) }
+  order = @next_order()
+  @repeats.retain(each => each != order)
+  @waiting.retain(each => each != order)
   expect (@number(booked.tube), booked.test) == (order.tube, order.test)
   expect @has_just_washed or (@now >= @pipette_busy_until and not @needs_wash(order))
 
@@ -201,6 +210,7 @@ fn Audit.dose(edit self, dose: Dosed) {
     expect not @setup.incompatible.has((earlier.test, test))
     expect not @setup.incompatible.has((test, earlier.test))
     expect earlier.is_first
+    expect @is_urgent(earlier.tube) or not @is_urgent(tube)
   }
 
   is_first = not @attempts.any(earlier => earlier.tube == tube and earlier.test == test)

@@ -5,6 +5,7 @@ import ./agreement {
 }
 import ./analyzer { Analyzer }
 import ./arrival { Arrival }
+import ./backlog { Backlog }
 import ./events { Booked, Dosed, Doubted, Ejected, Event, Loaded, Read, TestResult, What }
 import ./instrument { Instrument }
 import ./pipette { Pipette }
@@ -19,11 +20,7 @@ pub type Controller {
   pub readonly now: Time = 0,
   pub readonly rack: Map<Text, Tube> = Map(),
   pipette: Pipette = Pipette.new(),
-
-  // These jobs have their sample set aside, and no booking yet. Repeats go first.
-  repeats: Deque<Job> = Deque(),
-  waiting: Deque<Job> = Deque(),
-
+  backlog: Backlog = Backlog.new(),
   next_dose: Booking? = none,
   events: List<Event> = [],
 }
@@ -78,8 +75,7 @@ pub type Controller {
   // No test is forgotten: one that's queued is in line just once, and one that's reacting is
   // booked.
   claim every job: Job {
-    @repeats.items().count_of(job)
-        + @waiting.items().count_of(job)
+    @backlog.count_of(job)
         + (if @next_dose is some(booking) and booking.job == job { 1 } else { 0 })
       == if progress_of(@rack, job) is some(:queued(_)) { 1 } else { 0 }
   }
@@ -89,13 +85,11 @@ pub type Controller {
     }
   }
 
-  // Repeats have their own line, and no first attempt stands in it.
+  // A job stands only in the line for its kind: urgent or routine, and a repeat or a first attempt.
   claim every job: Job {
-    if @instrument.history.attempt(job) is none {
-      @repeats.items().count_of(job) == 0
-    } else {
-      @waiting.items().count_of(job) == 0
-    }
+    @backlog.line(@instrument.history.is_urgent(job.tube), @instrument.history.is_repeat(job))
+        .count_of(job)
+      == @backlog.count_of(job)
   }
 
   claim every pub method {
@@ -175,13 +169,16 @@ pub fn Controller.load(edit self, arrival: Arrival) {
 
     invariant every each, progress in tube.tests { is_fresh(@setup, each, progress) }
     invariant every job: Job {
-      @waiting.items().count_of(job)
-        == (old @waiting).items().count_of(job)
-          + if job.tube == arrival.id and planned.has(job.test) { 1 } else { 0 }
+      added = if job.tube == arrival.id and planned.has(job.test) { 1 } else { 0 }
+      every is_urgent: Bool, is_repeat: Bool {
+        @backlog.line(is_urgent, is_repeat).count_of(job)
+          == (old @backlog).line(is_urgent, is_repeat).count_of(job)
+            + if is_urgent == arrival.is_urgent and not is_repeat { added } else { 0 }
+      }
     }
 
     if tube.order(test, @setup) {
-      @waiting.push_back(Job { tube: arrival.id, test })
+      @backlog.add(Job { tube: arrival.id, test }, arrival.is_urgent, is_repeat: false)
       spec planned = planned.with_key(test)
     }
   }
@@ -201,7 +198,7 @@ fn Controller.next_step(self) -> (Time, Step)? {
 
   pipette_step: (Time, Step)? = if @next_dose is some(booking) {
     (booking.dose_at, :dose)
-  } else if not @repeats.is_empty() or not @waiting.is_empty() {
+  } else if not @backlog.is_empty() {
     (max(@now, @schedule.pipette_free_at), :book)
   } else {
     none
@@ -266,26 +263,21 @@ fn Controller.book(edit self) {
   claim @is_at_rest()
   claim before Instrument.wash(_, time) { time == old @now }
 
-  // It books the job at the front of the line, where repeats stand ahead of the rest.
-  claim @next_dose is some(booking)
-    and (old @repeats).items() + (old @waiting).items()
-      == [booking.job] + @repeats.items() + @waiting.items()
+  // It books the job at the front of the line, where urgent jobs, and then repeats, stand ahead.
+  claim @next_dose is some(booking) and (old @backlog).items() == [booking.job] + @backlog.items()
 
-  job = @repeats.first() else @waiting.first() else panic("a job is waiting")
-  if @pipette.needs_wash(job, @rack[job.tube].next_draw(job.test), @setup) { @wash() }
+  job = @backlog.first() else panic("a job is waiting")
+  if @pipette.needs_wash(job, @rack[job.tube], @setup) { @wash() }
 
   // Washed or not, the pipette is now ready for this job.
   prove @instrument.history.is_clean_for(job.test)
   prove not @instrument.history.would_follow_short_tube(job.tube)
 
-  if @repeats.is_empty() { @waiting.pop_front() } else { @repeats.pop_front() }
+  @backlog.remove_first()
 
   // Only this job has left the line.
   prove every each: Job {
-    @repeats.items().count_of(each)
-        + @waiting.items().count_of(each)
-        + (if each == job { 1 } else { 0 })
-      == (old @repeats).items().count_of(each) + (old @waiting).items().count_of(each)
+    @backlog.count_of(each) + (if each == job { 1 } else { 0 }) == (old @backlog).count_of(each)
   }
 
   booking = @schedule.book(job, @setup.tests[job.test].reaction_seconds, @now)
@@ -392,7 +384,10 @@ fn Controller.take_reading(edit self) -> Text {
   Booking { job, .. } = @schedule.finish_reading()
   began_at = @now - @setup.read_seconds
   reading = @instrument.measure(job, began_at)
-  if @rack[job.tube].record(job.test, reading, @setup.tests[job.test]) { @repeats.push_back(job) }
+  if @rack[job.tube].record(job.test, reading, @setup.tests[job.test]) {
+    @backlog.add(job, @rack[job.tube].is_urgent, is_repeat: true)
+  }
+
   spec own = job
   proof agreement.reading_leaves_others(history, rack, @pipette, own, reading, began_at)
   prove every other: Job {
@@ -433,7 +428,10 @@ fn Controller.resolve(edit self, source: Str, leaves: Carryover) {
 
     @report_any_doubt(job, leaves)
     spec rack = @rack
-    if @rack[job.tube].resolve(job.test, leaves, @setup.tests[job.test]) { @repeats.push_back(job) }
+    if @rack[job.tube].resolve(job.test, leaves, @setup.tests[job.test]) {
+      @backlog.add(job, @rack[job.tube].is_urgent, is_repeat: true)
+    }
+
     prove every other: Job {
       other == job or progress_of(@rack, other) == progress_of(rack, other)
     }

@@ -63,6 +63,13 @@ pub spec fn History.attempt(self, job: Job) -> Attempt? {
   (try @sample(job.tube)).attempts.get(job.test)
 }
 
+pub spec fn History.is_urgent(self, id: Text) -> Bool {
+  @sample(id) is some(sample) and sample.arrival.is_urgent
+}
+
+// Whether the job's next dose would be a repeat.
+pub spec fn History.is_repeat(self, job: Job) -> Bool { @attempt(job) is not none }
+
 pub spec fn History.is_reacting(self, job: Job) -> Bool {
   @attempt(job) is some(attempt) and attempt.reading is none
 }

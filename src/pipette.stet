@@ -1,12 +1,13 @@
 // What's left in the shared pipette, and when it has to be washed.
 import ./schedule { Job }
 import ./setup { Setup }
-import ./tube { Carryover, Draw, Tube }
+import ./tube { Carryover, Tube }
 
 // All of this is since the last wash.
 pub type Pipette {
   pub readonly tests: Set<Text> = Set(),  // Every test that it has dosed.
   has_dosed_repeat: Bool = false,
+  pub readonly has_dosed_routine: Bool = false,
   pub readonly last_tube: Text? = none,
   pub readonly is_last_tube_short: Bool = false,  // This stays when that tube has left the rack.
   pub readonly brought: Carryover = :harmless,    // What it brought to the last tube.
@@ -19,7 +20,7 @@ fn Pipette.carryover_to(self, tube: Str) -> Carryover {
   if @last_tube == tube { @brought } else { @carries }
 }
 
-pub fn Pipette.needs_wash(self, job: Job, draw: Draw, setup: Setup) -> Bool {
+pub fn Pipette.needs_wash(self, job: Job, tube: Tube, setup: Setup) -> Bool {
   claim every pair in setup.incompatible {
     if (pair.0 == job.test and @tests.has(pair.1)) or (pair.1 == job.test and @tests.has(pair.0)) {
       result
@@ -27,7 +28,10 @@ pub fn Pipette.needs_wash(self, job: Job, draw: Draw, setup: Setup) -> Bool {
   }
 
   // A repeat has a wash on each side, so that it can't be tainted, and can't taint another sample.
-  if draw.is_repeat or @has_dosed_repeat { return true }
+  if tube.next_draw(job.test).is_repeat or @has_dosed_repeat { return true }
+
+  // An urgent result mustn't wait for a routine tube's readings, or be doubted because of them.
+  if tube.is_urgent and @has_dosed_routine { return true }
 
   // A short tube may be strong in the test that was skipped, and no reading would show it.
   if @is_last_tube_short and @last_tube != job.tube { return true }
@@ -46,6 +50,7 @@ pub fn Pipette.dip(edit self, job: Job, tube: Tube) -> Carryover {
 
   @tests.add(job.test)
   @has_dosed_repeat = tube.next_draw(job.test).is_repeat
+  if not tube.is_urgent { @has_dosed_routine = true }
   @brought = @carryover_to(job.tube)
   @last_tube = job.tube
   @is_last_tube_short = tube.is_short
