@@ -1,7 +1,7 @@
 // Checks the rules in NOTES.md against a finished run's events. It's written from those rules, and
 // calls none of the controller's code.
 import ./arrival { Arrival }
-import ./events { Booked, Dosed, Doubted, Ejected, Event, Loaded, TestResult }
+import ./events { Booked, Dosed, Doubted, Ejected, Event, Loaded, Settled, TestResult }
 import ./setup { Setup }
 
 // A tube's place among the arrivals. An id won't do, since a later tube may have the same one.
@@ -39,6 +39,8 @@ type Audit {
   booked: (Order, Int)? = none,  // The next dose, and its time.
   has_just_washed: Bool = false,
   doubts_due: List<Doubted> = [],
+  results_due: List<(Number, Text)> = [],
+  early_results: Map<(Number, Text), TestResult> = Map(),
 }
 
 // `arrivals` has the tubes that should have been loaded, in their order.
@@ -57,6 +59,7 @@ pub fn check_run(setup: Setup, arrivals: [Arrival], events: [Event]) {
         expect audit.doubts_due.first() == doubt
         audit.doubts_due.remove(0)
       }
+      :result(settled) => audit.print_early(settled)
       :ejected(ejected) => audit.eject(ejected)
       :rejected(_) | :stopping => {}
     }
@@ -65,14 +68,17 @@ pub fn check_run(setup: Setup, arrivals: [Arrival], events: [Event]) {
   expect audit.loaded == arrivals.size and audit.aboard.is_empty()
 }
 
-// Nothing is left out or put off: a wash is followed by its booking, a doubt is reported and a
-// finished tube leaves at once, and the pipette is never idle while a test waits to be booked.
+// Nothing is left out or put off: a wash is followed by its booking, a doubt and an urgent result
+// are reported and a finished tube leaves at once, and the pipette is never idle while a test waits
+// to be booked.
 fn Audit.check_nothing_is_overdue(self, event: Event) {
   what = event.what.value
   expect event.at >= @now
   if @has_just_washed { expect what is :booked(_) and event.at == @now }
   if not @doubts_due.is_empty() {
     expect what is :doubted(_) and event.at == @now
+  } else if not @results_due.is_empty() {
+    expect what is :result(_) and event.at == @now
   } else if @aboard.any((_, tube) => @is_finished(tube)) {
     expect what is :ejected(_) and event.at == @now
   }
@@ -132,6 +138,24 @@ fn Audit.load(edit self, loaded: Loaded) {
       @short.add(tube)
     }
   }
+
+  for test in @arrivals[tube].tests.keys() { @note_if_final(tube, test) }
+}
+
+// An urgent test's result is due once it has no draw to come, and no attempt in question.
+fn Audit.note_if_final(edit self, tube: Number, test: Str) {
+  if @is_urgent(tube)
+      and not @early_results.has((tube, test))
+      and @orders().all(order => order.tube != tube or order.test != test)
+      and @attempts.all(each => each.tube != tube or each.test != test or each.is_settled) {
+    @results_due.push_unique((tube, test))
+  }
+}
+
+fn Audit.print_early(edit self, settled: Settled) {
+  tube = @number(settled.tube)
+  expect @results_due.first() == (tube, settled.test)
+  @early_results[@results_due.remove(0)] = settled.outcome.value
 }
 
 // When the reading begins, for a dose that begins at `dose_at`.
@@ -237,6 +261,10 @@ fn Audit.read(edit self, tube: Number, test: Str, is_above_range: Bool) {
   if is_above_range { @dilute(place) }
   @settle(place)
   for other in 0..@attempts.size { @settle(other) }
+  @note_if_final(tube, test)
+  for other in copy @aboard.values() {
+    for each in @arrivals[other].tests.keys() { @note_if_final(other, each) }
+  }
 }
 
 fn Audit.diluted_draws(self, test: Str) -> List<Int> {
@@ -289,7 +317,10 @@ fn Audit.eject(edit self, ejected: Ejected) {
   expect own.all(attempt => attempt.is_above_range is not none)
   expect ejected.drawn_ul == own.sum(attempt => attempt.ul)
   expect ejected.results.keys() == @arrivals[tube].tests.keys()
-  for test, outcome in ejected.results { @check_result(tube, test, outcome) }
+  for test, outcome in ejected.results {
+    @check_result(tube, test, outcome)
+    if @is_urgent(tube) { expect @early_results.get((tube, test)) == outcome }
+  }
 }
 
 fn Audit.has_read_strong(self, tube: Number) -> Bool {

@@ -1,12 +1,13 @@
 // Decides what the analyzer does next. It never waits: its caller asks when the next step is due,
 // and calls `step` then.
+import format
 import ./agreement {
   describes, is_fresh, is_undecided, marks_agree, progress_of, source_of, test_agrees, tube_agrees,
 }
 import ./analyzer { Analyzer }
 import ./arrival { Arrival }
 import ./backlog { Backlog }
-import ./events { Booked, Dosed, Doubted, Ejected, Event, Loaded, Read, TestResult, What }
+import ./events { Booked, Dosed, Doubted, Ejected, Event, Loaded, Read, Settled, TestResult, What }
 import ./instrument { Instrument }
 import ./pipette { Pipette }
 import ./schedule { Booking, Job, Schedule, Time }
@@ -187,6 +188,10 @@ pub fn Controller.load(edit self, arrival: Arrival) {
   @rack[arrival.id] = tube
   urgent: Bool? = if arrival.is_urgent { true } else { none }
   @report(:loaded(Loaded { tube: arrival.id, usable_ul, urgent }))
+  if arrival.is_urgent {
+    for test, _ in arrival.tests { @report_any_result(Job { tube: arrival.id, test }) }
+  }
+
   @eject_finished()
 }
 
@@ -352,10 +357,13 @@ fn Controller.read(edit self) {
       and booking.read_at == time
   }
 
-  source = @take_reading()
+  job = @take_reading()
+  source = job.tube
   proof agreement.leaves_is_true(@instrument.history, @rack, source)
   leaves = @rack[source].leaves()
-  if leaves is not :pending(_) { @resolve(source, leaves) }
+  followers = if leaves is :pending(_) { List<Job>() } else { @resolve(source, leaves) }
+  @report_any_result(job)
+  for follower in followers { @report_any_result(follower) }
   @eject_finished()
 }
 
@@ -365,16 +373,16 @@ spec fn Controller.is_reading_due(self) -> Bool {
     and booking.read_at + @setup.read_seconds == @now
 }
 
-// Returns the id of the tube that was read.
-fn Controller.take_reading(edit self) -> Text {
+// Returns the job that was read.
+fn Controller.take_reading(edit self) -> Job {
   proved require @is_reading_due()
-  claim @rack.has(result)
+  claim @rack.has(result.tube)
   claim every id: Text {
     if @waits_for(id) { (old self).waits_for(id) }
   }
 
   claim every id: Text {
-    if id != result {
+    if id != result.tube {
       is_undecided(@instrument.history, id) == is_undecided((old @instrument).history, id)
     }
   }
@@ -399,11 +407,11 @@ fn Controller.take_reading(edit self) -> Text {
   }
 
   @report(:read(Read { tube: job.tube, test: job.test, is_above_range: reading is :above_range }))
-  job.tube
+  job
 }
 
-// Passes on what a tube turned out to leave, to the draws that came after it.
-fn Controller.resolve(edit self, source: Str, leaves: Carryover) {
+// Passes on what a tube turned out to leave, to the draws that came after it, and returns those.
+fn Controller.resolve(edit self, source: Str, leaves: Carryover) -> List<Job> {
   proved require leaves is not :pending(_)
   proved require @rack.get(source) is some(tube)
     and (tube.is_short
@@ -442,6 +450,8 @@ fn Controller.resolve(edit self, source: Str, leaves: Carryover) {
       prove describes(@instrument.history, leaves, @instrument.history.rack.get(source))
     }
   }
+
+  jobs
 }
 
 fn Controller.jobs_that_depend_on(self, source: Str) -> List<Job> {
@@ -477,6 +487,15 @@ fn Controller.jobs_that_depend_on(self, source: Str) -> List<Job> {
 fn Controller.report_any_doubt(edit self, job: Job, carryover: Carryover) {
   if carryover is :strong(source) {
     @report(:doubted(Doubted { tube: job.tube, test: job.test, after: source }))
+  }
+}
+
+// Reports an urgent test's outcome if it's final, and so can't differ from what the tube leaves
+// with.
+fn Controller.report_any_result(edit self, job: Job) {
+  if @rack[job.tube].is_urgent and @rack[job.tube].outcome(job.test) is some(outcome) {
+    shown = format.Flat { value: TestResult.of(outcome) }
+    @report(:result(Settled { tube: job.tube, test: job.test, outcome: shown }))
   }
 }
 

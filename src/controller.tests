@@ -46,6 +46,7 @@ fn timeline(events: [Event]) -> List<Text> {
     :dosed(dose) => "{event.at} dose {dose.tube} {dose.test} {dose.ul}"
     :read(reading) => "{event.at} read {reading.tube} {reading.test}"
     :doubted(doubt) => "{event.at} doubt {doubt.tube} {doubt.test} after {doubt.after}"
+    :result(settled) => "{event.at} result {settled.tube} {settled.test}"
     :ejected(ejected) => "{event.at} eject {ejected.tube}"
     else => none
   })
@@ -423,6 +424,35 @@ test "a strong urgent tube casts doubt on the remaining draws of the tube that i
     == `{"quick":{"value":1.000,"dilution":1},"slow":{"value":1.000,"dilution":1}}`
 }
 
+test "an urgent test that isn't run is printed as its tube is loaded" {
+  expect timeline(run([urgent("S", 109, `"slow":1,"gold":1`)]))
+    == ["0 result S slow", "0 result S gold", "0 eject S"]
+}
+
+test "an urgent result is printed when it's final, and the test that was just read comes first" {
+  events = run([urgent("S1", 500, `"slow":1,"quick":1`), urgent("S2", 500, `"quick":1,"gold":1`)])
+  expect timeline(events).filter(line => not line.contains("dose")) == [
+    "0 result S2 gold", "17 read S1 quick", "17 result S1 quick", "20 read S2 quick",
+    "65 read S1 slow", "65 result S1 slow", "65 result S2 quick", "65 eject S1", "65 eject S2",
+  ]
+}
+
+// S2's quick is read before its acid, and neither can be repeated.
+test "results that a doubt settles follow all the doubts, in their tube's order" {
+  setup = Setup { ..bench(), incompatible: [] }
+  events = run([urgent("S1", 110, `"slow":900`), urgent("S2", 80, `"acid":1,"quick":1`)], setup)
+  expect timeline(events).filter(line => line.starts_with("65 ")) == [
+    "65 read S1 slow",
+    "65 doubt S2 acid after S1",
+    "65 doubt S2 quick after S1",
+    "65 result S1 slow",
+    "65 result S2 acid",
+    "65 result S2 quick",
+    "65 eject S1",
+    "65 eject S2",
+  ]
+}
+
 // These lie at and around the top of each test's range, plain and diluted.
 const concentrations: List<Concentration> = [
   0, 0.001, 1, 3.5, 9.999, 10, 10.001, 40, 49.999, 50, 50.001, 251, 1000, 5000,
@@ -504,6 +534,24 @@ Erratic is Analyzer {
   }
 }
 
+// An urgent tube leaves with just what was printed early, and a routine one had nothing printed.
+fn expect_early_results_to_stand(events: [Event]) {
+  var early = Map<Text, Map<Text, TestResult>>()
+  for event in events {
+    match event.what.value {
+      :loaded(loaded) if loaded.urgent == true => early[loaded.tube] = Map()
+      :result(settled) => {
+        expect not early[settled.tube].has(settled.test)
+        early[settled.tube][settled.test] = settled.outcome.value
+      }
+      :ejected(ejected) => if early.swap_remove(ejected.tube) is some(printed) {
+        expect printed == ejected.results
+      }
+      else => {}
+    }
+  }
+}
+
 test "every tube leaves, whatever the analyzer reads" (seed: Int) {
   var rng = random.new(seed)
   setup = random_setup(edit rng)
@@ -518,6 +566,7 @@ test "every tube leaves, whatever the analyzer reads" (seed: Int) {
     })
 
     expect ejected.sorted() == arrivals.map(each => each.id).sorted()
+    expect_early_results_to_stand(events)
   }
 }
 

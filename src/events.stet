@@ -14,6 +14,7 @@ pub type What =
   | dosed(Dosed)
   | read(Read)
   | doubted(Doubted)
+  | result(Settled)
   | ejected(Ejected)
   | rejected(Rejected)
   | stopping
@@ -25,6 +26,7 @@ pub data Booked { tube: Text, test: Text, dose_at: Time, read_at: Time }
 pub data Dosed { tube: Text, test: Text, ul: Microliters, dilution: Dilution }
 pub data Read { tube: Text, test: Text, is_above_range: Bool }
 pub data Doubted { tube: Text, test: Text, after: Text }
+pub data Settled { tube: Text, test: Text, outcome: format.Flat<TestResult> }
 pub data Ejected { tube: Text, drawn_ul: Microliters, results: Map<Text, TestResult> }
 
 // A line of input that put no tube on the rack.

@@ -130,7 +130,7 @@ pub fn check_output(setup: Setup, lines: [Sent], stdout: Str, stopped_at: Int? =
         desk.is_stopped = true
       }
       :ejected(ejected) => { desk.aboard.swap_remove(ejected.tube) }
-      :doubted(_) => {}
+      :doubted(_) | :result(_) => {}
     }
 
     desk.now = event.at

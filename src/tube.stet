@@ -324,6 +324,11 @@ fn diluted_repeat(assay: Assay, last: Dilution, spare_ul: Int) -> Progress {
   :queued(Draw { ul: assay.sample_ul / dilution, dilution, is_repeat: true })
 }
 
+// Returns a test's outcome, once that's final.
+pub fn Tube.outcome(self, test: Str) -> Outcome? {
+  if @tests.get(test) is some(:finished(outcome)) { outcome } else { none }
+}
+
 pub fn Tube.is_finished(self) -> Bool {
   claim result == every _, progress in @tests { progress is :finished(_) }
 
