@@ -61,7 +61,7 @@ pub fn check_run(setup: Setup, arrivals: [Arrival], events: [Event]) {
       }
       :result(settled) => audit.print_early(settled)
       :ejected(ejected) => audit.eject(ejected)
-      :rejected(_) | :stopping => {}
+      :rushed(_) | :rejected(_) | :stopping => {}
     }
   }
 

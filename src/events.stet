@@ -16,6 +16,7 @@ pub type What =
   | doubted(Doubted)
   | result(Settled)
   | ejected(Ejected)
+  | rushed(Rushed)
   | rejected(Rejected)
   | stopping
 
@@ -29,7 +30,9 @@ pub data Doubted { tube: Text, test: Text, after: Text }
 pub data Settled { tube: Text, test: Text, outcome: format.Flat<TestResult> }
 pub data Ejected { tube: Text, drawn_ul: Microliters, results: Map<Text, TestResult> }
 
-// A line of input that put no tube on the rack.
+pub data Rushed { tube: Text }
+
+// A line of input that put no tube on the rack, or rushed none.
 pub data Rejected { line: Int, tube: Text?, reason: Text }
 
 // It has a value and a dilution, or else a reason.

@@ -1,6 +1,7 @@
 // Random analyzers, and streams of tubes for them.
 import random { Rng }
 import ./arrival { Arrival }
+import ./request { Rush }
 import ./setup { Assay, Concentration, Dilution, Fraction, Setup, Volume }
 import ./transcript { Sent }
 
@@ -78,12 +79,19 @@ pub fn random_arrivals(edit rng: Rng, setup: Setup, count: Int) -> List<Arrival>
   arrivals
 }
 
-const junk: List<Text> = ["nonsense", `{"id":"T0","volume_ul":100,"tests":{}}`, `{"id":"T0"`]
+const junk: List<Text> = [
+  "nonsense",
+  `{"id":"T0","volume_ul":100,"tests":{}}`,
+  `{"id":"T0"`,
+  `{"rush":1,"at":500}`,
+]
 
-// Mixes bad and blank lines in with the tubes, some of whose times are out of order.
+// Mixes bad and blank lines, and rushes of recent tubes, in with the tubes. Some of their times are
+// out of order.
 pub fn random_lines(edit rng: Rng, setup: Setup, longest_pause: Int) -> List<Sent> {
   var lines = List<Sent>(), at = 0
-  for arrival in random_arrivals(edit rng, setup, 20) {
+  arrivals = random_arrivals(edit rng, setup, 20)
+  for place, arrival in arrivals {
     at += rng.below(2) * rng.below(1 + longest_pause)
     lines.push(Sent {
       at,
@@ -94,6 +102,12 @@ pub fn random_lines(edit rng: Rng, setup: Setup, longest_pause: Int) -> List<Sen
         else => :tube(arrival)
       },
     })
+
+    if rng.below(5) == 0 {
+      tube = arrivals[max(0, place - rng.below(4))].id
+      rush = Rush { tube, at: rng.below(2) * (arrival.at + rng.below(10)) }
+      lines.push(Sent { at, content: :rush(rush) })
+    }
   }
 
   lines

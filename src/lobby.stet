@@ -17,6 +17,21 @@ pub fn Lobby.add(edit self, take tube: Waiting) {
   if tube.arrival.is_urgent { @urgent.push_back(tube) } else { @routine.push_back(tube) }
 }
 
+// Makes the first routine tube with this id the last of the urgent ones. Returns false if none is
+// waiting.
+pub fn Lobby.rush(edit self, id: Str) -> Bool {
+  for place, tube in @routine {
+    if tube.arrival.id == id {
+      var rushed = @routine.remove(place)
+      rushed.arrival.is_urgent = true
+      @urgent.push_back(rushed)
+      return true
+    }
+  }
+
+  false
+}
+
 // Returns the tube whose turn is next. If there's no place for it, there's none for the others.
 pub fn Lobby.first(self) -> read Waiting? { @urgent.first() else @routine.first() }
 

@@ -109,6 +109,37 @@ test "routine tubes leave the urgent places free, and urgent ones may take any" 
   })
 }
 
+fn rush(id: Str, at: Int = 0) -> Text { "\{\"rush\":\"{id}\",\"at\":{at}}\n" }
+
+test "a rushed tube goes behind the urgent ones, and takes a free place at once" with scenarios {
+  input = ["A", "B", "C", "D", "E"].map(id => quick_tube(id)).join("")
+  with_feeder(() => {
+    run = run_command("bench --instant", input: input + urgent_tube("S") + rush("E", at: 4))
+    expect run.exit_code == 0 and loads(run.stdout) == "A B C S E D"
+    expect run.stdout.contains(`{"event":"rushed","at":4,"tube":"E"}`)
+
+    output = run_command("reserved --instant", input: input + rush("E", at: 4)).stdout
+    expect output.contains(`{"event":"loaded","at":4,"tube":"E","usable_ul":190,"urgent":true}`)
+  })
+}
+
+test "a rush takes the first routine tube that's waiting with its id, or is rejected"
+    with scenarios {
+  input = crowd(0)
+    + quick_tube("D").replace("200", "300")
+    + quick_tube("D")
+    + urgent_tube("S")
+    + ["D", "A", "S", "X"].map(id => rush(id, at: 2)).join("")
+  with_feeder(() => {
+    run = run_command("bench --instant", input)
+    expect run.exit_code == 1 and times(run.stdout, "rejected")[..3] == ["A@2", "S@2", "X@2"]
+    expect run.stdout.contains(`"tube":"D","usable_ul":290,"urgent":true}`)
+    expect run.stdout.contains(
+      `"line":8,"tube":"A","reason":"no routine tube with this id is waiting"}`
+    )
+  })
+}
+
 // Three tubes that fill the rack until 15, and then some to wait behind them. Those have nothing to
 // run, so each leaves as it's loaded.
 fn crowd(waiting: Int) -> Text {
@@ -230,6 +261,18 @@ test "a signal turns away both kinds of tube in the order of their lines" with s
     feeder.signal(:term)
     expect feeder.wait_for_exit(1m) == 143
     expect times(feeder.stdout(), "rejected") == ["T0@1", "S@1", "D@1", "L@1"]
+  })
+}
+
+test "a signal turns away a rushed tube in its own line's place, and a rush to come"
+    with scenarios {
+  with_feeder(() => {
+    feeder = start_command("bench")
+    feeder.type_text(crowd(3) + rush("T2") + rush("T1") + rush("T0", at: 9))
+    wait(1.5s)
+    feeder.signal(:term)
+    expect feeder.wait_for_exit(1m) == 143
+    expect times(feeder.stdout(), "rejected") == ["T0@1", "T1@1", "T2@1", "T0@1"]
   })
 }
 

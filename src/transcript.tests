@@ -2,11 +2,12 @@
 import json
 import ./arrival { Arrival }
 import ./audit { check_run }
-import ./events { Event, Rejected, What }
+import ./events { Event, Rejected, Rushed, What }
+import ./request { Rush }
 import ./setup { Setup }
 
-// `junk` is a line that's neither blank nor a tube.
-pub type Content = tube(Arrival) | junk(Text) | blank
+// `junk` is a line that's not blank, a tube or a rush.
+pub type Content = tube(Arrival) | rush(Rush) | junk(Text) | blank
 
 // A line of input, and the second in which it was sent.
 pub data Sent { content: Content, at: Int = 0 }
@@ -14,6 +15,7 @@ pub data Sent { content: Content, at: Int = 0 }
 pub fn Sent.text(self) -> Text {
   match @content {
     :tube(arrival) => "{json.encode(arrival)}\n"
+    :rush(rush) => "{json.encode(rush)}\n"
     :junk(text) => "{text}\n"
     :blank => " \n"
   }
@@ -25,6 +27,7 @@ data Waiting { line: Int, tube: Arrival }
 // What should be printed next about a line.
 type Answer =
   | load(Arrival)
+  | rush(tube: Text)
   | refuse(Rejected)
   | refuse_junk(line: Int)  // Any reason will do but the one for a stop.
 
@@ -49,6 +52,7 @@ fn Desk.next_answer(edit self, time: Int) -> Answer? {
     line = try @lines.get(@arrived)
     due = match line.content {
       :tube(tube) => max(line.at, tube.at)
+      :rush(rush) => max(line.at, rush.at)
       :junk(_) => line.at
       :blank => 0
     }
@@ -61,6 +65,7 @@ fn Desk.next_answer(edit self, time: Int) -> Answer? {
     @arrived += 1
     match line.content {
       :tube(tube) => @waiting.push(Waiting { line: @arrived, tube })
+      :rush(rush) => return @rush(rush.tube)
       :junk(_) if @is_stopped => return refusal(@arrived, none, stopped_reason)
       :junk(_) => return :refuse_junk(@arrived)
       :blank => {}
@@ -70,6 +75,15 @@ fn Desk.next_answer(edit self, time: Int) -> Answer? {
 
 fn refusal(line: Int, tube: Text?, reason: Str) -> Answer {
   :refuse(Rejected { line, tube, reason })
+}
+
+fn Desk.rush(edit self, id: Str) -> Answer {
+  if @is_stopped { return refusal(@arrived, id, stopped_reason) }
+  place = @waiting.find_where(each => each.tube.id == id and not each.tube.is_urgent)
+    else return refusal(@arrived, id, "no routine tube with this id is waiting")
+  Waiting { line, tube } = @waiting.remove(place)
+  @waiting.push(Waiting { line, tube: Arrival { ..tube, is_urgent: true } })
+  :rush(id)
 }
 
 fn Desk.next_turn(edit self) -> Answer? {
@@ -95,6 +109,7 @@ fn Desk.next_turn(edit self) -> Answer? {
 fn Answer.check(self, what: What) {
   match self {
     :load(tube) => { expect what is :loaded(loaded) and loaded.tube == tube.id }
+    :rush(tube) => { expect what == :rushed(Rushed { tube }) }
     :refuse(rejected) => { expect what == :rejected(rejected) }
     :refuse_junk(line) => {
       expect what is :rejected(Rejected { line: number, tube: none, reason })
@@ -112,7 +127,7 @@ pub fn check_output(setup: Setup, lines: [Sent], stdout: Str, stopped_at: Int? =
   for event in events {
     what = event.what.value
     match what {
-      :loaded(_) | :rejected(_) => {
+      :loaded(_) | :rushed(_) | :rejected(_) => {
         answer = desk.next_answer(event.at + 1) else panic("no line is due an answer")
         expect event.at == desk.now
         answer.check(what)

@@ -3,12 +3,12 @@
 import io
 import queue
 import tasks
-import ./arrival { Arrival }
 import ./controller { Controller }
-import ./events { Event, Rejected }
+import ./events { Event, Rejected, Rushed }
 import ./intake { InputEnd, Line }
 import ./lobby { Lobby, Waiting }
 import ./pace { Pace }
+import ./request { Request }
 import ./schedule { Time }
 import ./setup { Setup }
 
@@ -78,7 +78,7 @@ fn Worker.wind_down(
 }
 
 fn Worker.turn_away(edit self, line: Line) {
-  id: Text? = Arrival.parse(line.text).id catch _ { none }
+  id: Text? = Request.parse(line.text).id() catch _ { none }
   @reject(line.number, id, stopped_reason)
 }
 
@@ -117,12 +117,19 @@ fn Worker.admit(edit self, line: Line) {
   @fill_places()
 }
 
-// Runs the analyzer until the line has arrived, and has its tube wait for a place.
+// Runs the analyzer until the line has arrived, and adds or rushes its tube among those waiting.
 fn Worker.receive_when_due(edit self, line: Line) {
   @run_until(line.received_at)
-  arrival = Arrival.parse(line.text) catch e { return @reject(line.number, none, "{e}") }
-  @run_until(arrival.at)
-  @lobby.add(Waiting { line: line.number, arrival })
+  request = Request.parse(line.text) catch e { return @reject(line.number, none, "{e}") }
+  @run_until(request.at())
+  match take request {
+    :tube(arrival) => @lobby.add(Waiting { line: line.number, arrival })
+    :rush(rush) => if @lobby.rush(rush.tube) {
+      print([Event.new(@controller.now, :rushed(Rushed { tube: rush.tube }))])
+    } else {
+      @reject(line.number, rush.tube, "no routine tube with this id is waiting")
+    }
+  }
 }
 
 // Gives each waiting tube its turn, for as long as there's a place for the next.

@@ -1,0 +1,40 @@
+// What a line of input asks for.
+import json { Json }
+import ./arrival { Arrival, ArrivalTime }
+
+// Makes a waiting tube urgent.
+pub data Rush { tube: Text, at: ArrivalTime = 0 }
+
+pub Rush is Json { tube as "rush" }
+
+pub type Request = tube(Arrival) | rush(Rush)
+
+// Nearly every line is a tube, so that's tried first.
+pub fn Request.parse(line: [u8]) -> Request {
+  arrival = Arrival.parse(line) catch e {
+    if is_meant_as_rush(line) { return :rush(json.decode_strict<Rush>(line)) }
+    fail e
+  }
+
+  :tube(arrival)
+}
+
+fn is_meant_as_rush(line: [u8]) -> Bool {
+  doc = json.parse(line) catch _ { return false }
+  doc.root().get("rush") is not none and doc.root().get("id") is none
+}
+
+// The id of the tube that it's about.
+pub fn Request.id(self) -> Text {
+  match self {
+    :tube(arrival) => arrival.id
+    :rush(rush) => rush.tube
+  }
+}
+
+pub fn Request.at(self) -> ArrivalTime {
+  match self {
+    :tube(arrival) => arrival.at
+    :rush(rush) => rush.at
+  }
+}
