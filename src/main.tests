@@ -2,6 +2,7 @@
 import json
 import random
 import server/scenarios { CommandResult, run_command, start_command, wait }
+import ./examples { urgent_examples }
 import ./generate { random_lines, random_setup }
 import ./helpers { bench_json, demo_json }
 import ./transcript { check_output }
@@ -401,5 +402,45 @@ test "the demo prints what README.md shows" with scenarios {
     expect run.stdout.contains(
       `"drawn_ul":123,"results":{"phosphate":{"value":38.000,"dilution":40}}`
     )
+  })
+}
+
+test "the owner's examples of urgent tubes print just what they should" with scenarios {
+  examples = urgent_examples()
+  example = examples[each(0..examples.size)]
+  scenarios.run(main, autostart: false, files: [("setup", json.encode(example.setup))], () => {
+    run = run_command("setup --instant", input: example.input.join("\n") + "\n")
+    expect run.exit_code == example.exit_code and run.stdout == example.output.join("\n") + "\n"
+  })
+}
+
+test "it doesn't start if every place is kept for urgent tubes" with scenarios {
+  setup = demo_json.replace(`"urgent_positions": 0`, `"urgent_positions": 12`)
+  scenarios.run(main, autostart: false, files: [("setup", setup)], () => {
+    run = run_command("setup --instant")
+    expect run.exit_code == 2 and run.stdout == "" and run.stderr.contains("urgent_positions")
+  })
+}
+
+test "a spill ten minutes into a batch of 300 takes minutes, live or replayed" with scenarios {
+  rest = `"volume_ul":600,"tests":{"nitrate":4,"phosphate":1,"ammonium":0.5,"iron":1}`
+  batch = List.filled_by(300, n => "\{\"id\":\"T{n}\",{rest}}\n").join("")
+  scenarios.run(main, autostart: false, files: [("setup", demo_json)], () => {
+    output = if each(true, false) {
+      spill = "\{\"id\":\"spill\",{rest},\"urgent\":true,\"at\":600}\n"
+      run_command("setup --instant", input: batch + spill).stdout
+    } else {
+      feeder = start_command("setup")
+      feeder.type_text(batch)
+      wait(600.5s)
+      feeder.type_text("\{\"id\":\"spill\",{rest},\"urgent\":true}\n")
+      feeder.close_input()
+      expect feeder.wait_for_exit(24h) == 0
+      feeder.stdout()
+    }
+
+    // Its slowest reaction alone takes seven minutes.
+    printed_at = times(output, "result").filter_map(each => each.strip_prefix("spill@")?.to_int())
+    expect printed_at.size == 4 and printed_at.all(at => at < 600 + 10 * 60)
   })
 }
