@@ -125,10 +125,13 @@ pub fn Controller.new(take setup: Setup) -> Controller {
 }
 
 pub fn Controller.has_room_for(self, arrival: Arrival) -> Bool {
-  @rack.size < @setup.rack_positions
-    and (arrival.is_urgent
-      or @rack.count((_, tube) => not tube.is_urgent)
-        < @setup.rack_positions - @setup.urgent_positions)
+  if @rack.size >= @setup.rack_positions { return false }
+
+  // The routine tubes needn't be counted until the rack is nearly full.
+  routine_places = @setup.rack_positions - @setup.urgent_positions
+  arrival.is_urgent
+    or @rack.size < routine_places
+    or @rack.count((_, tube) => not tube.is_urgent) < routine_places
 }
 
 // Returns what has happened since the last call.
