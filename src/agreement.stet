@@ -1,5 +1,6 @@
 // How the controller's bookkeeping agrees with the history of what the analyzer has done. These are
 // the reasons that the rules in instrument.stet hold, and are only for proofs.
+import ./backlog { Backlog }
 import ./history { History, Number }
 import ./pipette { Pipette }
 import ./schedule { Job }
@@ -52,6 +53,11 @@ pub spec fn tube_agrees(history: History, tube: Tube) -> Bool {
     and tube.is_strong == sample.is_strong
     and tube.is_short == sample.is_short
     and (sample.is_strong or not sample.was_strong_at_first)
+}
+
+// Whether a job stands only in the line for its kind: urgent or routine, and a repeat or not.
+pub spec fn is_in_its_line(history: History, backlog: Backlog, job: Job) -> Bool {
+  backlog.is_only_in(job, history.is_urgent(job.tube), history.is_repeat(job))
 }
 
 spec fn fits(setup: Setup, test: Text, draw: Draw) -> Bool {
@@ -167,4 +173,20 @@ pub proof fn unfinished_tube_has_work(history: History, rack: Map<Text, Tube>, i
       prove test_agrees(history, awaited, progress_of(rack, awaited))
     }
   }
+}
+
+// A test that has been dosed is a repeat when it's queued again, so it joins the right line.
+pub proof fn repeat_joins_its_line(
+  history: History,
+  rack: Map<Text, Tube>,
+  before: Backlog,
+  after: Backlog,
+  job: Job,
+) {
+  require rack.get(job.tube) is some(tube) and tube.id == job.tube and tube_agrees(history, tube)
+  require progress_of(rack, job) is some(:reacting(_, _) | :held(_, _, _))
+  require test_agrees(history, job, progress_of(rack, job))
+  require every each: Job { is_in_its_line(history, before, each) }
+  require after.has_added(before, job, rack[job.tube].is_urgent, is_repeat: true)
+  claim every each: Job { is_in_its_line(history, after, each) }
 }

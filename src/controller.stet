@@ -2,7 +2,8 @@
 // and calls `step` then.
 import format
 import ./agreement {
-  describes, is_fresh, is_undecided, marks_agree, progress_of, source_of, test_agrees, tube_agrees,
+  describes, is_fresh, is_in_its_line, is_undecided, marks_agree, progress_of, source_of,
+  test_agrees, tube_agrees,
 }
 import ./analyzer { Analyzer }
 import ./arrival { Arrival }
@@ -25,6 +26,11 @@ pub type Controller {
   next_dose: Booking? = none,
   events: List<Event> = [],
 }
+  // The rack is never overfull, and routine tubes leave the urgent places free.
+  claim @rack.size <= @setup.rack_positions
+  claim @rack.values().count(tube => not tube.is_urgent)
+    <= @setup.rack_positions - @setup.urgent_positions
+
   // Each booking's reading begins exactly when its own test's reaction ends.
   claim @schedule.dose_seconds == @setup.dose_seconds
     and @schedule.wash_seconds == @setup.wash_seconds
@@ -46,10 +52,12 @@ pub type Controller {
   claim identical(@instrument.history.setup, @setup)
   claim @instrument.history.pipette_busy_until <= @schedule.pipette_free_at
   claim every test in @instrument.history.tests_since_wash.keys() { @pipette.tests.has(test) }
+  claim @pipette.has_dosed_routine == @instrument.history.has_dosed_routine
   claim if @next_dose is some(booking) {
     @instrument.history.pipette_busy_until <= booking.dose_at
       and @instrument.history.is_clean_for(booking.job.test)
       and not @instrument.history.would_follow_short_tube(booking.job.tube)
+      and not @instrument.history.would_follow_routine_dose(booking.job.tube)
   }
 
   // So do the rack's, and the marks that say which tube came before each draw.
@@ -86,12 +94,8 @@ pub type Controller {
     }
   }
 
-  // A job stands only in the line for its kind: urgent or routine, and a repeat or a first attempt.
-  claim every job: Job {
-    @backlog.line(@instrument.history.is_urgent(job.tube), @instrument.history.is_repeat(job))
-        .count_of(job)
-      == @backlog.count_of(job)
-  }
+  // Each kind of job has its own line, and no other kind stands in it.
+  claim every job: Job { is_in_its_line(@instrument.history, @backlog, job) }
 
   claim every pub method {
     if (old self).is_at_rest() { @is_at_rest() }
@@ -125,6 +129,13 @@ pub fn Controller.new(take setup: Setup) -> Controller {
 }
 
 pub fn Controller.has_room_for(self, arrival: Arrival) -> Bool {
+  // No tube is kept from a place that it may take.
+  claim result
+    == (@rack.size < @setup.rack_positions
+      and (arrival.is_urgent
+        or @rack.values().count(tube => not tube.is_urgent) + @setup.urgent_positions
+          < @setup.rack_positions))
+
   if @rack.size >= @setup.rack_positions { return false }
 
   // The routine tubes needn't be counted until the rack is nearly full.
@@ -137,7 +148,15 @@ pub fn Controller.has_room_for(self, arrival: Arrival) -> Bool {
 // Returns what has happened since the last call.
 pub fn Controller.take_events(edit self) -> List<Event> { replace(edit @events, []) }
 
-fn Controller.report(edit self, take what: What) { @events.push(Event.new(@now, what)) }
+fn Controller.report(edit self, take what: What) {
+  // An early result is its test's final outcome, which is what the tube leaves with.
+  proved require if what is :result(settled) {
+    progress_of(@rack, Job { tube: settled.tube, test: settled.test }) is some(:finished(outcome))
+      and settled.outcome.value == TestResult.of(outcome)
+  }
+
+  @events.push(Event.new(@now, what))
+}
 
 // Moves the clock on to `time`. The steps that are due by then have to be taken first.
 pub fn Controller.idle_until(edit self, time: Time) {
@@ -158,7 +177,7 @@ pub fn Controller.load(edit self, arrival: Arrival) {
   spec var planned = SpecSet<Text>()
   for test, _ in arrival.tests {
     invariant tube.id == arrival.id and tube.usable_ul == usable_ul and tube.drawn_ul == 0
-    invariant not tube.is_strong
+    invariant not tube.is_strong and tube.is_urgent == arrival.is_urgent
     invariant every each: Text {
       tube.tests.has(each) == (arrival.tests.has(each) and not _rest.has(each))
     }
@@ -173,11 +192,16 @@ pub fn Controller.load(edit self, arrival: Arrival) {
 
     invariant every each, progress in tube.tests { is_fresh(@setup, each, progress) }
     invariant every job: Job {
-      added = if job.tube == arrival.id and planned.has(job.test) { 1 } else { 0 }
-      every is_urgent: Bool, is_repeat: Bool {
-        @backlog.line(is_urgent, is_repeat).count_of(job)
-          == (old @backlog).line(is_urgent, is_repeat).count_of(job)
-            + if is_urgent == arrival.is_urgent and not is_repeat { added } else { 0 }
+      @backlog.count_of(job)
+        == (old @backlog).count_of(job)
+          + if job.tube == arrival.id and planned.has(job.test) { 1 } else { 0 }
+    }
+
+    invariant every job: Job {
+      if job.tube == arrival.id {
+        @backlog.is_only_in(job, arrival.is_urgent, is_repeat: false)
+      } else {
+        is_in_its_line(@instrument.history, @backlog, job)
       }
     }
 
@@ -274,12 +298,22 @@ fn Controller.book(edit self) {
   // It books the job at the front of the line, where urgent jobs, and then repeats, stand ahead.
   claim @next_dose is some(booking) and (old @backlog).items() == [booking.job] + @backlog.items()
 
+  // So no routine dose is booked while an urgent test is waiting, and no first attempt while a
+  // repeat of its own kind is.
+  spec history = (old @instrument).history
+  claim @next_dose is some(booking) and every other: Job {
+    if progress_of(old @rack, other) is some(:queued(_)) {
+      not history.outranks(other, booking.job)
+    }
+  }
+
   job = @backlog.first() else panic("a job is waiting")
   if @pipette.needs_wash(job, @rack[job.tube], @setup) { @wash() }
 
   // Washed or not, the pipette is now ready for this job.
   prove @instrument.history.is_clean_for(job.test)
   prove not @instrument.history.would_follow_short_tube(job.tube)
+  prove not @instrument.history.would_follow_routine_dose(job.tube)
 
   @backlog.remove_first()
 
@@ -360,6 +394,9 @@ fn Controller.read(edit self) {
       and booking.read_at == time
   }
 
+  claim before Tube.record(_, test, _, assay) { identical(assay, (old @setup).tests[test]) }
+  claim before Tube.resolve(_, test, _, assay) { identical(assay, (old @setup).tests[test]) }
+
   job = @take_reading()
   source = job.tube
   proof agreement.leaves_is_true(@instrument.history, @rack, source)
@@ -390,11 +427,26 @@ fn Controller.take_reading(edit self) -> Job {
     }
   }
 
+  claim before Tube.record(_, test, _, assay) { identical(assay, (old @setup).tests[test]) }
+  claim before Analyzer.measure(job, time) {
+    (old @schedule).bookings.first() is some(booking)
+      and booking.job == job
+      and booking.read_at == time
+  }
+
   spec history = @instrument.history
   spec rack = @rack
   Booking { job, .. } = @schedule.finish_reading()
   began_at = @now - @setup.read_seconds
   reading = @instrument.measure(job, began_at)
+  prove every other: Job {
+    @instrument.history.is_urgent(other.tube) == history.is_urgent(other.tube)
+      and @instrument.history.is_repeat(other) == history.is_repeat(other)
+  }
+
+  prove every other: Job { is_in_its_line(@instrument.history, @backlog, other) }
+  prove @instrument.history.is_repeat(job)
+  prove @instrument.history.is_urgent(job.tube) == @rack[job.tube].is_urgent
   if @rack[job.tube].record(job.test, reading, @setup.tests[job.test]) {
     @backlog.add(job, @rack[job.tube].is_urgent, is_repeat: true)
   }
@@ -439,8 +491,10 @@ fn Controller.resolve(edit self, source: Str, leaves: Carryover) -> List<Job> {
 
     @report_any_doubt(job, leaves)
     spec rack = @rack
+    spec backlog = @backlog
     if @rack[job.tube].resolve(job.test, leaves, @setup.tests[job.test]) {
       @backlog.add(job, @rack[job.tube].is_urgent, is_repeat: true)
+      proof agreement.repeat_joins_its_line(@instrument.history, rack, backlog, @backlog, job)
     }
 
     prove every other: Job {

@@ -41,6 +41,7 @@ pub spec data History {
   reader_busy_until: Int = 0,
   pipette_busy_until: Int = 0,
   tests_since_wash: SpecSet<Text> = SpecSet(),
+  has_dosed_routine: Bool = false,  // This is since the last wash too.
 
   // Since its last wash, the pipette has been in `last_tube`, and before that in `tube_before`.
   last_tube: Number? = none,
@@ -70,6 +71,15 @@ pub spec fn History.is_urgent(self, id: Text) -> Bool {
 // Whether the job's next dose would be a repeat.
 pub spec fn History.is_repeat(self, job: Job) -> Bool { @attempt(job) is not none }
 
+// Whether one job has to be booked ahead of another, if both are waiting.
+pub spec fn History.outranks(self, one: Job, other: Job) -> Bool {
+  if @is_urgent(one.tube) == @is_urgent(other.tube) {
+    @is_repeat(one) and not @is_repeat(other)
+  } else {
+    @is_urgent(one.tube)
+  }
+}
+
 pub spec fn History.is_reacting(self, job: Job) -> Bool {
   @attempt(job) is some(attempt) and attempt.reading is none
 }
@@ -98,6 +108,15 @@ pub spec fn History.is_short(self, source: Number?) -> Bool {
 // Whether a draw from this tube would come unwashed from another that had a test skipped.
 pub spec fn History.would_follow_short_tube(self, id: Text) -> Bool {
   @is_short(if @last_tube == @rack.get(id) { @tube_before } else { @last_tube })
+}
+
+// Whether this tube is urgent, and a draw from it would come unwashed after a routine one.
+pub spec fn History.would_follow_routine_dose(self, id: Text) -> Bool {
+  @is_urgent(id) and @has_dosed_routine
+}
+
+pub spec fn History.is_routine(self, source: Number?) -> Bool {
+  source is some(number) and not (@samples.get(number) is some(sample) and sample.arrival.is_urgent)
 }
 
 // Whether the outcome is what the test's last cuvette read, at the dilution that it was dosed at.
@@ -148,6 +167,7 @@ pub spec fn History.after_wash(self, began_at: Int) -> History {
     ..self,
     pipette_busy_until: began_at + @setup.wash_seconds,
     tests_since_wash: SpecSet(),
+    has_dosed_routine: false,
     last_tube: none,
     tube_before: none,
   }
@@ -166,6 +186,7 @@ pub spec fn History.after_dose(self, job: Job, ul: Int, began_at: Int) -> Histor
     }),
     pipette_busy_until: began_at + @setup.dose_seconds,
     tests_since_wash: @tests_since_wash.with_key(job.test),
+    has_dosed_routine: @has_dosed_routine or not sample.arrival.is_urgent,
     last_tube: number,
     tube_before: after,
   }

@@ -11,6 +11,10 @@ import ./tube { Reading, Tube }
 pub type Instrument { pub readonly history: ProofOnly<History> }
   claim @history.is_numbered()
 
+  // Any routine tube that the pipette could carry over from counts as a routine dose.
+  claim @history.has_dosed_routine
+    or not (@history.is_routine(@history.last_tube) or @history.is_routine(@history.tube_before))
+
   // A method makes no call but the one that it notes.
   claim every method {
     Analyzer.load.calls.size
@@ -57,6 +61,9 @@ pub fn Instrument.dose(edit self, job: Job, ul: Microliters, began_at: Time) {
   // It's also washed on leaving a tube that had a test skipped for want of sample.
   proved require not @history.would_follow_short_tube(job.tube)
 
+  // And it's washed between a routine dose and an urgent one.
+  proved require not @history.would_follow_routine_dose(job.tube)
+
   // The tube is on the rack, and all its draws together leave the dead volume in it.
   proved require @history.sample(job.tube) is some(sample)
     and sample.can_supply(sample.drawn_ul + ul, @history.setup)
@@ -67,6 +74,12 @@ pub fn Instrument.dose(edit self, job: Job, ul: Microliters, began_at: Time) {
 
   // No cuvette is left unread.
   proved require not @history.is_reacting(job)
+
+  // A test only waits for, or is doubted because of, the tube that its dose came after. For an
+  // urgent test, that's never a routine one.
+  claim if @history.is_urgent(job.tube) {
+    @history.attempt(job) is some(attempt) and not @history.is_routine(attempt.after)
+  }
 
   claim Analyzer.dose(job, ul, began_at) called
   claim identical(@history, (old @history).after_dose(job, ul, began_at))

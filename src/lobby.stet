@@ -8,6 +8,10 @@ const capacity = 10_000
 pub data Waiting { line: Int, arrival: Arrival }
 
 pub type Lobby { urgent: Deque<Waiting> = Deque(), routine: Deque<Waiting> = Deque() }
+  claim every tube in @urgent.items() { tube.arrival.is_urgent }
+  claim every tube in @routine.items() { not tube.arrival.is_urgent }
+
+pub spec fn Lobby.tubes(self) -> [Waiting] { @urgent.items() + @routine.items() }
 
 pub fn Lobby.new() -> Lobby { Lobby {} }
 
@@ -33,7 +37,14 @@ pub fn Lobby.rush(edit self, id: Str) -> Bool {
 }
 
 // Returns the tube whose turn is next. If there's no place for it, there's none for the others.
-pub fn Lobby.first(self) -> read Waiting? { @urgent.first() else @routine.first() }
+pub fn Lobby.first(self) -> read Waiting? {
+  claim (result is none) == @tubes().is_empty()
+  claim if result is some(next) and not next.arrival.is_urgent {
+    every tube in @tubes() { not tube.arrival.is_urgent }
+  }
+
+  @urgent.first() else @routine.first()
+}
 
 pub fn Lobby.pop_first(edit self) -> Waiting {
   @urgent.pop_front() else @routine.pop_front() else panic("a tube is waiting")

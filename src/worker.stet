@@ -31,6 +31,11 @@ type Worker {
 }
   claim @controller.is_at_rest()
 
+// Whether there's no place that a waiting tube may take.
+spec fn Worker.has_filled_places(self) -> Bool {
+  every tube in @lobby.tubes() { not @controller.has_room_for(tube.arrival) }
+}
+
 // Returns when the input has ended or the task is canceled, and the rack has then emptied.
 pub fn run(setup: Setup, pace: Pace) -> Summary {
   var worker = Worker { controller: Controller.new(setup), pace }
@@ -51,8 +56,11 @@ pub fn run(setup: Setup, pace: Pace) -> Summary {
 }
 
 fn Worker.serve(edit self, lines: concurrent fn(take queue.Request<Line>) -> queue.Response<Line>) {
-  // Unless its output is lost, it doesn't stop until every tube that was loaded has left.
-  claim if succeeds { @controller.rack.is_empty() }
+  proved require @has_filled_places()
+
+  // Unless its output is lost, it doesn't stop until every tube that was loaded has left, and none
+  // is waiting.
+  claim if succeeds { @controller.rack.is_empty() and @lobby.tubes().is_empty() }
 
   {
     while @next_line(lines) is some(line) { @admit(line) }
@@ -83,7 +91,8 @@ fn Worker.turn_away(edit self, line: Line) {
 }
 
 fn Worker.finish_rack(edit self) {
-  claim if succeeds { @controller.rack.is_empty() }
+  proved require @has_filled_places()
+  claim if succeeds { @controller.rack.is_empty() and @lobby.tubes().is_empty() }
 
   while @controller.next_step_at() is not none { @step() }
 }
@@ -93,6 +102,9 @@ fn Worker.next_line(
   edit self,
   lines: concurrent fn(take queue.Request<Line>) -> queue.Response<Line>,
 ) -> Line? {
+  proved require @has_filled_places()
+  claim if succeeds { @has_filled_places() }
+
   while @lobby.is_full() { @step() }
   loop {
     // An instant run can't move on without the next line, which may be due before the next step.
@@ -113,12 +125,17 @@ fn Worker.next_line(
 }
 
 fn Worker.admit(edit self, line: Line) {
+  proved require @has_filled_places()
+  claim if succeeds { @has_filled_places() }
+
   @receive_when_due(line) catch Stopped(_) { fail Stopped { line } }
   @fill_places()
 }
 
 // Runs the analyzer until the line has arrived, and adds or rushes its tube among those waiting.
 fn Worker.receive_when_due(edit self, line: Line) {
+  proved require @has_filled_places()
+
   @run_until(line.received_at)
   request = Request.parse(line.text) catch e { return @reject(line.number, none, "{e}") }
   @run_until(request.at())
@@ -134,6 +151,8 @@ fn Worker.receive_when_due(edit self, line: Line) {
 
 // Gives each waiting tube its turn, for as long as there's a place for the next.
 fn Worker.fill_places(edit self) {
+  claim if succeeds { @has_filled_places() }
+
   loop {
     if tasks.is_canceled() { fail Stopped {} }  // A print may have waited long for its reader.
     next = @lobby.first() else return
@@ -154,6 +173,9 @@ fn Worker.reject(edit self, line: Int, take tube: Text?, take reason: Text) {
 }
 
 fn Worker.run_until(edit self, time: Time) {
+  proved require @has_filled_places()
+  claim if succeeds { @has_filled_places() }
+
   while @controller.next_step_at() is some(due) and due <= time { @step() }
   @wait_until(time)
   @controller.idle_until(time)
@@ -161,6 +183,10 @@ fn Worker.run_until(edit self, time: Time) {
 
 // Waits for the controller's next step, takes it, and fills any places that it frees.
 fn Worker.step(edit self) {
+  // The analyzer takes no step while a waiting tube could be loaded.
+  proved require @has_filled_places()
+  claim if succeeds { @has_filled_places() }
+
   @wait_until(@controller.next_step_at() else panic("there's a step to take"))
   @controller.step()
   print(@controller.take_events())
