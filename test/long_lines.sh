@@ -49,3 +49,9 @@ printf '{"id":"X","volume_ul":500,"tests":{%s"t0":1}}' "$(many '"t%d":1,')" |
   check "a test that's named again after many" 1 '"rejected","at":0,"line":2'
 printf '{"id":"X","volume_ul":500,"tests":{%s"a":7}}' "$(many '"t%d":1,')" |
   check "many tests" 0 '"t199999":{"reason":"unknown_test"},"a":{"value":7.000'
+printf '{"id":"X","volume_ul":500,"tests":{%s"a":7},"urgent":true}' "$(many '"t%d":1,')" |
+  check "many urgent tests" 0 '"tube":"X","test":"t199999","reason":"unknown_test"}'
+printf '{"rush":"%s"}' "$long" |
+  check "a long id to rush" 1 'hij","reason":"no routine tube with this id is waiting"}'
+printf '{%s"rush":"X"}' "$(many '"f%d":1,')" |
+  check "a rush with many fields" 1 '"rejected","at":0,"line":2'

@@ -61,6 +61,25 @@ awk -F '[:,"]+' '
   END { exit wrong || ejected != 50000 || doses < 50000 }
 ' out || fail "the long run broke a rule"
 
+# The same tubes, with places kept, and some urgent or rushed while the most that may are waiting.
+# Each leaves once, and an urgent one has had both its tests printed by then.
+sed 's/"rack_positions": 50,/& "urgent_positions": 5,/' setup.json > reserved.json
+awk '
+  NR % 100 == 0 { sub(/}$/, ",\"urgent\":true}") }
+  { print }
+  NR % 100 == 50 && NR > 100 { printf "{\"rush\":\"T%d\"}\n", NR - 2 }
+' tubes | "$PROGRAM" reserved.json --instant > out
+awk -F '[:,"]+' '
+  $3 == "loaded" { if (/"urgent"/) { due[$7] = 2; urgent++ } else if (++routine > 45) wrong++ }
+  $3 == "result" { printed[$7]++ }
+  $3 == "ejected" {
+    if (gone[$7]++ || printed[$7] != due[$7]) wrong++
+    if (!due[$7]) routine--
+    ejected++
+  }
+  END { exit wrong || ejected != 50000 || urgent != 999 }
+' out || fail "the long run with urgent tubes broke a rule"
+
 # A signal comes while nobody is reading the output. Standard error gets its one line, and no more.
 mkfifo outlet
 "$PROGRAM" setup.json --instant < tubes > outlet 2> err &
