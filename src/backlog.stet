@@ -19,6 +19,8 @@ pub spec fn Backlog.line(self, is_urgent: Bool, is_repeat: Bool) -> [Job] {
 
 // Every job, in the order of booking.
 pub spec fn Backlog.items(self) -> [Job] {
+  opaque
+
   @line(is_urgent: true, is_repeat: true)
     + @line(is_urgent: true, is_repeat: false)
     + @line(is_urgent: false, is_repeat: true)
@@ -78,6 +80,7 @@ pub fn Backlog.add(edit self, take job: Job, is_urgent: Bool, is_repeat: Bool) {
 }
 
 pub fn Backlog.is_empty(self) -> Bool {
+  claim result == @items().is_empty()
   claim if result {
     every job: Job { @count_of(job) == 0 }
   }
@@ -89,6 +92,7 @@ pub fn Backlog.is_empty(self) -> Bool {
 }
 
 pub fn Backlog.first(self) -> Job? {
+  claim result == @items().first()
   claim if result is some(job) { @count_of(job) > 0 }
 
   // No job that's waiting is of a kind that goes ahead of it.
@@ -109,8 +113,10 @@ pub fn Backlog.first(self) -> Job? {
 }
 
 pub fn Backlog.remove_first(edit self) {
+  spec first = (old self).items().first()
+  claim if first is some(job) { (old self).items() == [job] + @items() }
   claim every each: Job {
-    @count_of(each) == (old self).count_of(each) - if (old self).first() == each { 1 } else { 0 }
+    @count_of(each) == (old self).count_of(each) - if first == each { 1 } else { 0 }
   }
 
   claim every each: Job, urgent: Bool, repeat: Bool {

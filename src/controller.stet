@@ -308,6 +308,12 @@ fn Controller.book(edit self) {
   }
 
   job = @backlog.first() else panic("a job is waiting")
+  prove every other: Job {
+    if @backlog.count_of(other) > 0 { not history.outranks(other, job) }
+  } by {
+    prove is_in_its_line(history, @backlog, job) and is_in_its_line(history, @backlog, other)
+  }
+
   if @pipette.needs_wash(job, @rack[job.tube], @setup) { @wash() }
 
   // Washed or not, the pipette is now ready for this job.
@@ -322,7 +328,9 @@ fn Controller.book(edit self) {
     @backlog.count_of(each) + (if each == job { 1 } else { 0 }) == (old @backlog).count_of(each)
   }
 
+  prove every each: Job { is_in_its_line(@instrument.history, @backlog, each) }
   booking = @schedule.book(job, @setup.tests[job.test].reaction_seconds, @now)
+  prove every each in @schedule.bookings { each == booking or (old @schedule).bookings.has(each) }
   @next_dose = booking
   @report(:booked(Booked {
     tube: job.tube,
@@ -367,6 +375,11 @@ fn Controller.dose(edit self) {
 
     prove every other: Job {
       other == job or progress_of(@rack, other) == progress_of(rack, other)
+    }
+
+    prove @backlog.count_of(job) == 0
+    prove every other: Job { is_in_its_line(@instrument.history, @backlog, other) } by {
+      prove is_in_its_line(history, @backlog, other)
     }
 
     prove if carryover is :pending(id) { (old self).waits_for(id) }
@@ -444,11 +457,14 @@ fn Controller.take_reading(edit self) -> Job {
       and @instrument.history.is_repeat(other) == history.is_repeat(other)
   }
 
-  prove every other: Job { is_in_its_line(@instrument.history, @backlog, other) }
-  prove @instrument.history.is_repeat(job)
-  prove @instrument.history.is_urgent(job.tube) == @rack[job.tube].is_urgent
+  spec backlog = @backlog
   if @rack[job.tube].record(job.test, reading, @setup.tests[job.test]) {
     @backlog.add(job, @rack[job.tube].is_urgent, is_repeat: true)
+    proof agreement.repeat_joins_its_line(history, rack, backlog, @backlog, job)
+  }
+
+  prove every other: Job { is_in_its_line(@instrument.history, @backlog, other) } by {
+    prove is_in_its_line(history, @backlog, other)
   }
 
   spec own = job

@@ -27,6 +27,9 @@ pub fn Pipette.needs_wash(self, job: Job, tube: Tube, setup: Setup) -> Bool {
     }
   }
 
+  claim if @is_last_tube_short and @last_tube != job.tube { result }
+  claim if tube.is_urgent and @has_dosed_routine { result }
+
   // A repeat has a wash on each side, so that it can't be tainted, and can't taint another sample.
   if tube.next_draw(job.test).is_repeat or @has_dosed_repeat { return true }
 
