@@ -1,6 +1,6 @@
 # Analyzer sample feeder
 
-A worker that feeds arriving water samples through a simulated analyzer, which has one pipette and one reader. It books each test's dose and reading together, washes between incompatible tests and after a tube that was too short for one of its tests, repeats strong samples at a dilution, and repeats the sample that came after a strong one, diluted if need be. Each tube leaves with a result or a reason for every test.
+A worker that feeds arriving water samples through a simulated analyzer, which has one pipette and one reader. It books each test's dose and reading together, washes between incompatible tests and after a tube that was too short for one of its tests, repeats strong samples at a dilution, and repeats the sample that came after a strong one, diluted if need be. Each tube leaves with a result or a reason for every test. Urgent tubes go first, and their results are printed as soon as they're final.
 
     stet build
     tmp/main demo/analyzer.json --instant < demo/tubes.jsonl | grep ejected
@@ -16,6 +16,7 @@ Ctrl-C, SIGTERM or SIGHUP turns away the waiting tubes and finishes those on the
 | Field | Meaning |
 |-|-|
 | `rack_positions` | How many tubes it holds. Others wait their turn. Each reading looks over the whole rack, so thousands of places slow a replay |
+| `urgent_positions` | Optional. How many of those places are kept for urgent tubes, from 0 (the default) to one below `rack_positions` |
 | `dead_volume_ul` | What the pipette can't reach in a tube |
 | `dose_seconds`, `wash_seconds`, `read_seconds` | How long each occupies the pipette or the reader |
 | `tests` | For each: `sample_ul`, `reaction_seconds`, `max_reading`, and optionally `dilutions`, each of which has to divide `sample_ul` |
@@ -23,14 +24,25 @@ Ctrl-C, SIGTERM or SIGHUP turns away the waiting tubes and finishes those on the
 | `carryover` | Optional. The fraction of one tube that the simulator carries into the next |
 
 ## Input
-Each line is a tube. `tests` names the tests to run, each with the true concentration, which only the simulator reads. `at` is optional, and is the earliest second at which the tube arrives.
+Each line is a tube or a rush. A tube's `tests` names the tests to run, each with the true concentration, which only the simulator reads. `at` is optional, and is the earliest second at which the tube arrives.
 
     {"id":"outfall","volume_ul":175.5,"tests":{"phosphate":38},"at":60}
 
+A tube with `"urgent":true` is loaded and dosed ahead of routine ones, and may take any free place. It may cut in between a routine tube's tests, after a wash, but nothing that's booked is moved. A rush makes a routine tube urgent if it's still waiting for the rack, and is rejected if not. Its `at` is optional too.
+
+    {"id":"spill","volume_ul":600,"tests":{"iron":0.5},"urgent":true}
+    {"rush":"T7","at":40}
+
+Lines arrive in order. A tube that's waiting for a place doesn't hold up the next line, unless 10,000 are waiting.
+
 ## Output
-Each line is an event, with its second on the analyzer's clock: `loaded`, `wash`, `booked`, `dosed`, `read`, `doubted`, `ejected`, `rejected` (a line that loaded no tube) or `stopping`. A wash or a dose is printed as it begins, and a reading as it ends. A value has been corrected for its dilution.
+Each line is an event, with its second on the analyzer's clock: `loaded`, `wash`, `booked`, `dosed`, `read`, `doubted`, `result`, `ejected`, `rushed`, `rejected` (a line that loaded or rushed no tube) or `stopping`. A wash or a dose is printed as it begins, and a reading as it ends. A value has been corrected for its dilution.
 
     {"event":"ejected","at":468,"tube":"outfall","drawn_ul":123,"results":{"phosphate":{"value":38.000,"dilution":40}}}
+
+An urgent tube's `loaded` ends with `"urgent":true`, and each of its tests gets one `result`, with its value and dilution or its `reason`, as soon as that's final.
+
+    {"event":"result","at":92,"tube":"S1","test":"iron","value":0.500,"dilution":1}
 
 | Reason | Meaning |
 |-|-|
@@ -41,6 +53,9 @@ Each line is an event, with its second on the analyzer's clock: `loaded`, `wash`
 | `doubted_and_not_enough_sample` | It followed a strong sample, and too little was left for a repeat at any dilution |
 
 ## Limits
+- A steady stream of urgent tubes holds up routine ones indefinitely, even those on the rack.
+- An urgent line still waits behind an earlier line's `at`. It also waits while 10,000 tubes are waiting, and so does a rush.
+- An urgent tube never takes a place from a tube on the rack, so if that's full, it waits for one to leave. `urgent_positions` keeps places free for it.
 - A value may still hold carryover from a tube that's in range, or that's strong in a test that wasn't ordered on it. Neither calls for a wash or a doubt.
 - The reader's readings of one tube are taken to agree, as the simulator's do. If a doubted test reads in range and its repeat reads above it, the tube after it isn't called back, and the repeat may have left too little for a further dilution. And a strong tube that's misread as in range casts no doubt.
 - A diluted value is coarser, since the reading's error is multiplied by the dilution. At 20, it moves in steps of 0.020. A doubted test may be diluted though it's weak, so look at the result's `dilution`.
@@ -50,29 +65,33 @@ Every call to the analyzer goes through [src/instrument.stet](src/instrument.ste
 
 - A cuvette is read exactly its test's reaction time after its dose ends, and no two readings overlap. A dose is only made with its turn at the reader booked.
 - No dose or wash overlaps another, and there's a wash between any two incompatible tests. There's also one between the doses from a tube that had a test skipped for want of sample and the next dose from any other.
+- There's a wash between a routine dose and any later urgent one. A test only waits for, or is doubted because of, the tube that its dose came from unwashed, and for an urgent test that's never a routine tube.
+- The rack never holds more than `rack_positions` tubes, nor more routine ones than `rack_positions` minus `urgent_positions`. The analyzer takes no step while a waiting tube has a place that it may take.
 - The doses from a tube never add up to more than its usable microliters, which are the whole ones above the dead volume.
-- A tube is ejected only when all its doses have been read and each test that was ordered has an outcome. An outcome never changes.
+- A tube is ejected only when all its doses have been read and each test that was ordered has an outcome. An outcome never changes, and a `result` event gives only that final outcome, so it's the one that the tube leaves with.
 - A value is its test's last reading, which was in range, times the dilution that was dosed. If that dose came unwashed from another tube, then that tube has had a first reading for each offered test that was ordered on it, and all of them were in range. An `above_range` reason waits for the same, and a test is only given up as doubted if that tube did read above the range.
 - A test is run if it's offered and fits in what its tube can spare.
 - A reading above the range is repeated whenever a further dilution fits. It's the mildest that leaves enough to spare for a draw at the highest, or else the highest itself.
 - A doubted test is repeated whenever any draw fits. If it read in range, that's the same draw again, or if that doesn't fit, the mildest dilution that does.
-- The controller has a next step for as long as a tube is on the rack, and the worker doesn't finish until the rack is empty, unless its output is lost.
-- A waiting repeat is booked ahead of any first attempt, and a reading wins a tie with a dose or a booking.
+- The controller has a next step for as long as a tube is on the rack, and the worker doesn't finish until the rack is empty and no tube is waiting, unless its output is lost.
+- No routine dose is booked while an urgent test on the rack is waiting to be booked. Within each kind, a waiting repeat is booked ahead of any first attempt. A reading wins a tie with a dose or a booking.
 
 ### Where the proofs stop
 - Times are on the analyzer's clock, and not the real one.
 - They cover calls that return. They don't rule out a panic, or show that the steps come to an end.
 - The tube before is judged by its first readings, and not by what's really in it.
-- They end at the `ejected` event that the controller builds. Printing it, and the other events, aren't covered, and nor is the simulator.
+- They end at the `result` and `ejected` events that the controller builds. Printing those, and the other events, aren't covered, and nor is the simulator.
 
 ## What's only tested
 - That every tube does leave, even if the readings disagree with each other, and that each line of input is answered once and on time.
 - That no value follows, unwashed, a tube whose water really is above the range in an offered test that was ordered on it.
 - That a tube with a single test, and enough for its first draw and one at the highest dilution, never gets a reason for want of sample, and that filling it further never loses it a value. Each choice of a repeat is proved, but not the whole run.
-- The order within the repeats and within the first attempts, the washes around a repeat and after a strong tube, and that no other wash or wait is needless.
+- The order in which waiting tubes are loaded or turned away, rushes, and the limit of 10,000.
+- That each urgent test gets just one `result`, as soon as it's final and in the right order.
+- The order within each kind's repeats and first attempts, the washes around a repeat and after a strong tube, and that no other wash or wait is needless.
 - The `booked`, `doubted` and other events, which of the two `above_range` reasons is given, and that the printed values match the samples.
 - Input, output, pacing and signals.
 
-src/audit.tests checks the rules in [NOTES.md](NOTES.md) against the events of hand-written and random runs. The random ones vary the whole setup and reuse ids. src/transcript.tests applies it to what the whole program prints, in instant and live runs, with bad lines and a signal at a random time. src/worker.tests does the same with a stop in the middle of a slow write. test/run.sh runs the built program with real pipes and signals, and on 50,000 tubes, and test/long_lines.sh on lines of a few megabytes.
+src/audit.tests checks the rules in [NOTES.md](NOTES.md) against the events of hand-written and random runs. The random ones vary the whole setup, mix in urgent tubes and reuse ids. src/transcript.tests applies it, and a plain model of the waiting tubes, to what the whole program prints, in instant and live runs, with rushes, bad lines and a signal at a random time. src/worker.tests does the same with a stop in the middle of a slow write. test/run.sh runs the built program with real pipes and signals, and on 50,000 tubes, and test/long_lines.sh on lines of a few megabytes.
 
-Every load requires that the rack has room, and that the id isn't on it already. The compiler proves that, or else checks it at run time.
+Every load requires that the rack has room for that kind of tube, and that the id isn't on it already. The compiler proves that, or else checks it at run time.
