@@ -535,6 +535,7 @@ fn Controller.jobs_that_depend_on(self, source: Str) -> List<Job> {
 
   var jobs = List<Job>()
   for id, tube in @rack {
+    // It has found only the jobs that it should, and all of those in the tubes so far.
     invariant every job in jobs { source_of(progress_of(@rack, job)) == source }
     invariant every job: Job {
       if source_of(progress_of(@rack, job)) == source { jobs.has(job) or _rest.has(job.tube) }
