@@ -66,7 +66,7 @@ Every call to the analyzer goes through [src/instrument.stet](src/instrument.ste
 - A cuvette is read exactly its test's reaction time after its dose ends, and no two readings overlap. A dose is only made with its turn at the reader booked.
 - No dose or wash overlaps another, and there's a wash between any two incompatible tests. There's also one between the doses from a tube that had a test skipped for want of sample and the next dose from any other.
 - There's a wash between a routine dose and any later urgent one. A test only waits for, or is doubted because of, the tube that its dose came from unwashed, and for an urgent test that's never a routine tube.
-- The rack never holds more than `rack_positions` tubes, nor more routine ones than `rack_positions` minus `urgent_positions`. The analyzer takes no step while a waiting tube has a place that it may take.
+- The rack never holds more than `rack_positions` tubes, nor more routine ones than `rack_positions` minus `urgent_positions`, nor two with one id. The analyzer takes no step while a waiting tube has a place that it may take.
 - The doses from a tube never add up to more than its usable microliters, which are the whole ones above the dead volume.
 - A tube is ejected only when all its doses have been read and each test that was ordered has an outcome. An outcome never changes, and a `result` event gives only that final outcome, so it's the one that the tube leaves with.
 - A value is its test's last reading, which was in range, times the dilution that was dosed. If that dose came unwashed from another tube, then that tube has had a first reading for each offered test that was ordered on it, and all of them were in range. An `above_range` reason waits for the same, and a test is only given up as doubted if that tube did read above the range.
@@ -93,5 +93,3 @@ Every call to the analyzer goes through [src/instrument.stet](src/instrument.ste
 - Input, output, pacing and signals.
 
 src/audit.tests checks the rules in [NOTES.md](NOTES.md) against the events of hand-written and random runs. The random ones vary the whole setup, mix in urgent tubes and reuse ids. src/transcript.tests applies it, and a plain model of the waiting tubes, to what the whole program prints, in instant and live runs, with rushes, bad lines and a signal at a random time. src/worker.tests does the same with a stop in the middle of a slow write. test/run.sh runs the built program with real pipes and signals, and on 50,000 tubes, and test/long_lines.sh on lines of a few megabytes.
-
-Every load requires that the rack has room for that kind of tube, and that the id isn't on it already. The compiler proves that, or else checks it at run time.

@@ -166,7 +166,7 @@ pub fn Controller.idle_until(edit self, time: Time) {
 }
 
 pub fn Controller.load(edit self, arrival: Arrival) {
-  require @has_room_for(arrival) and not @rack.has(arrival.id)
+  proved require @has_room_for(arrival) and not @rack.has(arrival.id)
   proved require @is_at_rest()
 
   // Which tests fit is judged by this analyzer's own setup.

@@ -47,6 +47,8 @@ pub fn Lobby.first(self) -> read Waiting? {
 }
 
 pub fn Lobby.pop_first(edit self) -> Waiting {
+  claim (old self).first() is some(next) and identical(result, next)
+
   @urgent.pop_front() else @routine.pop_front() else panic("a tube is waiting")
 }
 
