@@ -1,7 +1,7 @@
 # Notes
 
 ## Open questions about the spec
-None.
+Should the pipette be washed after a tube that has a test with a starting dilution? Such a tube can read in range though it's far above it, and rule 4 still has to protect the next tube. The ticket gives that first attempt no washes, so for now the tube counts as strong if its value says so, and the next tube is doubted and repeated. A wash would spare that tube its repeat, but would follow weak samples too.
 
 ## Rules that must always hold
 1. A test starts only when the reader is free at the end of its reaction time, and it's read at exactly that moment.
@@ -14,10 +14,12 @@ None.
 8. No routine dose is booked while an urgent test is waiting to be booked, and no urgent result waits for a routine tube's readings or is doubted because of them.
 9. A result that's printed early is the one that its tube leaves with.
 10. The rack never holds more than `rack_positions` tubes, nor more routine ones than `rack_positions` minus `urgent_positions`.
+11. No test is dosed at a milder dilution than its line asked for.
 
 ## Other rules
 - Lines arrive in order, each after the steps that are due by its `at`, so one with a late `at` holds up those behind it. A tube that's waiting for a place doesn't, but while 10,000 are waiting no line arrives, not even a rush.
 - A bad line is rejected as it arrives, and any `at` in it is ignored. A line that has `rush` and no `id` is judged as a rush, and any other as a tube.
+- A line is bad if its `dilute` names anything but an offered test of that tube, or gives it anything but 1 or one of its `dilutions`, written as a whole number.
 - Places are filled before the next step or line: urgent tubes first, and each kind in its order of arrival. A tube's turn comes when there's a place that it may take.
 - A rush makes the first waiting routine tube with its id urgent, behind the urgent ones that are waiting. It's rejected if there's no such tube.
 - Urgent repeats are booked first, then urgent first attempts, routine repeats and routine first attempts. Repeats go in the order that they were called for, and first attempts in the order of their tubes' loading and then as given. The pipette waits if the next test's turn at the reader isn't free.
@@ -25,17 +27,18 @@ None.
 - An urgent tube can cast doubt on the next tube of either kind, including the remaining draws of one that it interrupted.
 - Each test of an urgent tube is printed once, as soon as its outcome is final. One that isn't run comes just after `loaded`. Those that a reading settles come after its `read` and `doubted` events and before any `ejected`: the test just read, then the others in their tube's order.
 - A tube's usable volume is the whole microliters above the dead volume.
-- A tube's sample is set aside for its tests in their order, and one that doesn't fit is skipped. A repeat only uses what's left after that.
+- A tube's sample is set aside for its tests in their order, and one that doesn't fit is skipped. That's just the draw at the test's starting dilution, which is 1 unless `dilute` gives another, and no other is tried. A repeat only uses what's left after that.
 - A reaction is timed from the end of its dose to the start of its reading. A reading of exactly `max_reading` is in range.
 - A pair of tests is incompatible in either order, and a compatible test between them doesn't stand in for the wash.
-- A reading above the range casts doubt on every draw from the next tube that the pipette visits, whichever test was strong. A wash between the two tubes clears the doubt.
+- A tube is strong once it has a reading above the range, or a diluted first reading whose value is above `max_reading`. That reading is rounded, so it also counts if half a step more would be: at a dilution of 20, a value of 50.000 may be 50.010. The value is still given.
+- A strong tube casts doubt on every draw from the next tube that the pipette visits, whichever test was strong. A wash between the two tubes clears the doubt.
 - A booked dose is never moved or called off, even for an urgent tube. If the tube before proves strong meanwhile, the draw is made and doubted, even if it's the tube's last.
-- A repeat has a wash on each side. The pipette is also washed on leaving a tube that's known to be strong when the next dose is booked, so that dose isn't doubted.
+- A repeat has a wash on each side, and a diluted first attempt isn't a repeat. The pipette is also washed on leaving a tube that's known to be strong when the next dose is booked, so that dose isn't doubted.
 - If a tube had a test skipped as `not_enough_sample`, the pipette is washed between its doses and the next dose from any other tube, even if it has left the rack, and whatever the next test is. It's one ordinary wash, shared with any other that's due, and casts no doubt. An `unknown_test` calls for no wash, and nor does a tube that gave no draw.
 - A tube that follows another with no wash stays until that one has had a first reading for each test, or has proved strong. It doesn't wait for that one's repeats.
 - After a reading above the range, the repeat takes the mildest further dilution that fits and still leaves enough to spare for a draw at the test's highest. The highest itself needs only to fit. Nothing is set aside for that later draw, so another test's repeat may use it.
-- A doubted test that read in range is repeated undiluted if that fits, and otherwise at the mildest dilution that fits, with nothing kept back. That's chosen once it has been both read and doubted, and it's an ordinary repeat. It gets a reason only if no draw fits.
-- A doubted test that read above the range gets just the diluted repeat, if it can be diluted. Otherwise it's repeated undiluted if that fits.
+- A doubted test that read in range is repeated at its starting dilution if that fits, and otherwise at the mildest further one that fits, with nothing kept back. That's chosen once it has been both read and doubted, and it's an ordinary repeat. It gets a reason only if no draw fits.
+- A doubted test that read above the range gets just the diluted repeat, if it can be diluted further. Otherwise it's repeated at its starting dilution if that fits.
 - A tube is rejected if its id is still on the rack when its turn comes, or if it has no tests. Blank lines are skipped.
 - Volumes and concentrations have at most three decimal places. Volumes go up to a liter, concentrations and `at` to a billion, and durations to a million seconds.
 - A signal turns away every waiting tube, in the order of their lines, and then each later line that had been read, a rush included. If the input hadn't ended, standard error names the last such line.
