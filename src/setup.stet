@@ -24,6 +24,9 @@ pub data Assay {
     dilutions.all(dilution => dilution > 1 and sample_ul % dilution == 0),
     "each dilution must be above 1, and divide sample_ul into whole microliters"
 
+// Whether the test can be run at this dilution, where 1 is undiluted.
+pub fn Assay.allows(self, dilution: Dilution) -> Bool { dilution == 1 or @dilutions.has(dilution) }
+
 pub data Setup {
   rack_positions: Positions,
   urgent_positions: Int = 0,  // Routine tubes can't take this many of them.

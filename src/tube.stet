@@ -85,18 +85,21 @@ fn Tube.spare_ul(self) -> Int {
   @usable_ul - @drawn_ul - @tests.values().sum(progress => Int(progress.reserved_ul()))
 }
 
-// Adds a test, and sets its sample aside. Returns false if the test can't be run.
-pub fn Tube.order(edit self, test: Str, setup: Setup) -> Bool {
+// Adds a test that starts at `dilution`, and sets its sample aside. Returns false if the test can't
+// be run.
+pub fn Tube.order(edit self, test: Str, setup: Setup, dilution: Dilution = 1) -> Bool {
   require not @tests.has(test)
+  require if setup.tests.get(test) is some(assay) { assay.allows(dilution) }
 
-  // A test is run, undiluted, whenever it's offered and its sample fits.
+  // A test is run, at that dilution, whenever it's offered and that draw fits.
   claim result
-    == (setup.tests.get(test) is some(assay) and assay.sample_ul <= (old self).spare_ul())
-  claim if result { @tests[test] is :queued(draw) and draw.dilution == 1 }
+    == (setup.tests.get(test) is some(assay)
+      and assay.sample_ul / dilution <= (old self).spare_ul())
+  claim if result { @tests[test] is :queued(draw) and draw.dilution == dilution }
 
   // Finding the spare volume visits every test, and a tube may name any number that aren't offered.
   progress: Progress = match setup.tests.get(test) {
-    some(assay) => first_attempt(assay, @spare_ul())
+    some(assay) => first_attempt(assay, dilution, @spare_ul())
     none => :finished(:failed(:unknown_test))
   }
 
@@ -105,9 +108,10 @@ pub fn Tube.order(edit self, test: Str, setup: Setup) -> Bool {
   progress is :queued(_)
 }
 
-fn first_attempt(assay: Assay, spare_ul: Int) -> Progress {
-  if assay.sample_ul > spare_ul { return :finished(:failed(:not_enough_sample)) }
-  :queued(Draw { ul: assay.sample_ul, dilution: 1 })
+fn first_attempt(assay: Assay, dilution: Dilution, spare_ul: Int) -> Progress {
+  ul = assay.sample_ul / dilution
+  if ul > spare_ul { return :finished(:failed(:not_enough_sample)) }
+  :queued(Draw { ul, dilution })
 }
 
 // Returns the sample that's set aside for a test.

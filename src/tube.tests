@@ -61,3 +61,48 @@ test "dilutions needn't be listed in order" {
   expect diluted_repeat(assay, 2, 100) == :queued(Draw { ul: 20, dilution: 5, is_repeat: true })
   expect diluted_repeat(assay, 1, 54) == :queued(Draw { ul: 20, dilution: 5, is_repeat: true })
 }
+
+test "a test that starts diluted has only that draw set aside, and tries no other" {
+  var tube = Tube.new("A", 29)
+  expect tube.order("slow", bench(), dilution: 5)
+  expect tube.tests["slow"] == :queued(Draw { ul: 20, dilution: 5 })
+  expect tube.spare_ul() == 9 and not tube.is_short
+
+  var short = Tube.new("B", 19)
+  expect not short.order("slow", bench(), dilution: 5)
+  expect short.outcome("slow") == :failed(:not_enough_sample) and short.is_short
+}
+
+// A tube whose test "slow" has been started at a dilution, and read.
+fn after_diluted_start(
+  dilution: Dilution,
+  reading: Reading,
+  usable_ul: Microliters = 500,
+  carryover: Carryover = :harmless,
+) -> Tube {
+  var tube = Tube.new("A", usable_ul)
+  _ = tube.order("slow", bench(), dilution)
+  _ = tube.draw("slow", carryover)
+  _ = tube.read("slow", reading)
+  tube
+}
+
+test "a test that starts diluted gives its value however weak, or goes on to further dilutions" {
+  expect after_diluted_start(20, :in_range(0)).outcome("slow") == :measured(0, 20)
+  expect after_diluted_start(5, :above_range, 25).tests["slow"]
+    == :queued(Draw { ul: 5, dilution: 20, is_repeat: true })
+  expect after_diluted_start(5, :above_range, 24).outcome("slow")
+    == :failed(:above_range_and_not_enough_sample)
+  expect after_diluted_start(20, :above_range).outcome("slow") == :failed(:above_range)
+}
+
+test "a doubted test is repeated at its starting dilution, or else a further one" {
+  (dilution, reading, usable_ul, progress): (Dilution, Reading, Microliters, Progress) = each(
+    (5, :in_range(1), 500, :queued(Draw { ul: 20, dilution: 5, is_repeat: true })),
+    (5, :in_range(1), 40, :queued(Draw { ul: 20, dilution: 5, is_repeat: true })),
+    (5, :in_range(1), 39, :queued(Draw { ul: 5, dilution: 20, is_repeat: true })),
+    (5, :in_range(1), 24, :finished(:failed(:doubted_and_not_enough_sample))),
+    (20, :above_range, 500, :queued(Draw { ul: 5, dilution: 20, is_repeat: true })),
+  )
+  expect after_diluted_start(dilution, reading, usable_ul, :strong("S")).tests["slow"] == progress
+}
