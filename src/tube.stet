@@ -8,7 +8,7 @@ pub type Reading = in_range(Concentration) | above_range
 pub data Draw { ul: Microliters, dilution: Dilution, is_repeat: Bool = false }
 
 // What the pipette brings to a draw from the tube that it was in before, the source. A source is
-// strong if any of its readings is above the range, which isn't known until they've been taken.
+// strong if any of its readings shows it to be, which isn't known until they've been taken.
 pub type Carryover = harmless | pending(source: Text) | strong(source: Text)
 
 // Why a test has no result.
@@ -133,7 +133,10 @@ pub fn Tube.draw(edit self, test: Str, take carryover: Carryover) -> Draw {
 // Returns true if the reading calls for a repeat, whose sample has then been set aside.
 pub fn Tube.record(edit self, test: Str, reading: Reading, assay: Assay) -> Bool {
   claim result == (@tests[test] is :queued(_))
-  claim @is_strong == (old @is_strong or reading is :above_range)
+
+  spec before = (old @tests)[test]
+  claim before is :reacting(draw, _)
+    and @is_strong == (old @is_strong or shows_strong(assay, draw, reading))
 
   // A value is only given, or held, if it's the one that was read.
   claim if @tests[test] is :finished(:measured(value, _)) | :held(_, :measured(value, _), _) {
@@ -141,7 +144,6 @@ pub fn Tube.record(edit self, test: Str, reading: Reading, assay: Assay) -> Bool
   }
 
   // The test isn't over while the tube before it may yet prove strong, and has no value if it has.
-  spec before = (old @tests)[test]
   claim if before is :reacting(_, :pending(_)) { @tests[test] is not :finished(_) }
   claim if before is :reacting(_, :strong(_)) {
     @tests[test] is :queued(_) | :finished(:failed(:doubted_and_not_enough_sample))
@@ -190,8 +192,17 @@ pub fn Tube.record(edit self, test: Str, reading: Reading, assay: Assay) -> Bool
   }
 
   @tests[test] = progress
-  if reading is :above_range { @is_strong = true }
+  if shows_strong(assay, draw, reading) { @is_strong = true }
   progress is :queued(_)
+}
+
+// Whether the sample is above the range, or may be. A test that starts diluted can read in range
+// even so, and its rounded reading may be half a step too low.
+fn shows_strong(assay: Assay, draw: Draw, reading: Reading) -> Bool {
+  :in_range(value) = reading else return true
+  not draw.is_repeat
+    and draw.dilution > 1
+    and value.units * draw.dilution + draw.dilution / 2 > assay.max_reading.units
 }
 
 // Tells a test what the tube before it turned out to leave. Returns true as `record` does.

@@ -106,3 +106,23 @@ test "a doubted test is repeated at its starting dilution, or else a further one
   )
   expect after_diluted_start(dilution, reading, usable_ul, :strong("S")).tests["slow"] == progress
 }
+
+// At a dilution of 20, water of 50.001 reads 2.500, as water of 50 does.
+test "a diluted first reading shows a tube to be strong if its water may be above the range" {
+  (dilution, reading, leaves): (Dilution, Concentration, Carryover) = each(
+    (20, 20, :strong("A")),
+    (20, 2.5, :strong("A")),
+    (20, 2.499, :harmless),
+    (5, 10, :strong("A")),
+    (5, 9.999, :harmless),
+    (1, 50, :harmless),
+  )
+  tube = after_diluted_start(dilution, :in_range(reading))
+  expect tube.leaves() == leaves and tube.outcome("slow") == :measured(reading, dilution)
+}
+
+test "a repeat's reading in range doesn't make a tube strong" {
+  var tube = after_diluted_start(1, :in_range(50), 105, :strong("S"))
+  expect tube.draw("slow", :harmless).dilution == 20
+  expect not tube.read("slow", :in_range(2.5)) and tube.leaves() == :harmless
+}
