@@ -1,6 +1,6 @@
 // A line of input, which announces one tube.
 import json { Json }
-import ./setup { Concentration, Volume }
+import ./setup { Concentration, Dilution, Setup, Volume }
 
 // What's really in a sample, by the test that measures it. Only the simulator reads the values.
 pub type Water = Map<Text, Concentration>
@@ -13,13 +13,41 @@ pub data Arrival {
   tests: Water,
   at: ArrivalTime = 0,  // The tube doesn't arrive before this second.
   is_urgent: Bool = false,
+  dilutions: Map<Text, Dilution> = Map(),  // What some of its tests start at.
 }
   where not id.is_blank(), "id can't be blank",
     not tests.is_empty(), "a tube needs at least one test"
 
-pub Arrival is Json { is_urgent as "urgent" }
+pub Arrival is Json {
+  is_urgent as "urgent"
+  dilutions as "dilute"
+}
 
-pub fn Arrival.parse(line: [u8]) -> Arrival { json.decode_strict<Arrival>(line) }
+pub data BadDilution {}
+
+pub BadDilution is Shown {
+  fn text(self) -> LogLine {
+    "dilute names a test or a dilution that this tube cannot have"
+  }
+}
+
+pub fn Arrival.parse(line: [u8]) -> Arrival {
+  json.decode_strict<Arrival>(line) catch e {
+    // No test has a dilution such as 0 or 2.5.
+    if e.cause is :invalid and e.logged_path() == "dilute.*" { fail BadDilution {} }
+    fail e
+  }
+}
+
+pub fn Arrival.starting_dilution(self, test: Str) -> Dilution { @dilutions.get(test) else 1 }
+
+pub fn Arrival.check_dilutions(self, setup: Setup) {
+  for test, dilution in @dilutions {
+    if not (@tests.has(test) and setup.tests.get(test) is some(assay) and assay.allows(dilution)) {
+      fail BadDilution {}
+    }
+  }
+}
 
 test "the tests keep their order" {
   arrival = Arrival.parse(`{"id":"A","volume_ul":99.5,"tests":{"z":1,"a":0.25}}`)

@@ -92,6 +92,13 @@ fn Audit.number(self, id: Str) -> Number { @aboard.get(id) else panic("it isn't 
 
 fn Audit.is_urgent(self, tube: Number) -> Bool { @arrivals[tube].is_urgent }
 
+// The dilution that a test's line asked for.
+fn Audit.start(self, tube: Number, test: Str) -> Int { @arrivals[tube].dilutions.get(test) else 1 }
+
+fn Audit.first_ul(self, tube: Number, test: Str) -> Int {
+  @setup.tests[test].sample_ul / @start(tube, test)
+}
+
 // What's left above the dead volume, in nanoliters.
 fn Audit.left_nl(self, tube: Number) -> Int {
   drawn_ul = @attempts.sum(attempt => if attempt.tube == tube { attempt.ul } else { 0 })
@@ -131,9 +138,10 @@ fn Audit.load(edit self, loaded: Loaded) {
   expect @aboard.count((_, each) => not @is_urgent(each))
     <= @setup.rack_positions - @setup.urgent_positions
   for test in @arrivals[tube].tests.keys() {
-    assay = @setup.tests.get(test) else continue
-    if @can_spare(tube, assay.sample_ul) {
-      @waiting.push(Order { tube, test, ul: assay.sample_ul, is_first: true })
+    if not @setup.tests.has(test) { continue }
+    ul = @first_ul(tube, test)
+    if @can_spare(tube, ul) {
+      @waiting.push(Order { tube, test, ul, is_first: true })
     } else {
       @short.add(tube)
     }
@@ -241,6 +249,7 @@ fn Audit.dose(edit self, dose: Dosed) {
   expect is_first or @since_wash.is_empty()
   expect @booked == (Order { tube, test, ul, is_first }, @now)
   expect ul * dose.dilution == @setup.tests[test].sample_ul
+  expect dose.dilution >= @start(tube, test)
   @booked = none
   attempt = Attempt { tube, test, ul, dosed_at: @now, after: @tube_before(tube), is_first }
   @attempts.push(attempt)
@@ -299,7 +308,8 @@ fn Audit.settle(edit self, place: Int) {
     }
 
     // One that read above the range is only here if it couldn't be diluted.
-    draws = if is_above_range == false { [ul] + @diluted_draws(test) } else { [ul] }
+    further = @diluted_draws(test).filter(each => each < ul)
+    draws = if is_above_range == false { [ul] + further } else { [ul] }
     if is_above_range is not none
         and draws.filter(each => @can_spare(tube, each)).max() is some(most) {
       @repeats.push(Order { tube, test, ul: most, is_first: false })
@@ -323,15 +333,34 @@ fn Audit.eject(edit self, ejected: Ejected) {
   }
 }
 
-fn Audit.has_read_strong(self, tube: Number) -> Bool {
-  @attempts.any(attempt => attempt.tube == tube and attempt.is_above_range == true)
+// Whether an attempt has been read, and has shown its tube to be strong. The events don't give a
+// reading's value, so a diluted first one is worked out from the water.
+fn Audit.shows_strong(self, attempt: Attempt) -> Bool {
+  Attempt { tube, test, after, .. } = attempt
+  is_above_range = attempt.is_above_range else return false
+  start = @start(tube, test)
+  if is_above_range or not attempt.is_first or start == 1 { return is_above_range }
+
+  var water = @arrivals[tube].tests[test].units
+  if after is some(source) and @arrivals[source].tests.get(test) is some(left) {
+    water += left.units.mul_div(@setup.carryover.units, 1_000_000, :half_even) else panic("it fits")
+  }
+
+  // It's strong unless the weakest water that's above the range is over half a step from its value.
+  reading = water.mul_div(1, start, :half_even) else panic("it fits")
+  2 * (@setup.tests[test].max_reading.units + 1 - reading * start) <= start
 }
 
-// Whether each offered test that was ordered on the tube has had its first reading in range.
+fn Audit.has_read_strong(self, tube: Number) -> Bool {
+  @attempts.any(attempt => attempt.tube == tube and @shows_strong(attempt))
+}
+
+// Whether each offered test that was ordered on the tube has had a first reading that shows it
+// weak.
 fn Audit.has_read_weak(self, tube: Number) -> Bool {
   @arrivals[tube].tests.keys().all(test => {
     match @attempts.first_where(attempt => attempt.tube == tube and attempt.test == test) {
-      some(first) => first.is_above_range == false
+      some(first) => first.is_above_range == false and not @shows_strong(first)
       none => not @setup.tests.has(test)
     }
   })
@@ -353,14 +382,15 @@ fn Audit.check_result(self, tube: Number, test: Str, outcome: TestResult) {
 
   // A tube with one test, and enough for a first draw and the smallest, isn't short of sample.
   arrival = @arrivals[tube]
-  enough_ul = assay.sample_ul + assay.sample_ul / (assay.dilutions.max() else 1)
+  first_ul = @first_ul(tube, test)
+  enough_ul = first_ul + assay.sample_ul / (assay.dilutions.max() else 1)
   if arrival.tests.size == 1
       and arrival.volume_ul.units >= @setup.dead_volume_ul.units + 1000 * enough_ul {
     expect outcome.reason is none | some(:above_range)
   }
 
   last = @attempts.last_where(attempt => attempt.tube == tube and attempt.test == test) else {
-    expect outcome.reason == :not_enough_sample and @left_nl(tube) < assay.sample_ul * 1000
+    expect outcome.reason == :not_enough_sample and @left_nl(tube) < first_ul * 1000
     return
   }
 

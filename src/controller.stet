@@ -16,7 +16,7 @@ import ./setup { Setup }
 import ./tube { Carryover, Tube }
 
 pub type Controller {
-  setup: Setup,
+  pub readonly setup: Setup,
   instrument: Instrument,
   schedule: Schedule,
   pub readonly now: Time = 0,
@@ -170,7 +170,7 @@ pub fn Controller.load(edit self, arrival: Arrival) {
   proved require @is_at_rest()
 
   // Which tests fit is judged by this analyzer's own setup.
-  claim before Tube.order(_, _, setup) { identical(setup, old @setup) }
+  claim before Tube.order(_, _, setup, _) { identical(setup, old @setup) }
 
   usable_ul = @setup.usable_ul(arrival.volume_ul)
   var tube = Tube.new(arrival.id, usable_ul, arrival.is_urgent)
@@ -205,7 +205,7 @@ pub fn Controller.load(edit self, arrival: Arrival) {
       }
     }
 
-    if tube.order(test, @setup) {
+    if tube.order(test, @setup, arrival.starting_dilution(test)) {
       @backlog.add(Job { tube: arrival.id, test }, arrival.is_urgent, is_repeat: false)
       spec planned = planned.with_key(test)
     }

@@ -1,9 +1,9 @@
 import json
 import random
 import ./audit { check_run }
-import ./generate { random_arrivals, random_concentration, random_setup }
+import ./generate { random_arrivals, random_concentration, random_setup, random_start }
 import ./helpers { bench, demo }
-import ./setup { Concentration, Microliters, Volume }
+import ./setup { Concentration, Dilution, Microliters, Volume }
 import ./simulator { Simulator }
 import ./tube { Reading }
 
@@ -14,6 +14,11 @@ fn arrival(id: Str, volume_ul: Int, tests: Str, at: Int = 0) -> Arrival {
 
 fn urgent(id: Str, volume_ul: Int, tests: Str, at: Int = 0) -> Arrival {
   Arrival { ..arrival(id, volume_ul, tests, at), is_urgent: true }
+}
+
+fn starting_at(dilution: Dilution, test: Str, take tube: Arrival) -> Arrival {
+  tube.dilutions[test] = dilution
+  tube
 }
 
 // Loads each tube as soon as it can, and runs until nothing is left to do.
@@ -453,6 +458,28 @@ test "results that a doubt settles follow all the doubts, in their tube's order"
   ]
 }
 
+// Its reading is in range, but it would add 0.8 to B's value, or 0.1 if it's barely too strong.
+test "a strong tube that starts diluted casts doubt on the next, and keeps its own value" {
+  (nitrate, value) = each(("400", "400.000"), ("50.001", "50.000"))
+  outfall = starting_at(20, "nitrate", arrival("A", 500, "\"nitrate\":{nitrate}"))
+  events = run([outfall, arrival("B", 500, `"nitrate":1`)], demo())
+  expect timeline(events).has("310 doubt B nitrate after A")
+  expect results(events, "A") == "\{\"nitrate\":\{\"value\":{value},\"dilution\":20}}"
+  expect results(events, "B") == `{"nitrate":{"value":1.000,"dilution":1}}`
+}
+
+test "the pipette is washed after it once that's known, even if it has left" {
+  outfall = starting_at(20, "nitrate", arrival("A", 500, `"nitrate":400`))
+  events = run([outfall, arrival("B", 500, `"nitrate":1`, at: 400)], demo())
+  expect pipette_work(events) == ["0 dose A nitrate 5", "400 wash", "410 dose B nitrate 100"]
+}
+
+test "a weak tube that starts diluted calls for no wash and no doubt" {
+  weak = starting_at(20, "nitrate", arrival("B", 500, `"nitrate":49.9`))
+  events = run([arrival("A", 500, `"iron":1`), weak, arrival("C", 500, `"iron":1`)], demo())
+  expect pipette_work(events) == ["0 dose A iron 60", "6 dose B nitrate 5", "12 dose C iron 60"]
+}
+
 // These lie at and around the top of each test's range, plain and diluted.
 const concentrations: List<Concentration> = [
   0, 0.001, 1, 3.5, 9.999, 10, 10.001, 40, 49.999, 50, 50.001, 251, 1000, 5000,
@@ -495,21 +522,23 @@ test "the rules hold for any dilutions and incompatible pairs, and when ids recu
   _ = run(random_arrivals(edit rng, setup, 30), setup)
 }
 
-test "a fuller tube with one test never gets a worse answer" (seed: Int) {
+test "a fuller tube with one test never gets a worse answer" (seed: Int, is_diluted: Bool) {
   var rng = random.new(seed)
   setup = Setup { ..random_setup(edit rng), dead_volume_ul: 0 }
   assay = setup.tests["a"]
   truth = random_concentration(edit rng, assay, may_be_strong: true)
+  start = if is_diluted { random_start(edit rng, assay) } else { 1 }
 
   // Half of the runs have a strong tube first, which may cast doubt.
   strong = Arrival { id: "S", volume_ul: 1000, tests: Map.of_pairs([("b", Concentration(100))]) }
   before: List<Arrival> = if rng.below(2) == 0 { [] } else { [strong] }
   var has_had_value = false
-  for ul in assay.sample_ul..=3 * assay.sample_ul {
+  for ul in assay.sample_ul / start..=3 * assay.sample_ul {
     tube = Arrival {
       id: "A",
       volume_ul: Volume.units(1000 * ul),
       tests: Map.of_pairs([("a", truth)]),
+      dilutions: Map.of_pairs([("a", start)]),
     }
 
     has_value = results(run(before + [tube], setup), "A").contains("value")

@@ -54,36 +54,48 @@ pub fn random_concentration(edit rng: Rng, assay: Assay, may_be_strong: Bool) ->
   })
 }
 
+pub fn random_start(edit rng: Rng, assay: Assay) -> Dilution {
+  assay.dilutions.get(rng.below(assay.dilutions.size + 1)) else 1
+}
+
 // The ids come round again in most streams, and some tubes ask for a test that isn't offered.
-// Some streams have no urgent tubes, and others a few or mostly those.
+// Some streams have no urgent tubes, and others a few or mostly those. The same goes for tests with
+// a starting dilution, which needn't suit their water.
 pub fn random_arrivals(edit rng: Rng, setup: Setup, count: Int) -> List<Arrival> {
   ids = [1, 3, 8, 1000][rng.below(4)]
   longest_gap = [1, 10, 30, 100][rng.below(4)]
   urgent_percent = [0, 10, 30, 70][rng.below(4)]
+  dilute_percent = [0, 10, 30, 70][rng.below(4)]
   var arrivals = List<Arrival>(), at = 0
   for _ in 0..count {
     var names = offered + ["gold"], tests = Map<Text, Concentration>()
+    var dilutions = Map<Text, Dilution>()
     rng.shuffle(edit names)
     may_be_strong = rng.below(3) == 0
     for name in names[..1 + rng.below(4)] {
       assay = setup.tests.get(name) else setup.tests["a"]
       tests[name] = random_concentration(edit rng, assay, may_be_strong)
+      if setup.tests.has(name) and rng.below(100) < dilute_percent {
+        dilutions[name] = random_start(edit rng, assay)
+      }
     }
 
     at += rng.below(2) * rng.below(longest_gap)
     volume_ul = Volume.units(500 * rng.below(700))
     is_urgent = rng.below(100) < urgent_percent
-    arrivals.push(Arrival { id: "T{rng.below(ids)}", volume_ul, tests, at, is_urgent })
+    arrivals.push(Arrival { id: "T{rng.below(ids)}", volume_ul, tests, at, is_urgent, dilutions })
   }
 
   arrivals
 }
 
+// No random test can be diluted by 7.
 const junk: List<Text> = [
   "nonsense",
   `{"id":"T0","volume_ul":100,"tests":{}}`,
   `{"id":"T0"`,
   `{"rush":1,"at":500}`,
+  `{"id":"T0","volume_ul":100,"tests":{"a":1},"dilute":{"a":7},"at":500}`,
 ]
 
 // Mixes bad and blank lines, and rushes of recent tubes, in with the tubes. Some of their times are

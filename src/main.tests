@@ -72,6 +72,16 @@ test "a bad line or an id that's in use is rejected, and the rest carry on" with
   })
 }
 
+test "a line with a bad dilute is rejected as it arrives, whatever its time and the rack's room"
+    with scenarios {
+  bad = quick_tube("D", at: 500).replace(`"at"`, `"dilute":{"quick":5},"at"`)
+  with_feeder(() => {
+    run = run_command("bench --instant", input: crowd(0) + bad + quick_tube("E"))
+    expect run.exit_code == 1 and times(run.stdout, "rejected") == ["?@0"]
+    expect times(run.stdout, "loaded").last() == "E@15"
+  })
+}
+
 test "a tube that's waiting for a place doesn't hold up the next line" with scenarios {
   input =
     ["A", "B", "C", "D"].map(id => quick_tube(id)).join("") + quick_tube("A", at: 5) + "nonsense\n"

@@ -1,6 +1,7 @@
 // What a line of input asks for.
 import json { Json }
 import ./arrival { Arrival, ArrivalTime }
+import ./setup { Setup }
 
 // Makes a waiting tube urgent.
 pub data Rush { tube: Text, at: ArrivalTime = 0 }
@@ -10,12 +11,13 @@ pub Rush is Json { tube as "rush" }
 pub type Request = tube(Arrival) | rush(Rush)
 
 // Nearly every line is a tube, so that's tried first.
-pub fn Request.parse(line: [u8]) -> Request {
+pub fn Request.parse(line: [u8], setup: Setup) -> Request {
   arrival = Arrival.parse(line) catch e {
     if is_meant_as_rush(line) { return :rush(json.decode_strict<Rush>(line)) }
     fail e
   }
 
+  arrival.check_dilutions(setup)
   :tube(arrival)
 }
 

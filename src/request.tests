@@ -1,11 +1,13 @@
+import ./helpers { bench }
+
 fn complaint(line: Str) -> Text {
-  _ = Request.parse(line) catch e { return "{e}" }
+  _ = Request.parse(line, bench()) catch e { return "{e}" }
   "accepted"
 }
 
 test "a rush names a tube, and may have a time" {
-  expect Request.parse(`{"rush":"T7"}`) == :rush(Rush { tube: "T7", at: 0 })
-  expect Request.parse(`{"at":40,"rush":"T7"}`) == :rush(Rush { tube: "T7", at: 40 })
+  expect Request.parse(`{"rush":"T7"}`, bench()) == :rush(Rush { tube: "T7", at: 0 })
+  expect Request.parse(`{"at":40,"rush":"T7"}`, bench()) == :rush(Rush { tube: "T7", at: 40 })
 }
 
 // The JSON reader gives an unknown name by its column.
@@ -19,4 +21,44 @@ test "a bad line's reason points to the field that's wrong, in a rush or in a tu
     (`{"at":40}`, `"id"`),
   )
   expect complaint(line).contains(field)
+}
+
+// The setup offers "quick" too, and not "gold".
+fn diluting(dilute: Str) -> Text {
+  `{"id":"A","volume_ul":100,"tests":{"slow":1,"acid":1,"gold":1},"dilute":` + dilute + "}"
+}
+
+test "dilute may give an offered test of the tube one of its dilutions, or 1" {
+  expect complaint(diluting(each(`{}`, `{"slow":5}`, `{"acid":1,"slow":20}`))) == "accepted"
+}
+
+test "any other name or dilution makes a bad line" {
+  dilute = each(
+    `{"quick":4}`,
+    `{"quick":1}`,
+    `{"gold":1}`,
+    `{"lead":5}`,
+    `{"slow":5,"acid":5}`,
+    `{"slow":4}`,
+    `{"slow":10}`,
+    `{"slow":0}`,
+    `{"slow":-5}`,
+    `{"slow":2.5}`,
+    `{"slow":5.0}`,
+    `{"slow":"5"}`,
+    `{"slow":null}`,
+    `{"slow":[5]}`,
+    `{"slow":1000001}`,
+    `{"slow":99999999999999999999}`,
+    `{"a b.c":0}`,
+  )
+  expect complaint(diluting(dilute))
+    == "dilute names a test or a dilution that this tube cannot have"
+}
+
+test "a dilute that isn't an object, or names a test twice, is refused as other JSON is" {
+  expect Request.parse(
+    diluting(each(`5`, `null`, `[]`, `{"slow":5,"slow":5}`, `{"slow":}`)),
+    bench(),
+  ) fails json.Error { .. }
 }

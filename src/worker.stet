@@ -86,7 +86,7 @@ fn Worker.wind_down(
 }
 
 fn Worker.turn_away(edit self, line: Line) {
-  id: Text? = Request.parse(line.text).id() catch _ { none }
+  id: Text? = Request.parse(line.text, @controller.setup).id() catch _ { none }
   @reject(line.number, id, stopped_reason)
 }
 
@@ -137,7 +137,10 @@ fn Worker.receive_when_due(edit self, line: Line) {
   proved require @has_filled_places()
 
   @run_until(line.received_at)
-  request = Request.parse(line.text) catch e { return @reject(line.number, none, "{e}") }
+  request = Request.parse(line.text, @controller.setup) catch e {
+    return @reject(line.number, none, "{e}")
+  }
+
   @run_until(request.at())
   match take request {
     :tube(arrival) => @lobby.add(Waiting { line: line.number, arrival })
