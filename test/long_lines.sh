@@ -51,6 +51,11 @@ printf '{"id":"X","volume_ul":500,"tests":{%s"a":7}}' "$(many '"t%d":1,')" |
   check "many tests" 0 '"t199999":{"reason":"unknown_test"},"a":{"value":7.000'
 printf '{"id":"X","volume_ul":500,"tests":{%s"a":7},"urgent":true}' "$(many '"t%d":1,')" |
   check "many urgent tests" 0 '"tube":"X","test":"t199999","reason":"unknown_test"}'
+printf '{"id":"X","volume_ul":500,"tests":{%s"a":7},"dilute":{"a":5,%s"b":1}}' \
+  "$(many '"t%d":1,')" "$(many '"t%d":1,')" |
+  check "many tests to dilute" 1 '"line":2,"reason":"dilute names a test or a dilution'
+printf '{"id":"X","volume_ul":500,"tests":{"a":7},"dilute":{"a":5%s}}' "$(many '0000000000')" |
+  check "a long dilution" 1 '"line":2,"reason":"dilute names a test or a dilution'
 printf '{"rush":"%s"}' "$long" |
   check "a long id to rush" 1 'hij","reason":"no routine tube with this id is waiting"}'
 printf '{%s"rush":"X"}' "$(many '"f%d":1,')" |

@@ -80,6 +80,23 @@ awk -F '[:,"]+' '
   END { exit wrong || ejected != 50000 || urgent != 999 }
 ' out || fail "the long run with urgent tubes broke a rule"
 
+# The same tubes, with "slow" started at a dilution of 5 in every third. None is dosed at a milder
+# one. Tube n has n % 50 of it, unless it's one of the strong ones, and no value is off by more than
+# a tube that's in range can carry over.
+awk 'NR % 3 == 1 { sub(/}$/, ",\"dilute\":{\"slow\":5}}") } { print }' tubes |
+  "$PROGRAM" setup.json --instant > out
+awk -F '[:,"{}]+' '
+  { n = substr($7, 2) + 0 }
+  $3 == "dosed" && $9 == "slow" && n % 3 == 0 { diluted++; if ($13 < 5) wrong++ }
+  $3 == "ejected" { if (gone[n]++) wrong++; ejected++ }
+  $3 == "ejected" && $12 == "value" {
+    values++
+    error = $13 - (n % 13 == 0 ? n % 1500 : n % 50)
+    if (error < -0.01 || error > 0.51) wrong++
+  }
+  END { exit wrong || ejected != 50000 || diluted < 16667 || values < 40000 }
+' out || fail "the long run with starting dilutions broke a rule"
+
 # A signal comes while nobody is reading the output. Standard error gets its one line, and no more.
 mkfifo outlet
 "$PROGRAM" setup.json --instant < tubes > outlet 2> err &
