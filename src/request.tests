@@ -56,9 +56,19 @@ test "any other name or dilution makes a bad line" {
     == "dilute names a test or a dilution that this tube cannot have"
 }
 
-test "a dilute that isn't an object, or names a test twice, is refused as other JSON is" {
-  expect Request.parse(
-    diluting(each(`5`, `null`, `[]`, `{"slow":5,"slow":5}`, `{"slow":}`)),
-    bench(),
-  ) fails json.Error { .. }
+test "any other fault in a line with dilute gets its own reason" {
+  (dilute, reason) = each(
+    (`5`, `"dilute": must be an object`),
+    (`[]`, `"dilute": must be an object`),
+    (`null`, `"dilute": is null`),
+    (`{"slow":5,"slow":5}`, `"dilute.*": appears twice`),
+    (`{"slow":}`, "syntax error"),
+    (`{},"at":-1`, `"at": must be`),
+  )
+  expect complaint(diluting(dilute)).contains(reason)
+}
+
+test "a line without dilute isn't told of it, even if a name comes close" {
+  expect complaint(`{"id":"A","volume_ul":500,"tests":{"slow":1},"dilut":{}}`)
+    == "line 1: the name at column 46 isn't allowed here"
 }

@@ -1,6 +1,7 @@
 // Checks what the whole program printed against the lines that it was sent, and then audits it.
+import format
 import json
-import ./arrival { Arrival }
+import ./arrival { Arrival, Diluted }
 import ./audit { check_run }
 import ./events { Event, Rejected, Rushed, What }
 import ./request { Rush }
@@ -14,7 +15,11 @@ pub data Sent { content: Content, at: Int = 0 }
 
 pub fn Sent.text(self) -> Text {
   match @content {
-    :tube(arrival) => "{json.encode(arrival)}\n"
+    :tube(arrival) if arrival.dilutions.is_empty() => "{json.encode(arrival)}\n"
+    :tube(arrival) => {
+      line = Diluted { tube: format.Flat { value: arrival }, dilute: arrival.dilutions }
+      "{json.encode(line)}\n"
+    }
     :rush(rush) => "{json.encode(rush)}\n"
     :junk(text) => "{text}\n"
     :blank => " \n"
