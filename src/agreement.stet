@@ -1,7 +1,8 @@
 // How the controller's bookkeeping agrees with the history of what the analyzer has done. These are
 // the reasons that the rules in instrument.stet hold, and are only for proofs.
+import ./arrival { Arrival }
 import ./backlog { Backlog }
-import ./history { History, Number }
+import ./history { History, Number, start_of }
 import ./pipette { Pipette }
 import ./schedule { Job }
 import ./setup { Setup }
@@ -60,14 +61,18 @@ pub spec fn is_in_its_line(history: History, backlog: Backlog, job: Job) -> Bool
   backlog.is_only_in(job, history.is_urgent(job.tube), history.is_repeat(job))
 }
 
-spec fn fits(setup: Setup, test: Text, draw: Draw) -> Bool {
-  setup.tests.get(test) is some(assay) and draw.ul * draw.dilution == assay.sample_ul
+// Whether a draw is the right size for its dilution, and that's one that the tube's line allows.
+spec fn fits(setup: Setup, arrival: Arrival, test: Text, draw: Draw) -> Bool {
+  setup.tests.get(test) is some(assay)
+    and draw.ul * draw.dilution == assay.sample_ul
+    and draw.dilution >= start_of(arrival, test)
+    and (draw.is_repeat or draw.dilution == start_of(arrival, test))
 }
 
 // How a test stands when its tube is loaded.
-pub spec fn is_fresh(setup: Setup, test: Text, progress: Progress) -> Bool {
+pub spec fn is_fresh(setup: Setup, arrival: Arrival, test: Text, progress: Progress) -> Bool {
   match progress {
-    :queued(draw) => fits(setup, test, draw) and not draw.is_repeat
+    :queued(draw) => fits(setup, arrival, test, draw) and not draw.is_repeat
     :finished(:failed(:not_enough_sample)) => setup.tests.has(test)
     :finished(:failed(:unknown_test)) => not setup.tests.has(test)
     else => false
@@ -84,13 +89,13 @@ pub spec fn test_agrees(history: History, job: Job, tracked: Progress?) -> Bool 
 
   sample.arrival.tests.has(job.test) and match progress {
     :queued(draw) => {
-      fits(history.setup, job.test, draw)
+      fits(history.setup, sample.arrival, job.test, draw)
         and is_unread != draw.is_repeat
         and sample.attempts.has(job.test) == draw.is_repeat
         and not history.is_reacting(job)
     }
     :reacting(draw, mark) => {
-      fits(history.setup, job.test, draw)
+      fits(history.setup, sample.arrival, job.test, draw)
         and is_unread != draw.is_repeat
         and history.attempt(job) is some(attempt)
         and attempt.reading is none
@@ -98,7 +103,7 @@ pub spec fn test_agrees(history: History, job: Job, tracked: Progress?) -> Bool 
         and describes(history, mark, attempt.after)
     }
     :held(draw, outcome, source) => {
-      fits(history.setup, job.test, draw)
+      fits(history.setup, sample.arrival, job.test, draw)
         and not is_unread
         and history.shows(job, outcome)
         and history.attempt(job) is some(attempt)

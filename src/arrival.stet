@@ -62,6 +62,12 @@ fn parse_diluted(line: [u8]) -> Arrival {
 pub fn Arrival.starting_dilution(self, test: Str) -> Dilution { @dilutions.get(test) else 1 }
 
 pub fn Arrival.check_dilutions(self, setup: Setup) {
+  claim succeeds == every test, dilution in @dilutions {
+    @tests.has(test)
+      and setup.tests.has(test)
+      and (dilution == 1 or setup.tests[test].dilutions.has(dilution))
+  }
+
   for test, dilution in @dilutions {
     if not (@tests.has(test) and setup.tests.get(test) is some(assay) and assay.allows(dilution)) {
       fail BadDilution {}

@@ -190,7 +190,7 @@ pub fn Controller.load(edit self, arrival: Arrival) {
       tube.tests.has(each) and @setup.tests.has(each) and not planned.has(each)
     }
 
-    invariant every each, progress in tube.tests { is_fresh(@setup, each, progress) }
+    invariant every each, progress in tube.tests { is_fresh(@setup, arrival, each, progress) }
     invariant every job: Job {
       @backlog.count_of(job)
         == (old @backlog).count_of(job)

@@ -3,7 +3,7 @@
 // it costs nothing, and it owes nothing to the controller's own bookkeeping.
 import ./analyzer { Analyzer }
 import ./arrival { Arrival }
-import ./history { History }
+import ./history { History, start_of }
 import ./schedule { Job, Time }
 import ./setup { Microliters, Setup }
 import ./tube { Reading, Tube }
@@ -71,6 +71,12 @@ pub fn Instrument.dose(edit self, job: Job, ul: Microliters, began_at: Time) {
   // It's a planned test or a repeat, so a tube that has been found weak gets no new first reading.
   proved require @history.sample(job.tube) is some(sample)
     and (sample.unread.has(job.test) or sample.attempts.has(job.test))
+
+  // A test's first dose is at the dilution that its line asked for, and no dose is milder.
+  proved require @history.sample(job.tube) is some(sample)
+    and @history.setup.tests.get(job.test) is some(assay)
+    and ul * start_of(sample.arrival, job.test) <= assay.sample_ul
+    and (@history.is_repeat(job) or ul * start_of(sample.arrival, job.test) == assay.sample_ul)
 
   // No cuvette is left unread.
   proved require not @history.is_reacting(job)

@@ -1,4 +1,5 @@
 // A tube on the rack: how much of it is left, and how far each of its tests has got.
+import ./history { could_be_strong }
 import ./setup { Assay, Concentration, Dilution, Microliters, Setup }
 
 // What the reader makes of a cuvette.
@@ -95,7 +96,11 @@ pub fn Tube.order(edit self, test: Str, setup: Setup, dilution: Dilution = 1) ->
   claim result
     == (setup.tests.get(test) is some(assay)
       and assay.sample_ul / dilution <= (old self).spare_ul())
-  claim if result { @tests[test] is :queued(draw) and draw.dilution == dilution }
+  claim if result {
+    @tests[test] is :queued(draw)
+      and draw.dilution == dilution
+      and draw.ul * dilution == setup.tests[test].sample_ul
+  }
 
   // Finding the spare volume visits every test, and a tube may name any number that aren't offered.
   progress: Progress = match setup.tests.get(test) {
@@ -199,6 +204,19 @@ pub fn Tube.record(edit self, test: Str, reading: Reading, assay: Assay) -> Bool
 // Whether the sample is above the range, or may be. A test that starts diluted can read in range
 // even so, and its rounded reading may be half a step too low.
 fn shows_strong(assay: Assay, draw: Draw, reading: Reading) -> Bool {
+  // Water that's above the range never passes for weak at first, whichever way it was rounded.
+  claim every water: Int {
+    if reading is :in_range(value)
+        and not draw.is_repeat
+        and value <= assay.max_reading
+        and water > assay.max_reading.units
+        and 2 * (water - value.units * draw.dilution) <= draw.dilution {
+      result
+    }
+  }
+
+  claim result == could_be_strong(assay, if draw.is_repeat { 1 } else { draw.dilution }, reading)
+
   :in_range(value) = reading else return true
   not draw.is_repeat
     and draw.dilution > 1
@@ -288,6 +306,11 @@ fn doubted_repeat(assay: Assay, draw: Draw, spare_ul: Int) -> Progress {
       and every milder in assay.dilutions {
         if milder < repeat.dilution { assay.sample_ul / milder > spare_ul }
       }
+  }
+
+  // It's never milder than the draw that was doubted.
+  claim if draw.ul * draw.dilution == assay.sample_ul and result is :queued(repeat) {
+    repeat.dilution >= draw.dilution
   }
 
   if draw.ul <= spare_ul { return :queued(Draw { ..draw, is_repeat: true }) }
