@@ -1,6 +1,6 @@
 # Analyzer sample feeder
 
-A worker that feeds arriving water samples through a simulated analyzer, which has one pipette and one reader. It books each test's dose and reading together, washes between incompatible tests and after a tube that was too short for one of its tests, repeats strong samples at a dilution, and repeats the sample that came after a strong one, diluted if need be. Each tube leaves with a result or a reason for every test. Urgent tubes go first, and their results are printed as soon as they're final.
+A worker that feeds arriving water samples through a simulated analyzer, which has one pipette and one reader. It books each test's dose and reading together, washes between incompatible tests and after a tube that was too short for one of its tests, repeats strong samples at a dilution, and repeats the sample that came after a strong one, diluted if need be. Each tube leaves with a result or a reason for every test. A sample that's known to be strong can start at a dilution. Urgent tubes go first, and their results are printed as soon as they're final.
 
     stet build
     tmp/main demo/analyzer.json --instant < demo/tubes.jsonl | grep ejected
@@ -28,6 +28,12 @@ Each line is a tube or a rush. A tube's `tests` names the tests to run, each wit
 
     {"id":"outfall","volume_ul":175.5,"tests":{"phosphate":38},"at":60}
 
+`dilute` is optional, and gives some of the tube's tests a starting dilution. This takes one reaction where it would have taken three, and only has to supply the smaller draw.
+
+    {"id":"outfall","volume_ul":500,"tests":{"nitrate":400},"dilute":{"nitrate":20}}
+
+Each name has to be one of the tube's tests that the setup offers, and each number one of that test's `dilutions`, or 1. Otherwise the line is rejected. A repeat is never milder than the start. If the value shows that the water may be above the range undiluted, as this one does, the next tube is doubted just as after a reading above the range.
+
 A tube with `"urgent":true` is loaded and dosed ahead of routine ones, and may take any free place. It may cut in between a routine tube's tests, after a wash, but nothing that's booked is moved. A rush makes a routine tube urgent if it's still waiting for the rack, and is rejected if not. Its `at` is optional too.
 
     {"id":"spill","volume_ul":600,"tests":{"iron":0.5},"urgent":true}
@@ -47,10 +53,10 @@ An urgent tube's `loaded` ends with `"urgent":true`, and each of its tests gets 
 | Reason | Meaning |
 |-|-|
 | `unknown_test` | The setup has no such test |
-| `not_enough_sample` | The tube couldn't supply the first draw |
+| `not_enough_sample` | The tube couldn't supply the first draw, at its starting dilution |
 | `above_range` | It was too strong even at the highest dilution |
 | `above_range_and_not_enough_sample` | It was too strong, and too little was left for any further dilution |
-| `doubted_and_not_enough_sample` | It followed a strong sample, and too little was left for a repeat at any dilution |
+| `doubted_and_not_enough_sample` | It followed a strong sample, and too little was left for a repeat at its starting dilution or any further one |
 
 ## Limits
 - A steady stream of urgent tubes holds up routine ones indefinitely, even those on the rack.
@@ -58,7 +64,8 @@ An urgent tube's `loaded` ends with `"urgent":true`, and each of its tests gets 
 - An urgent tube never takes a place from a tube on the rack, so if that's full, it waits for one to leave. `urgent_positions` keeps places free for it.
 - A value may still hold carryover from a tube that's in range, or that's strong in a test that wasn't ordered on it. Neither calls for a wash or a doubt.
 - The reader's readings of one tube are taken to agree, as the simulator's do. If a doubted test reads in range and its repeat reads above it, the tube after it isn't called back, and the repeat may have left too little for a further dilution. And a strong tube that's misread as in range casts no doubt.
-- A diluted value is coarser, since the reading's error is multiplied by the dilution. At 20, it moves in steps of 0.020. A doubted test may be diluted though it's weak, so look at the result's `dilution`.
+- A diluted value is coarser, since the reading's error is multiplied by the dilution. At 20, it moves in steps of 0.020. A doubted test may be diluted though it's weak, and so may one that `dilute` names, so look at the result's `dilution`.
+- A test that starts diluted can't tell water at the top of the range from water just above it, so both cast doubt on the next tube. A strong tube that starts diluted saves its own repeats, but not that tube's.
 
 ## What's proved
 Every call to the analyzer goes through [src/instrument.stet](src/instrument.stet), which states the rules on a history of those calls. They're proved for any setup, any tubes and any readings.
@@ -69,10 +76,11 @@ Every call to the analyzer goes through [src/instrument.stet](src/instrument.ste
 - The rack never holds more than `rack_positions` tubes, nor more routine ones than `rack_positions` minus `urgent_positions`, nor two with one id. The analyzer takes no step while a waiting tube has a place that it may take.
 - The doses from a tube never add up to more than its usable microliters, which are the whole ones above the dead volume.
 - A tube is ejected only when all its doses have been read and each test that was ordered has an outcome. An outcome never changes, and a `result` event gives only that final outcome, so it's the one that the tube leaves with.
-- A value is its test's last reading, which was in range, times the dilution that was dosed. If that dose came unwashed from another tube, then that tube has had a first reading for each offered test that was ordered on it, and all of them were in range. An `above_range` reason waits for the same, and a test is only given up as doubted if that tube did read above the range.
-- A test is run if it's offered and fits in what its tube can spare.
+- A value is its test's last reading, which was in range, times the dilution that was dosed. If that dose came unwashed from another tube, then that tube has had a first reading for each offered test that was ordered on it, and all of them were in range. None that was diluted could have come from water above the range, given a reader that rounds to the nearest thousandth. An `above_range` reason waits for the same, and a test is only given up as doubted if that tube did read above the range, or had a diluted first reading that could have come from such water.
+- A test is run if it's offered and the draw at its starting dilution fits in what its tube can spare.
+- A test's first dose is at its tube's starting dilution for it, and no dose is milder. Reading `dilute` from the line is only tested.
 - A reading above the range is repeated whenever a further dilution fits. It's the mildest that leaves enough to spare for a draw at the highest, or else the highest itself.
-- A doubted test is repeated whenever any draw fits. If it read in range, that's the same draw again, or if that doesn't fit, the mildest dilution that does.
+- A doubted test is repeated whenever the same draw or a smaller one fits. If it read in range, that's the same draw again, or if that doesn't fit, the mildest further dilution that does.
 - The controller has a next step for as long as a tube is on the rack, and the worker doesn't finish until the rack is empty and no tube is waiting, unless its output is lost.
 - No routine dose is booked while an urgent test on the rack is waiting to be booked. Within each kind, a waiting repeat is booked ahead of any first attempt. A reading wins a tie with a dose or a booking.
 
@@ -88,8 +96,8 @@ Every call to the analyzer goes through [src/instrument.stet](src/instrument.ste
 - That a tube with a single test, and enough for its first draw and one at the highest dilution, never gets a reason for want of sample, and that filling it further never loses it a value. Each choice of a repeat is proved, but not the whole run.
 - The order in which waiting tubes are loaded or turned away, rushes, and the limit of 10,000.
 - That each urgent test gets just one `result`, as soon as it's final and in the right order.
-- The order within each kind's repeats and first attempts, the washes around a repeat and after a strong tube, and that no other wash or wait is needless.
+- The order within each kind's repeats and first attempts, the washes around a repeat and after a strong tube, that a diluted first attempt is booked like any other, and that no other wash or wait is needless.
 - The `booked`, `doubted` and other events, which of the two `above_range` reasons is given, and that the printed values match the samples.
 - Input, output, pacing and signals.
 
-src/audit.tests checks the rules in [NOTES.md](NOTES.md) against the events of hand-written and random runs. The random ones vary the whole setup, mix in urgent tubes and reuse ids. src/transcript.tests applies it, and a plain model of the waiting tubes, to what the whole program prints, in instant and live runs, with rushes, bad lines and a signal at a random time. src/worker.tests does the same with a stop in the middle of a slow write. test/run.sh runs the built program with real pipes and signals, and on 50,000 tubes, and test/long_lines.sh on lines of a few megabytes.
+src/audit.tests checks the rules in [NOTES.md](NOTES.md) against the events of hand-written and random runs. The random ones vary the whole setup, mix in urgent tubes and starting dilutions, and reuse ids. src/transcript.tests applies it, and a plain model of the waiting tubes, to what the whole program prints, in instant and live runs, with rushes, bad lines and a signal at a random time. src/worker.tests does the same with a stop in the middle of a slow write. test/run.sh runs the built program with real pipes and signals, and on 50,000 tubes, and test/long_lines.sh on lines of a few megabytes.
