@@ -28,7 +28,7 @@ Each line is a tube or a rush. A tube's `tests` names the tests to run, each wit
 
     {"id":"outfall","volume_ul":175.5,"tests":{"phosphate":38},"at":60}
 
-`dilute` is optional, and gives some of the tube's tests a starting dilution. This takes one reaction where it would have taken three, and only has to supply the smaller draw.
+`dilute` is optional, and gives some of the tube's tests a starting dilution. Only the smaller draw is set aside. On the demo analyzer, this tube takes one reaction where it would have taken three.
 
     {"id":"outfall","volume_ul":500,"tests":{"nitrate":400},"dilute":{"nitrate":20}}
 
