@@ -68,27 +68,41 @@ An urgent tube's `loaded` ends with `"urgent":true`, and each of its tests gets 
 - A test that starts diluted can't tell water at the top of the range from water just above it, so both cast doubt on the next tube. A strong tube that starts diluted saves its own repeats, but not that tube's.
 
 ## What's proved
-Every call to the analyzer goes through [src/instrument.stet](src/instrument.stet), which states the rules on a history of those calls. They're proved for any setup, any tubes and any readings.
+These hold for any setup, any tubes and any readings. Every call to the analyzer goes through [src/instrument.stet](src/instrument.stet), which states the rules for those calls.
 
-- A cuvette is read exactly its test's reaction time after its dose ends, and no two readings overlap. A dose is only made with its turn at the reader booked.
-- No dose or wash overlaps another, and there's a wash between any two incompatible tests. There's also one between the doses from a tube that had a test skipped for want of sample and the next dose from any other.
-- There's a wash between a routine dose and any later urgent one. A test only waits for, or is doubted because of, the tube that its dose came from unwashed, and for an urgent test that's never a routine tube.
-- The rack never holds more than `rack_positions` tubes, nor more routine ones than `rack_positions` minus `urgent_positions`, nor two with one id. The analyzer takes no step while a waiting tube has a place that it may take.
+Timing and washes:
+- A dose is only made with its turn at the reader booked. It's read exactly its test's reaction time after it ends, and no two readings overlap.
+- No dose or wash overlaps another.
+- There's a wash between any two incompatible tests, and between a routine dose and any later urgent one.
+- If a tube had a test skipped for want of sample, there's a wash between its doses and the next dose from any other tube.
+
+Sample and dilutions. A draw *fits* if the tube has enough left for it, beyond what's set aside for its other tests.
 - The doses from a tube never add up to more than its usable microliters, which are the whole ones above the dead volume.
-- A tube is ejected only when all its doses have been read and each test that was ordered has an outcome. An outcome never changes, and a `result` event gives only that final outcome, so it's the one that the tube leaves with.
-- A value is its test's last reading, which was in range, times the dilution that was dosed. If that dose came unwashed from another tube, then that tube has had a first reading for each offered test that was ordered on it, and all of them were in range. None that was diluted could have come from water above the range, given a reader that rounds to the nearest thousandth. An `above_range` reason waits for the same, and a test is only given up as doubted if that tube did read above the range, or had a diluted first reading that could have come from such water.
-- A test is run if it's offered and the draw at its starting dilution fits in what its tube can spare.
-- A test's first dose is at its tube's starting dilution for it, and no dose is milder. Reading `dilute` from the line is only tested.
-- A reading above the range is repeated whenever a further dilution fits. It's the mildest that leaves enough to spare for a draw at the highest, or else the highest itself.
+- An offered test is run if its first draw fits. That a diluted start needs only the smaller draw is only tested.
+- A test's first dose is at its starting dilution, and no dose is milder.
+- A reading above the range is repeated whenever a further dilution fits. The repeat takes the mildest that leaves enough for a draw at the highest, or else the highest itself.
 - A doubted test is repeated whenever the same draw or a smaller one fits. If it read in range, that's the same draw again, or if that doesn't fit, the mildest further dilution that does.
-- The controller has a next step for as long as a tube is on the rack, and the worker doesn't finish until the rack is empty and no tube is waiting, unless its output is lost.
-- No routine dose is booked while an urgent test on the rack is waiting to be booked. Within each kind, a waiting repeat is booked ahead of any first attempt. A reading wins a tie with a dose or a booking.
+
+Results. The *tube before* a dose is the last other tube that the pipette was in, unless it has been washed since. A tube is *strong* if it read above the range, or if a diluted first reading could have come from water above the range.
+- A value is its test's last reading, which was in range, times the dilution that was dosed.
+- If there's a tube before that dose, the value is only given once that tube has had a first reading for each of its offered tests, and none showed it to be strong. The same goes for both `above_range` reasons.
+- The tube before is the only one whose readings a result waits for, and a test is only given up as doubted if that tube was strong. For an urgent test, the tube before is never a routine one.
+- A tube is ejected only when all its doses have been read, and each of its tests has a value or a reason.
+- That value or reason never changes, so a `result` event gives the one that the tube leaves with.
+
+The rack and the order of work:
+- The rack never holds more than `rack_positions` tubes, nor more routine ones than `rack_positions` minus `urgent_positions`, nor two with one id.
+- The analyzer takes no step while a waiting tube has a place that it may take.
+- No routine dose is booked while an urgent test on the rack is waiting to be booked. Within each kind, a waiting repeat is booked ahead of any first attempt.
+- A reading that ends in the same second as a dose or a booking is taken first.
+- There's a next step for as long as a tube is on the rack. The feeder doesn't finish until the rack is empty, unless its output is lost or it's killed, as by a second Ctrl-C.
 
 ### Where the proofs stop
-- Times are on the analyzer's clock, and not the real one.
-- They cover calls that return. They don't rule out a panic, or show that the steps come to an end.
-- The tube before is judged by its first readings, and not by what's really in it.
+- They start from the setup and the tubes as they were read. Reading those, including `dilute` and `urgent`, is only tested. So is that no tube goes missing while it waits for the rack.
 - They end at the `result` and `ejected` events that the controller builds. Printing those, and the other events, aren't covered, and nor is the simulator.
+- The tube before is judged by its first readings, and not by what's really in it. The reader is taken to round to the nearest thousandth, and earlier tubes to leave no trace.
+- Times are on the analyzer's clock, and not the real one.
+- They don't rule out a crash, or show that the steps come to an end.
 
 ## What's only tested
 - That every tube does leave, even if the readings disagree with each other, and that each line of input is answered once and on time.
