@@ -32,3 +32,45 @@ No rule forbids these, and most are documented, but each could hurt a user. The 
 
 6. **A fuller tube with two tests can get a worse answer.** `{"id":"A","volume_ul":235,"tests":{"iron":30,"nitrate":600}}` leaves with `above_range_and_not_enough_sample` for nitrate, though 234 µl gets both values. Iron's repeats use what nitrate's needed, as NOTES.md allows.
 7. **One wrong `at` holds up an urgent tube.** After a line with `"at":86400`, an urgent tube got its result at 86470, though the rack had been empty all day.
+
+## 2027-01-07, at a492252
+One bug found. This review looked where the one above didn't, and the code hasn't changed since that one.
+
+### Bug: a stop takes a tube from a pipe and never answers it
+Stop a busy feeder with SIGTERM, and start another on the same pipe:
+
+    seq 200 | awk '{printf "{\"id\":\"T%d\",\"volume_ul\":600,\"tests\":{\"iron\":1},\"at\":%d}\n", $1, $1 * 90}' > tubes
+    cat tubes | { timeout 1 tmp/main demo/analyzer.json --speed 100; tmp/main demo/analyzer.json --instant; } > out
+    grep '"T71"' out
+
+**The right answer:** T71 is either turned away by the first feeder, or left in the pipe for the second. NOTES.md says that a signal turns away each line that had been read, and README.md that each line is answered once.
+
+**What it did:** T71 is nowhere in the output, though the other 199 tubes are. The first feeder says `stopped, and read no input after line 70`, but all of line 71 except its newline has gone from the pipe. The second starts at T72, rejects nothing and exits with 0.
+
+More often, only part of the line goes. With `60` in place of `90`, T72 is lost, and the second feeder rejects what's left of it as a syntax error, with no id. Of 848 random stops that left input in a pipe, 423 took part of a line, and 2 of those took all but the newline. None lost more than one tube. Someone who sends the lines again from their own copy, after the line that's named, loses nothing.
+
+### What else was tried
+- 4,000 random runs, each compared with variants that should print the same: the setup's lists reordered or doubled, a `dilute` of 1 on each test that had none, an added unknown test, all times scaled and shifted, and reused ids made unique. A quarter were also run live. None differed.
+- The same runs without `dilute`, against a build from before the ticket (878c165). They matched byte for byte.
+- 1,500 real SIGTERMs at random moments, with piped input, both instant and live. Each line up to the one that's named was answered once, and every loaded tube left. Also seven pairs of signals.
+- 38 more odd lines, such as the code's own field names, nulls, arrays, escaped names, numbers that would wrap, and an id that looks like an event. Input that's partly read, closed or a folder, and a setup through a link or a pipe.
+- 2,000,000 tubes through one pipe, which stayed under 9 MB. An idle feeder used next to no processor time.
+
+### More gaps for the owner to decide
+No rule forbids these. The worst is first, and they were seen on demo/analyzer.json unless another setup is given.
+
+1. **A batch that's sent twice is run twice, unless it's small.** Send 12 tubes like `{"id":"T1","volume_ul":110,"tests":{"iron":1}}`, and then the same 12 lines. All 24 are run, with exit code 0. If the lines meant the same tubes, each gave 120 µl of its usable 60. With 5 tubes, the second copies are rejected. So timing decides whether a repeated id is a mistake or a new tube.
+2. **Doubt can cost a result two tubes after the strong one.** B reads above the range only because of A's carryover, and so counts as strong. C leaves with `doubted_and_not_enough_sample`, though B's repeat then gives 1.000. B is also repeated at a dilution of 5, though it has enough for an undiluted draw.
+
+       {"id":"A","volume_ul":600,"tests":{"nitrate":30000}}
+       {"id":"B","volume_ul":600,"tests":{"nitrate":1}}
+       {"id":"C","volume_ul":150,"tests":{"nitrate":1}}
+
+3. **A first Ctrl-C loses the rack if it follows SIGTERM or SIGHUP.** Run demo/tubes.jsonl with `--speed 400`, send SIGTERM after 0.4 s, and press Ctrl-C 0.4 s later. It ends with four of the five tubes on the rack, and doesn't say which. README.md says that it takes a second Ctrl-C.
+4. **A rush can get its tube rejected.** With `rack_positions` 2 and `urgent_positions` 1, the first two lines alone give both tubes a result. With the third, the second tube is `rushed`, and then rejected because its id is still on the rack.
+
+       {"id":"A","volume_ul":600,"tests":{"iron":1}}
+       {"id":"A","volume_ul":600,"tests":{"iron":2}}
+       {"rush":"A"}
+
+5. **A very large setup slows a replay.** With 200 tests, 2,500 incompatible pairs and a rack of 100, 2,000 tubes of 20 tests that never need a wash took 53 s. With 40 tests and 100 pairs, they took 0.4 s. A run in real time wouldn't notice.
