@@ -187,6 +187,32 @@ test "it stops when its output is lost" with scenarios {
   })
 }
 
+fn ejected_lines(output: Str) -> Text {
+  output.lines().filter(line => line.contains(`"ejected"`)).map(line => "{line}\n").join("")
+}
+
+const lost_message = "feeder: output was lost: \"standard output\": it's closed\n"
+
+// A is strong, so it and B are repeated, and the last leaves at 42. D is waiting for a place.
+test "if its reader goes, by Ctrl-C or not, the rack is finished on time and on standard error"
+    with scenarios {
+  rack =
+    `{"id":"A","volume_ul":200,"tests":{"quick":20}}` + "\n" + quick_tube("B") + quick_tube("C")
+  is_ctrl_c = each(true, false)
+  with_feeder(() => {
+    feeder = start_command("bench")
+    feeder.type_text(rack + quick_tube("D"))
+    wait(7.5s)
+    feeder.close_output()
+    if is_ctrl_c { feeder.signal(:int) }
+    expect feeder.wait_for_exit(34s) is none
+    expect times(feeder.stderr(), "ejected") == ["C@21", "A@35"]
+    expect feeder.wait_for_exit(1s) == if is_ctrl_c { 130 } else { 3 }
+    expect feeder.stderr()
+      == ejected_lines(run_command("bench --instant", rack).stdout) + lost_message
+  })
+}
+
 test "tubes are taken in while others react, and steps happen on the real clock" with scenarios {
   with_feeder(() => {
     feeder = start_command("bench")
