@@ -58,9 +58,9 @@ pub fn run(setup: Setup, pace: Pace) -> Summary {
 fn Worker.serve(edit self, lines: concurrent fn(take queue.Request<Line>) -> queue.Response<Line>) {
   proved require @has_filled_places()
 
-  // Unless its output is lost, it doesn't stop until every tube that was loaded has left, and none
-  // is waiting.
-  claim if succeeds { @controller.rack.is_empty() and @lobby.tubes().is_empty() }
+  // Whatever goes wrong, it doesn't stop until every tube that was loaded has left, and none is
+  // waiting.
+  claim @controller.rack.is_empty() and @lobby.tubes().is_empty()
 
   {
     while @next_line(lines) is some(line) { @admit(line) }
