@@ -9,7 +9,7 @@ Should the pipette be washed after a tube that has a test with a starting diluti
 3. Draws from a tube never exceed its usable whole microliters.
 4. A reading above the range is never given as a result. No value comes from a dose that followed, unwashed, a tube that's above the range in an offered test that was ordered on it, whether or not that test was run.
 5. A tube isn't ejected while any result could still call for a repeat.
-6. Every tube leaves once, with a result or a reason for each test that was ordered.
+6. Every tube that's loaded leaves once, with a result or a reason for each test that was ordered. That's on standard output or else on standard error, unless the feeder is killed or both are lost.
 7. A tube with a single test, and enough for its first draw and one at that test's highest dilution, never leaves with a reason for want of sample. For a test with no dilutions, that's two full draws. This holds while the tube's readings agree.
 8. No routine dose is booked while an urgent test is waiting to be booked, and no urgent result waits for a routine tube's readings or is doubted because of them.
 9. A result that's printed early is the one that its tube leaves with.
@@ -42,5 +42,6 @@ Should the pipette be washed after a tube that has a test with a starting diluti
 - A tube is rejected if its id is still on the rack when its turn comes, or if it has no tests. Blank lines are skipped.
 - Volumes and concentrations have at most three decimal places. Volumes go up to a liter, concentrations and `at` to a billion, and durations to a million seconds.
 - A signal turns away every waiting tube, in the order of their lines, and then each later line that had been read, a rush included. If the input hadn't ended, standard error names the last such line.
+- Output counts as lost from the first write that fails, and isn't tried again. If that write was a tube's `loaded`, the tube is on the rack, and is finished. An `ejected` that was cut short goes to standard error whole. The rack is finished even if standard error is lost too.
 - The simulated analyzer never breaks down or runs out of cuvettes. If the process is held up, as by a slow reader of its output, the analyzer's clock waits and then catches up, so no reaction is mistimed.
 - Nothing is saved, so a run that's killed loses the tubes on its rack.

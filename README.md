@@ -10,6 +10,8 @@ It keeps taking tubes from standard input while others react, and runs in real t
 
 Ctrl-C, SIGTERM or SIGHUP turns away the waiting tubes and finishes those on the rack. A second Ctrl-C ends it at once. Otherwise it exits with 0 when the input has ended and the rack is empty, 1 if it rejected a line, 2 if it couldn't use its options, setup or input, and 3 if its output was lost.
 
+If its output is lost, as when Ctrl-C also ends a `tee` or the disk fills up, it loads no more tubes, and finishes those on the rack at the usual pace. Each `ejected` event that it couldn't write goes to standard error, and then comes `output was lost`. No other event does, so the tubes that it hadn't loaded get no answer. After a signal, it ends by that signal, whatever else went wrong.
+
 ## The setup
 [demo/analyzer.json](demo/analyzer.json) has every field. Times are whole seconds, and volumes are microliters.
 
@@ -59,6 +61,7 @@ An urgent tube's `loaded` ends with `"urgent":true`, and each of its tests gets 
 | `doubted_and_not_enough_sample` | It followed a strong sample, and too little was left for a repeat at its starting dilution or any further one |
 
 ## Limits
+- What a reader took and never saved can't be recovered, and nor can what it left unread in its pipe. Those writes succeeded, so the feeder doesn't repeat them on standard error.
 - A steady stream of urgent tubes holds up routine ones indefinitely, even those on the rack.
 - An urgent line still waits behind an earlier line's `at`. It also waits while 10,000 tubes are waiting, and so does a rush.
 - An urgent tube never takes a place from a tube on the rack, so if that's full, it waits for one to leave. `urgent_positions` keeps places free for it.
@@ -95,7 +98,7 @@ The rack and the order of work:
 - The analyzer takes no step while a waiting tube has a place that it may take.
 - No routine dose is booked while an urgent test on the rack is waiting to be booked. Within each kind, a waiting repeat is booked ahead of any first attempt.
 - A reading that ends in the same second as a dose or a booking is taken first.
-- There's a next step for as long as a tube is on the rack. The feeder doesn't finish until the rack is empty, unless its output is lost or it's killed, as by a second Ctrl-C.
+- There's a next step for as long as a tube is on the rack. The feeder doesn't finish until the rack is empty, even if its output is lost, unless it's killed, as by a second Ctrl-C.
 
 ### Where the proofs stop
 - They start from the setup and the tubes as they were read. Reading those, including `dilute` and `urgent`, is only tested. So is that no tube goes missing while it waits for the rack.

@@ -27,9 +27,8 @@ fn complain(exit_code: u8, message: Str) -> u8 {
 
 fn feed(setup: Setup, pace: Pace) -> u8 {
   with Analyzer = Simulator.new(setup) {
-    summary = worker.run(setup, pace) catch lost {
-      return complain(3, "output was lost: {lost.error}")
-    }
+    summary = worker.run(setup, pace)
+    if summary.output_loss is some(e) { return complain(3, "output was lost: {e}") }
 
     match summary.input_end {
       :failed(e) => complain(2, "input was cut short: {e}")

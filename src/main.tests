@@ -178,12 +178,14 @@ test "it doesn't start without a good setup" with scenarios {
   })
 }
 
-test "it stops when its output is lost" with scenarios {
+test "it loads no more tubes once its output is lost, and doesn't wait for more input"
+    with scenarios {
   with_feeder(() => {
     feeder = start_command("bench")
     feeder.close_output()
-    feeder.type_text(quick_tube("A").repeat(each(1, 100)))
-    expect feeder.wait_for_exit(1s) == 3
+    feeder.type_text(List.filled_by(each(1, 100), n => quick_tube("T{n}")).join(""))
+    expect feeder.wait_for_exit(16s) == 3
+    expect times(feeder.stderr().trim_suffix(lost_message), "ejected") == ["T0@15"]
   })
 }
 
@@ -328,13 +330,14 @@ test "a second Ctrl-C ends it at once, and ejects nothing" with scenarios {
   with_feeder(() => {
     feeder = start_command("bench")
     feeder.type_text(quick_tube("A"))
+    if each(true, false) { feeder.close_output() }
     for _ in 0..2 {
       wait(1s)
       feeder.signal(:int)
     }
 
     expect feeder.wait_for_exit(1s) == 130
-    expect times(feeder.stdout(), "ejected").is_empty()
+    expect times(feeder.stdout(), "ejected").is_empty() and feeder.stderr() == ""
   })
 }
 

@@ -7,6 +7,7 @@ import ./controller { Controller }
 import ./events { Event, Rejected, Rushed }
 import ./intake { InputEnd, Line }
 import ./lobby { Lobby, Waiting }
+import ./output { Output }
 import ./pace { Pace }
 import ./request { Request }
 import ./schedule { Time }
@@ -17,17 +18,19 @@ const read_ahead = 64
 
 const stopped_reason = "the feeder was stopped"
 
-pub data Summary { rejected_lines: Int, input_end: InputEnd }
-pub data OutputLost { error: io.Error }
+pub data Summary { rejected_lines: Int, input_end: InputEnd, output_loss: io.Error? }
 
-// The task was canceled. `line` had been taken from the queue, and not yet answered.
+// The task was canceled, or the output was lost. `line` had been taken from the queue, and not yet
+// answered.
 data Stopped { line: Line? = none }
 
 type Worker {
   controller: Controller,
   pace: Pace,
   lobby: Lobby = Lobby.new(),
+  output: Output = Output.new(),
   rejected_lines: Int = 0,
+  is_winding_down: Bool = false,
 }
   claim @controller.is_at_rest()
 
@@ -36,23 +39,15 @@ spec fn Worker.has_filled_places(self) -> Bool {
   every tube in @lobby.tubes() { not @controller.has_room_for(tube.arrival) }
 }
 
-// Returns when the input has ended or the task is canceled, and the rack has then emptied.
+// Returns when the input has ended, the task is canceled or the output is lost, and the rack has
+// then emptied.
 pub fn run(setup: Setup, pace: Pace) -> Summary {
   var worker = Worker { controller: Controller.new(setup), pace }
   (_, input_end) = queue.Queue<Line>.new(read_ahead).with_handle(lines => {
-    tasks.all(
-      () => worker.serve(lines) catch e {
-        queue.close(lines)  // The intake may be waiting for room in it.
-        match e {
-          OutputLost(lost) => fail lost
-          Stopped(_) => panic("winding down can't be stopped")
-        }
-      },
-      () => intake.read_lines(lines, pace),
-    )
+    tasks.all(() => worker.serve(lines), () => intake.read_lines(lines, pace))
   })
 
-  Summary { rejected_lines: worker.rejected_lines, input_end }
+  Summary { rejected_lines: worker.rejected_lines, input_end, output_loss: worker.output.loss }
 }
 
 fn Worker.serve(edit self, lines: concurrent fn(take queue.Request<Line>) -> queue.Response<Line>) {
@@ -66,7 +61,10 @@ fn Worker.serve(edit self, lines: concurrent fn(take queue.Request<Line>) -> que
     while @next_line(lines) is some(line) { @admit(line) }
     @finish_rack()
   } catch Stopped(stopped) {
-    tasks.uncanceled(forever, () => @wind_down(stopped.line, lines))
+    tasks.cancel_siblings()  // Lost output doesn't cancel the intake, as a signal does.
+    tasks.uncanceled(forever, () => @wind_down(stopped.line, lines)) catch Stopped(_) {
+      panic("winding down can't be stopped")
+    }
   }
 }
 
@@ -76,9 +74,10 @@ fn Worker.wind_down(
   in_hand: Line?,
   lines: concurrent fn(take queue.Request<Line>) -> queue.Response<Line>,
 ) {
+  @is_winding_down = true
   waiting = @lobby.take_all()  // This comes first, so that no step loads them.
   @run_until(@pace.now())
-  print([Event.new(@controller.now, :stopping)])
+  @output.print([Event.new(@controller.now, :stopping)])
   for tube in waiting { @reject(tube.line, tube.arrival.id, stopped_reason) }
   if in_hand is some(line) { @turn_away(line) }
   while queue.pop(lines) is :ok(line) { @turn_away(line) }
@@ -145,7 +144,7 @@ fn Worker.receive_when_due(edit self, line: Line) {
   match take request {
     :tube(arrival) => @lobby.add(Waiting { line: line.number, arrival })
     :rush(rush) => if @lobby.rush(rush.tube) {
-      print([Event.new(@controller.now, :rushed(Rushed { tube: rush.tube }))])
+      @output.print([Event.new(@controller.now, :rushed(Rushed { tube: rush.tube }))])
     } else {
       @reject(line.number, rush.tube, "no routine tube with this id is waiting")
     }
@@ -157,7 +156,11 @@ fn Worker.fill_places(edit self) {
   claim if succeeds { @has_filled_places() }
 
   loop {
-    if tasks.is_canceled() { fail Stopped {} }  // A print may have waited long for its reader.
+    // This follows every print, which may have waited long for its reader, or found it gone.
+    if tasks.is_canceled() or (@output.loss is not none and not @is_winding_down) {
+      fail Stopped {}
+    }
+
     next = @lobby.first() else return
     if not @controller.has_room_for(next.arrival) { return }
     Waiting { line, arrival } = @lobby.pop_first()
@@ -165,14 +168,14 @@ fn Worker.fill_places(edit self) {
       @reject(line, arrival.id, "a tube with this id is still on the rack")
     } else {
       @controller.load(arrival)
-      print(@controller.take_events())
+      @output.print(@controller.take_events())
     }
   }
 }
 
 fn Worker.reject(edit self, line: Int, take tube: Text?, take reason: Text) {
   @rejected_lines += 1
-  print([Event.new(@controller.now, :rejected(Rejected { line, tube, reason }))])
+  @output.print([Event.new(@controller.now, :rejected(Rejected { line, tube, reason }))])
 }
 
 fn Worker.run_until(edit self, time: Time) {
@@ -192,7 +195,7 @@ fn Worker.step(edit self) {
 
   @wait_until(@controller.next_step_at() else panic("there's a step to take"))
   @controller.step()
-  print(@controller.take_events())
+  @output.print(@controller.take_events())
   @fill_places()
 }
 
@@ -200,10 +203,4 @@ fn Worker.wait_until(self, time: Time) {
   wait = @pace.time_until(time)
   if wait > 0s { _ = tasks.sleep(wait) }
   if not tasks.yield_now() { fail Stopped {} }
-}
-
-// A stop mustn't cut this short, or results would be lost.
-fn print(happened: [Event]) {
-  text = happened.map(event => event.line()).join("")
-  tasks.uncanceled(forever, () => io.write_stdout(text)) catch error { fail OutputLost { error } }
 }

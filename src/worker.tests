@@ -38,9 +38,7 @@ fn run_and_stop(setup: Setup, input: Str, writes: Size, room: Size = Size.larges
       Stderr = FakeStderr.new() {
     earlier = Stdout.write_unbuffered.calls.size  // The list goes on from one run to the next.
     _ = tasks.cancel_when(
-      () => {
-        _ = run(setup, :instant) catch _ {}
-      },
+      () => run(setup, :instant),
       () => {
         while Stdout.write_unbuffered.calls.size <= earlier + writes
           and tasks.sleep(300ms) is :woke {}
