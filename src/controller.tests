@@ -468,6 +468,12 @@ test "a strong tube that starts diluted casts doubt on the next, and keeps its o
   expect results(events, "B") == `{"nitrate":{"value":1.000,"dilution":1}}`
 }
 
+test "a tube that starts diluted doesn't cost the next one its result" {
+  outfall = starting_at(20, "nitrate", arrival("A", 600, `"nitrate":400`))
+  events = run([outfall, arrival("B", 150, `"nitrate":1`)], demo())
+  expect results(events, "B") == `{"nitrate":{"value":1.000,"dilution":1}}`
+}
+
 test "the pipette is washed after it once that's known, even if it has left" {
   outfall = starting_at(20, "nitrate", arrival("A", 500, `"nitrate":400`))
   events = run([outfall, arrival("B", 500, `"nitrate":1`, at: 400)], demo())
