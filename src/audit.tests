@@ -95,6 +95,10 @@ fn Audit.is_urgent(self, tube: Number) -> Bool { @arrivals[tube].is_urgent }
 // The dilution that a test's line asked for.
 fn Audit.start(self, tube: Number, test: Str) -> Int { @arrivals[tube].dilutions.get(test) else 1 }
 
+fn Audit.starts_diluted(self, tube: Number) -> Bool {
+  @arrivals[tube].dilutions.any((_, dilution) => dilution > 1)
+}
+
 fn Audit.first_ul(self, tube: Number, test: Str) -> Int {
   @setup.tests[test].sample_ul / @start(tube, test)
 }
@@ -197,7 +201,7 @@ fn Audit.tube_before(self, tube: Number) -> Number? {
 fn Audit.needs_wash(self, order: Order) -> Bool {
   not order.is_first
     or (@tube_before(order.tube) is some(source)
-      and (@has_read_strong(source) or @short.has(source)))
+      and (@has_read_strong(source) or @short.has(source) or @starts_diluted(source)))
     or @since_wash.any(earlier => {
       not earlier.is_first
         or (@is_urgent(order.tube) and not @is_urgent(earlier.tube))
@@ -243,6 +247,7 @@ fn Audit.dose(edit self, dose: Dosed) {
     expect not @setup.incompatible.has((test, earlier.test))
     expect earlier.is_first
     expect @is_urgent(earlier.tube) or not @is_urgent(tube)
+    expect earlier.tube == tube or not @starts_diluted(earlier.tube)
   }
 
   is_first = not @attempts.any(earlier => earlier.tube == tube and earlier.test == test)

@@ -56,7 +56,7 @@ pub type Controller {
   claim if @next_dose is some(booking) {
     @instrument.history.pipette_busy_until <= booking.dose_at
       and @instrument.history.is_clean_for(booking.job.test)
-      and not @instrument.history.would_follow_short_tube(booking.job.tube)
+      and not @instrument.history.would_miss_wash(booking.job.tube)
       and not @instrument.history.would_follow_routine_dose(booking.job.tube)
   }
 
@@ -318,7 +318,7 @@ fn Controller.book(edit self) {
 
   // Washed or not, the pipette is now ready for this job.
   prove @instrument.history.is_clean_for(job.test)
-  prove not @instrument.history.would_follow_short_tube(job.tube)
+  prove not @instrument.history.would_miss_wash(job.tube)
   prove not @instrument.history.would_follow_routine_dose(job.tube)
 
   @backlog.remove_first()

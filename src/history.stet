@@ -17,10 +17,11 @@ pub spec data Sample {
   arrival: Arrival,
   drawn_ul: Int = 0,
   attempts: SpecMap<Text, Attempt> = SpecMap(),  // The latest for each test.
-  unread: SpecSet<Text>,                         // The tests that have yet to get a first reading.
-  is_short: Bool,                                // It ordered an offered test that won't get one.
-  is_strong: Bool = false,                       // One of its readings showed it to be.
-  was_strong_at_first: Bool = false,             // One of its first readings did.
+  unread: SpecSet<Text>,  // The tests that have yet to get a first reading.
+  is_short: Bool,  // It ordered an offered test that won't get one.
+  starts_diluted: Bool,  // Its line gave a test a starting dilution above 1.
+  is_strong: Bool = false,  // One of its readings showed it to be.
+  was_strong_at_first: Bool = false,  // One of its first readings did.
 }
 
 // The dilution that the tube's line asked a test to start at.
@@ -116,13 +117,20 @@ pub spec fn History.is_strong(self, source: Number?) -> Bool {
   source is some(number) and @samples.get(number) is some(sample) and sample.is_strong
 }
 
-pub spec fn History.is_short(self, source: Number?) -> Bool {
-  source is some(number) and @samples.get(number) is some(sample) and sample.is_short
+pub spec fn History.calls_for_wash(self, source: Number?) -> Bool {
+  source is some(number)
+    and @samples.get(number) is some(sample)
+    and (sample.is_short or sample.starts_diluted)
 }
 
-// Whether a draw from this tube would come unwashed from another that had a test skipped.
-pub spec fn History.would_follow_short_tube(self, id: Text) -> Bool {
-  @is_short(if @last_tube == @rack.get(id) { @tube_before } else { @last_tube })
+// Whether a draw from this tube would come unwashed from another that had a test skipped, or has
+// one that starts diluted.
+pub spec fn History.would_miss_wash(self, id: Text) -> Bool {
+  @calls_for_wash(if @last_tube == @rack.get(id) { @tube_before } else { @last_tube })
+}
+
+pub spec fn History.is_short(self, source: Number?) -> Bool {
+  source is some(number) and @samples.get(number) is some(sample) and sample.is_short
 }
 
 // Whether this tube is urgent, and a draw from it would come unwashed after a routine one.
@@ -169,9 +177,11 @@ pub spec fn History.after_load(self, arrival: Arrival, planned: SpecSet<Text>) -
     arrival.tests.has(test) and @setup.tests.has(test) and not planned.has(test)
   }
 
+  starts_diluted = any test: Text { arrival.tests.has(test) and start_of(arrival, test) > 1 }
+  sample = Sample { arrival, unread: planned, is_short, starts_diluted }
   History {
     ..self,
-    samples: @samples.with_entry(number, Sample { arrival, unread: planned, is_short }),
+    samples: @samples.with_entry(number, sample),
     loads: @loads + 1,
     rack: @rack.with_entry(arrival.id, number),
   }

@@ -58,8 +58,9 @@ pub fn Instrument.dose(edit self, job: Job, ul: Microliters, began_at: Time) {
   proved require began_at >= @history.pipette_busy_until
   proved require @history.is_clean_for(job.test)
 
-  // It's also washed on leaving a tube that had a test skipped for want of sample.
-  proved require not @history.would_follow_short_tube(job.tube)
+  // It's also washed on leaving a tube that had a test skipped for want of sample, or has one that
+  // starts diluted.
+  proved require not @history.would_miss_wash(job.tube)
 
   // And it's washed between a routine dose and an urgent one.
   proved require not @history.would_follow_routine_dose(job.tube)
