@@ -1,7 +1,7 @@
 # Notes
 
 ## Open questions about the spec
-Should the pipette be washed after a tube that has a test with a starting dilution? Such a tube can read in range though it's far above it, and rule 4 still has to protect the next tube. The ticket gives that first attempt no washes, so for now the tube counts as strong if its value says so, and the next tube is doubted and repeated. A wash would spare that tube its repeat, but would follow weak samples too.
+None.
 
 ## Rules that must always hold
 1. A test starts only when the reader is free at the end of its reaction time, and it's read at exactly that moment.
@@ -34,7 +34,7 @@ Should the pipette be washed after a tube that has a test with a starting diluti
 - A strong tube casts doubt on every draw from the next tube that the pipette visits, whichever test was strong. A wash between the two tubes clears the doubt.
 - A booked dose is never moved or called off, even for an urgent tube. If the tube before proves strong meanwhile, the draw is made and doubted, even if it's the tube's last.
 - A repeat has a wash on each side, and a diluted first attempt isn't a repeat. The pipette is also washed on leaving a tube that's known to be strong when the next dose is booked, so that dose isn't doubted.
-- If a tube had a test skipped as `not_enough_sample`, the pipette is washed between its doses and the next dose from any other tube, even if it has left the rack, and whatever the next test is. It's one ordinary wash, shared with any other that's due, and casts no doubt. An `unknown_test` calls for no wash, and nor does a tube that gave no draw.
+- If a tube had a test skipped as `not_enough_sample`, or has any with a starting dilution above 1, the pipette is washed between its doses and the next dose from any other tube, however weak it proves, even if it has left the rack, and whatever the next test is. It's one ordinary wash, shared with any other that's due, and casts no doubt. An `unknown_test` calls for no wash, and nor does a tube that gave no draw.
 - A tube that follows another with no wash stays until that one has had a first reading for each test, or has proved strong. It doesn't wait for that one's repeats.
 - After a reading above the range, the repeat takes the mildest further dilution that fits and still leaves enough to spare for a draw at the test's highest. The highest itself needs only to fit. Nothing is set aside for that later draw, so another test's repeat may use it.
 - A doubted test that read in range is repeated at its starting dilution if that fits, and otherwise at the mildest further one that fits, with nothing kept back. That's chosen once it has been both read and doubted, and it's an ordinary repeat. It gets a reason only if no draw fits.

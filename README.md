@@ -1,6 +1,6 @@
 # Analyzer sample feeder
 
-A worker that feeds arriving water samples through a simulated analyzer, which has one pipette and one reader. It books each test's dose and reading together, washes between incompatible tests and after a tube that was too short for one of its tests, repeats strong samples at a dilution, and repeats the sample that came after a strong one, diluted if need be. Each tube leaves with a result or a reason for every test. A sample that's known to be strong can start at a dilution. Urgent tubes go first, and their results are printed as soon as they're final.
+A worker that feeds arriving water samples through a simulated analyzer, which has one pipette and one reader. It books each test's dose and reading together, washes between incompatible tests and after a tube that starts diluted or was too short for one of its tests, repeats strong samples at a dilution, and repeats the sample that came after a strong one, diluted if need be. Each tube leaves with a result or a reason for every test. A sample that's known to be strong can start at a dilution. Urgent tubes go first, and their results are printed as soon as they're final.
 
     stet build
     tmp/main demo/analyzer.json --instant < demo/tubes.jsonl | grep ejected
@@ -34,7 +34,7 @@ Each line is a tube or a rush. A tube's `tests` names the tests to run, each wit
 
     {"id":"outfall","volume_ul":500,"tests":{"nitrate":400},"dilute":{"nitrate":20}}
 
-Each name has to be one of the tube's tests that the setup offers, and each number one of that test's `dilutions`, or 1. Otherwise the line is rejected. A repeat is never milder than the start. If the value shows that the water may be above the range undiluted, as this one does, the next tube is doubted just as after a reading above the range.
+Each name has to be one of the tube's tests that the setup offers, and each number one of that test's `dilutions`, or 1. Otherwise the line is rejected. A repeat is never milder than the start. If any of them is above 1, the pipette is washed before it goes on to another tube, however weak this one proves, so it casts no doubt.
 
 A tube with `"urgent":true` is loaded and dosed ahead of routine ones, and may take any free place. It may cut in between a routine tube's tests, after a wash, but nothing that's booked is moved. A rush makes a routine tube urgent if it's still waiting for the rack, and is rejected if not. Its `at` is optional too.
 
@@ -68,7 +68,6 @@ An urgent tube's `loaded` ends with `"urgent":true`, and each of its tests gets 
 - A value may still hold carryover from a tube that's in range, or that's strong in a test that wasn't ordered on it. Neither calls for a wash or a doubt.
 - The reader's readings of one tube are taken to agree, as the simulator's do. If a doubted test reads in range and its repeat reads above it, the tube after it isn't called back, and the repeat may have left too little for a further dilution. And a strong tube that's misread as in range casts no doubt.
 - A diluted value is coarser, since the reading's error is multiplied by the dilution. At 20, it moves in steps of 0.020. A doubted test may be diluted though it's weak, and so may one that `dilute` names, so look at the result's `dilution`.
-- A test that starts diluted can't tell water at the top of the range from water just above it, so both cast doubt on the next tube. A strong tube that starts diluted saves its own repeats, but not that tube's.
 
 ## What's proved
 These hold for any setup, any tubes and any readings. Every call to the analyzer goes through [src/instrument.stet](src/instrument.stet), which states the rules for those calls.
@@ -77,7 +76,7 @@ Timing and washes:
 - A dose is only made with its turn at the reader booked. It's read exactly its test's reaction time after it ends, and no two readings overlap.
 - No dose or wash overlaps another.
 - There's a wash between any two incompatible tests, and between a routine dose and any later urgent one.
-- If a tube had a test skipped for want of sample, there's a wash between its doses and the next dose from any other tube.
+- If a tube had a test skipped for want of sample, or has one with a starting dilution above 1, there's a wash between its doses and the next dose from any other tube.
 
 Sample and dilutions. A draw *fits* if the tube has enough left for it, beyond what's set aside for its other tests.
 - The doses from a tube never add up to more than its usable microliters, which are the whole ones above the dead volume.

@@ -27,18 +27,20 @@ pub spec fn describes(history: History, mark: Carryover, source: Number?) -> Boo
   match mark {
     :harmless => history.is_harmless(source)
     :pending(id) => {
-      source is some(number) and history.rack.get(id) == number and not history.is_short(source)
+      source is some(number)
+        and history.rack.get(id) == number
+        and not history.calls_for_wash(source)
     }
     :strong(_) => history.is_strong(source)
   }
 }
 
-// What a short tube leaves is washed out, so its mark needn't be true.
+// If a tube calls for a wash, what it leaves is washed out, so its mark needn't be true.
 pub spec fn marks_agree(history: History, pipette: Pipette) -> Bool {
-  pipette.is_last_tube_short == history.is_short(history.last_tube)
-    and (pipette.is_last_tube_short or describes(history, pipette.carries, history.last_tube))
+  pipette.owes_wash == history.calls_for_wash(history.last_tube)
+    and (pipette.owes_wash or describes(history, pipette.carries, history.last_tube))
     and describes(history, pipette.brought, history.tube_before)
-    and not history.is_short(history.tube_before)
+    and not history.calls_for_wash(history.tube_before)
     and (if pipette.last_tube is some(id) { history.rack.has(id) })
     and every id, number in history.rack {
       (pipette.last_tube == id) == (history.last_tube == number)
@@ -52,7 +54,7 @@ pub spec fn tube_agrees(history: History, tube: Tube) -> Bool {
     and not sample.can_supply(tube.usable_ul + 1, history.setup)
     and tube.is_urgent == sample.arrival.is_urgent
     and tube.is_strong == sample.is_strong
-    and tube.is_short == sample.is_short
+    and tube.calls_for_wash == sample.calls_for_wash()
     and (sample.is_strong or not sample.was_strong_at_first)
 }
 
@@ -114,11 +116,11 @@ pub spec fn test_agrees(history: History, job: Job, tracked: Progress?) -> Bool 
 }
 
 // The history has the same tests awaiting a first reading as the tube has, so what the tube says
-// that it leaves in the pipette is true, unless it's short.
+// that it leaves in the pipette is true, unless it calls for a wash.
 pub proof fn leaves_is_true(history: History, rack: Map<Text, Tube>, id: Text) {
   require rack.get(id) is some(tube) and tube.id == id and tube_agrees(history, tube)
   require every job: Job { test_agrees(history, job, progress_of(rack, job)) }
-  claim rack[id].is_short or describes(history, rack[id].leaves(), history.rack.get(id))
+  claim rack[id].calls_for_wash or describes(history, rack[id].leaves(), history.rack.get(id))
   claim (rack[id].leaves() is :pending(_)) == is_undecided(history, id)
   claim if rack[id].is_finished() {
     history.sample(id) is some(sample) and sample.unread.is_empty()

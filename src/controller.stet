@@ -9,6 +9,7 @@ import ./analyzer { Analyzer }
 import ./arrival { Arrival }
 import ./backlog { Backlog }
 import ./events { Booked, Dosed, Doubted, Ejected, Event, Loaded, Read, Settled, TestResult, What }
+import ./history { start_of }
 import ./instrument { Instrument }
 import ./pipette { Pipette }
 import ./schedule { Booking, Job, Schedule, Time }
@@ -186,8 +187,9 @@ pub fn Controller.load(edit self, arrival: Arrival) {
       planned.has(each) == (tube.tests.get(each) is some(:queued(_)))
     }
 
-    invariant tube.is_short == any each: Text {
-      tube.tests.has(each) and @setup.tests.has(each) and not planned.has(each)
+    invariant tube.calls_for_wash == any each: Text {
+      tube.tests.has(each)
+        and ((@setup.tests.has(each) and not planned.has(each)) or start_of(arrival, each) > 1)
     }
 
     invariant every each, progress in tube.tests { is_fresh(@setup, arrival, each, progress) }
@@ -485,7 +487,7 @@ fn Controller.take_reading(edit self) -> Job {
 fn Controller.resolve(edit self, source: Str, leaves: Carryover) -> List<Job> {
   proved require leaves is not :pending(_)
   proved require @rack.get(source) is some(tube)
-    and (tube.is_short
+    and (tube.calls_for_wash
       or describes(@instrument.history, leaves, @instrument.history.rack.get(source)))
   claim identical(@instrument, old @instrument)
   claim every id: Text {

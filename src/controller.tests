@@ -459,11 +459,11 @@ test "results that a doubt settles follow all the doubts, in their tube's order"
 }
 
 // Its reading is in range, but it would add 0.8 to B's value, or 0.1 if it's barely too strong.
-test "a strong tube that starts diluted casts doubt on the next, and keeps its own value" {
+test "a strong tube that starts diluted is followed by a wash, casts no doubt and keeps its value" {
   (nitrate, value) = each(("400", "400.000"), ("50.001", "50.000"))
   outfall = starting_at(20, "nitrate", arrival("A", 500, "\"nitrate\":{nitrate}"))
   events = run([outfall, arrival("B", 500, `"nitrate":1`)], demo())
-  expect timeline(events).has("310 doubt B nitrate after A")
+  expect pipette_work(events) == ["0 dose A nitrate 5", "6 wash", "16 dose B nitrate 100"]
   expect results(events, "A") == "\{\"nitrate\":\{\"value\":{value},\"dilution\":20}}"
   expect results(events, "B") == `{"nitrate":{"value":1.000,"dilution":1}}`
 }
@@ -474,16 +474,25 @@ test "a tube that starts diluted doesn't cost the next one its result" {
   expect results(events, "B") == `{"nitrate":{"value":1.000,"dilution":1}}`
 }
 
-test "the pipette is washed after it once that's known, even if it has left" {
+test "the pipette is washed after it even if it has left, whatever the next tube's id" {
   outfall = starting_at(20, "nitrate", arrival("A", 500, `"nitrate":400`))
-  events = run([outfall, arrival("B", 500, `"nitrate":1`, at: 400)], demo())
-  expect pipette_work(events) == ["0 dose A nitrate 5", "400 wash", "410 dose B nitrate 100"]
+  id = each("A", "B")
+  events = run([outfall, arrival(id, 500, `"nitrate":1`, at: 400)], demo())
+  expect pipette_work(events) == ["0 dose A nitrate 5", "400 wash", "410 dose {id} nitrate 100"]
 }
 
-test "a weak tube that starts diluted calls for no wash and no doubt" {
-  weak = starting_at(20, "nitrate", arrival("B", 500, `"nitrate":49.9`))
+test "a weak tube that starts diluted is washed after too, once all its doses are made" {
+  weak = starting_at(20, "nitrate", arrival("B", 500, `"nitrate":49.9,"iron":1`))
   events = run([arrival("A", 500, `"iron":1`), weak, arrival("C", 500, `"iron":1`)], demo())
-  expect pipette_work(events) == ["0 dose A iron 60", "6 dose B nitrate 5", "12 dose C iron 60"]
+  expect pipette_work(events) == [
+    "0 dose A iron 60", "6 dose B nitrate 5", "12 dose B iron 60", "18 wash", "28 dose C iron 60",
+  ]
+}
+
+test "a starting dilution of 1 calls for no wash" {
+  plain = starting_at(1, "nitrate", arrival("A", 500, `"nitrate":1`))
+  events = run([plain, arrival("B", 500, `"iron":1`)], demo())
+  expect pipette_work(events) == ["0 dose A nitrate 100", "6 dose B iron 60"]
 }
 
 // These lie at and around the top of each test's range, plain and diluted.

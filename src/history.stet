@@ -39,6 +39,8 @@ pub spec fn could_be_strong(assay: Assay, dilution: Int, reading: Reading) -> Bo
   }
 }
 
+pub spec fn Sample.calls_for_wash(self) -> Bool { @is_short or @starts_diluted }
+
 // Whether each offered test that was ordered has had a first reading, and none showed it strong.
 pub spec fn Sample.is_weak(self) -> Bool {
   not @is_short and @unread.is_empty() and not @was_strong_at_first
@@ -118,19 +120,13 @@ pub spec fn History.is_strong(self, source: Number?) -> Bool {
 }
 
 pub spec fn History.calls_for_wash(self, source: Number?) -> Bool {
-  source is some(number)
-    and @samples.get(number) is some(sample)
-    and (sample.is_short or sample.starts_diluted)
+  source is some(number) and @samples.get(number) is some(sample) and sample.calls_for_wash()
 }
 
 // Whether a draw from this tube would come unwashed from another that had a test skipped, or has
 // one that starts diluted.
 pub spec fn History.would_miss_wash(self, id: Text) -> Bool {
   @calls_for_wash(if @last_tube == @rack.get(id) { @tube_before } else { @last_tube })
-}
-
-pub spec fn History.is_short(self, source: Number?) -> Bool {
-  source is some(number) and @samples.get(number) is some(sample) and sample.is_short
 }
 
 // Whether this tube is urgent, and a draw from it would come unwashed after a routine one.

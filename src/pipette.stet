@@ -9,9 +9,9 @@ pub type Pipette {
   has_dosed_repeat: Bool = false,
   pub readonly has_dosed_routine: Bool = false,
   pub readonly last_tube: Text? = none,
-  pub readonly is_last_tube_short: Bool = false,  // This stays when that tube has left the rack.
-  pub readonly brought: Carryover = :harmless,    // What it brought to the last tube.
-  pub readonly carries: Carryover = :harmless,    // What it would take from there to another.
+  pub readonly owes_wash: Bool = false,         // The last tube calls for one, even if it has left.
+  pub readonly brought: Carryover = :harmless,  // What it brought to the last tube.
+  pub readonly carries: Carryover = :harmless,  // What it would take from there to another.
 }
 
 pub fn Pipette.new() -> Pipette { Pipette {} }
@@ -27,7 +27,7 @@ pub fn Pipette.needs_wash(self, job: Job, tube: Tube, setup: Setup) -> Bool {
     }
   }
 
-  claim if @is_last_tube_short and @last_tube != job.tube { result }
+  claim if @owes_wash and @last_tube != job.tube { result }
   claim if tube.is_urgent and @has_dosed_routine { result }
 
   // A repeat has a wash on each side, so that it can't be tainted, and can't taint another sample.
@@ -36,8 +36,8 @@ pub fn Pipette.needs_wash(self, job: Job, tube: Tube, setup: Setup) -> Bool {
   // An urgent result mustn't wait for a routine tube's readings, or be doubted because of them.
   if tube.is_urgent and @has_dosed_routine { return true }
 
-  // A short tube may be strong in the test that was skipped, and no reading would show it.
-  if @is_last_tube_short and @last_tube != job.tube { return true }
+  // A tube may be strong in a test that was skipped or started diluted, and still read in range.
+  if @owes_wash and @last_tube != job.tube { return true }
 
   // No draw is booked that's sure to be doubted.
   if @carryover_to(job.tube) is :strong(_) { return true }
@@ -56,7 +56,7 @@ pub fn Pipette.dip(edit self, job: Job, tube: Tube) -> Carryover {
   if not tube.is_urgent { @has_dosed_routine = true }
   @brought = @carryover_to(job.tube)
   @last_tube = job.tube
-  @is_last_tube_short = tube.is_short
+  @owes_wash = tube.calls_for_wash
   @carries = tube.leaves()
   @brought
 }

@@ -55,7 +55,10 @@ pub type Tube {
   pub readonly drawn_ul: Microliters = 0,
   pub readonly tests: Map<Text, Progress> = Map(),
   pub readonly is_strong: Bool = false,
-  pub readonly is_short: Bool = false,  // A test was skipped for want of sample.
+
+  // A test was skipped for want of sample, or starts diluted. Either way, the tube may be strong
+  // with no reading above the range.
+  pub readonly calls_for_wash: Bool = false,
 }
   // The draws that have been made and those still to come fit in the usable volume.
   claim @drawn_ul + @tests.values().sum(progress => progress.reserved_ul()) <= @usable_ul
@@ -109,7 +112,7 @@ pub fn Tube.order(edit self, test: Str, setup: Setup, dilution: Dilution = 1) ->
   }
 
   @tests[test] = progress
-  if progress is :finished(:failed(:not_enough_sample)) { @is_short = true }
+  if progress is :finished(:failed(:not_enough_sample)) or dilution > 1 { @calls_for_wash = true }
   progress is :queued(_)
 }
 

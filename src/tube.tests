@@ -66,11 +66,11 @@ test "a test that starts diluted has only that draw set aside, and tries no othe
   var tube = Tube.new("A", 29)
   expect tube.order("slow", bench(), dilution: 5)
   expect tube.tests["slow"] == :queued(Draw { ul: 20, dilution: 5 })
-  expect tube.spare_ul() == 9 and not tube.is_short
+  expect tube.spare_ul() == 9
 
   var short = Tube.new("B", 19)
   expect not short.order("slow", bench(), dilution: 5)
-  expect short.outcome("slow") == :failed(:not_enough_sample) and short.is_short
+  expect short.outcome("slow") == :failed(:not_enough_sample) and short.calls_for_wash
 }
 
 // A tube whose test "slow" has been started at a dilution, and read.
