@@ -30,7 +30,7 @@ None.
 - A tube's sample is set aside for its tests in their order, and one that doesn't fit is skipped. That's just the draw at the test's starting dilution, which is 1 unless `dilute` gives another, and no other is tried. A repeat only uses what's left after that.
 - A reaction is timed from the end of its dose to the start of its reading. A reading of exactly `max_reading` is in range.
 - A pair of tests is incompatible in either order, and a compatible test between them doesn't stand in for the wash.
-- A tube is strong once it has a reading above the range, or a diluted first reading whose value is above `max_reading`. That reading is rounded, so it also counts if half a step more would be: at a dilution of 20, a value of 50.000 may be 50.010. The value is still given.
+- A tube is strong once it has a reading above the range.
 - A strong tube casts doubt on every draw from the next tube that the pipette visits, whichever test was strong. A wash between the two tubes clears the doubt.
 - A booked dose is never moved or called off, even for an urgent tube. If the tube before proves strong meanwhile, the draw is made and doubted, even if it's the tube's last.
 - A repeat has a wash on each side, and a diluted first attempt isn't a repeat. The pipette is also washed on leaving a tube that's known to be strong when the next dose is booked, so that dose isn't doubted.

@@ -85,9 +85,9 @@ Sample and dilutions. A draw *fits* if the tube has enough left for it, beyond w
 - A reading above the range is repeated whenever a further dilution fits. The repeat takes the mildest that leaves enough for a draw at the highest, or else the highest itself.
 - A doubted test is repeated whenever the same draw or a smaller one fits. If it read in range, that's the same draw again, or if that doesn't fit, the mildest further dilution that does.
 
-Results. The *tube before* a dose is the last other tube that the pipette was in, unless it has been washed since. A tube is *strong* if it read above the range, or if a diluted first reading could have come from water above the range.
+Results. The *tube before* a dose is the last other tube that the pipette was in, unless it has been washed since. A tube is *strong* if it read above the range.
 - A value is its test's last reading, which was in range, times the dilution that was dosed.
-- If there's a tube before that dose, the value is only given once that tube has had a first reading for each of its offered tests, and none showed it to be strong. The same goes for both `above_range` reasons.
+- If there's a tube before that dose, the value is only given once that tube has had a first reading for each of its offered tests, all undiluted and in range. The same goes for both `above_range` reasons.
 - The tube before is the only one whose readings a result waits for, and a test is only given up as doubted if that tube was strong. For an urgent test, the tube before is never a routine one.
 - A tube is ejected only when all its doses have been read, and each of its tests has a value or a reason.
 - That value or reason never changes, so a `result` event gives the one that the tube leaves with.
@@ -102,7 +102,7 @@ The rack and the order of work:
 ### Where the proofs stop
 - They start from the setup and the tubes as they were read. Reading those, including `dilute` and `urgent`, is only tested. So is that no tube goes missing while it waits for the rack.
 - They end at the `result` and `ejected` events that the controller builds. Printing those, and the other events, aren't covered, and nor is the simulator.
-- The tube before is judged by its first readings, and not by what's really in it. The reader is taken to round to the nearest thousandth, and earlier tubes to leave no trace.
+- The tube before is judged by its first readings, and not by what's really in it. Earlier tubes are taken to leave no trace.
 - Times are on the analyzer's clock, and not the real one.
 - They don't rule out a crash, or show that the steps come to an end.
 

@@ -338,34 +338,16 @@ fn Audit.eject(edit self, ejected: Ejected) {
   }
 }
 
-// Whether an attempt has been read, and has shown its tube to be strong. The events don't give a
-// reading's value, so a diluted first one is worked out from the water.
-fn Audit.shows_strong(self, attempt: Attempt) -> Bool {
-  Attempt { tube, test, after, .. } = attempt
-  is_above_range = attempt.is_above_range else return false
-  start = @start(tube, test)
-  if is_above_range or not attempt.is_first or start == 1 { return is_above_range }
-
-  var water = @arrivals[tube].tests[test].units
-  if after is some(source) and @arrivals[source].tests.get(test) is some(left) {
-    water += left.units.mul_div(@setup.carryover.units, 1_000_000, :half_even) else panic("it fits")
-  }
-
-  // It's strong unless the weakest water that's above the range is over half a step from its value.
-  reading = water.mul_div(1, start, :half_even) else panic("it fits")
-  2 * (@setup.tests[test].max_reading.units + 1 - reading * start) <= start
-}
-
 fn Audit.has_read_strong(self, tube: Number) -> Bool {
-  @attempts.any(attempt => attempt.tube == tube and @shows_strong(attempt))
+  @attempts.any(attempt => attempt.tube == tube and attempt.is_above_range == true)
 }
 
-// Whether each offered test that was ordered on the tube has had a first reading that shows it
-// weak.
+// Whether each offered test that was ordered on the tube has had a first reading, undiluted and in
+// range.
 fn Audit.has_read_weak(self, tube: Number) -> Bool {
   @arrivals[tube].tests.keys().all(test => {
     match @attempts.first_where(attempt => attempt.tube == tube and attempt.test == test) {
-      some(first) => first.is_above_range == false and not @shows_strong(first)
+      some(first) => first.is_above_range == false and @start(tube, test) == 1
       none => not @setup.tests.has(test)
     }
   })

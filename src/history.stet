@@ -2,7 +2,7 @@
 // worked out from the calls alone, so that the rules in instrument.stet can be stated on it.
 import ./arrival { Arrival }
 import ./schedule { Job }
-import ./setup { Assay, Setup }
+import ./setup { Setup }
 import ./tube { Outcome, Reading }
 
 // Ids come round again, so a tube is known by its place in the order of loading.
@@ -20,8 +20,8 @@ pub spec data Sample {
   unread: SpecSet<Text>,  // The tests that have yet to get a first reading.
   is_short: Bool,  // It ordered an offered test that won't get one.
   starts_diluted: Bool,  // Its line gave a test a starting dilution above 1.
-  is_strong: Bool = false,  // One of its readings showed it to be.
-  was_strong_at_first: Bool = false,  // One of its first readings did.
+  is_strong: Bool = false,  // One of its readings was above the range.
+  was_strong_at_first: Bool = false,  // One of its first readings was.
 }
 
 // The dilution that the tube's line asked a test to start at.
@@ -29,21 +29,11 @@ pub spec fn start_of(arrival: Arrival, test: Text) -> Int {
   if arrival.dilutions.get(test) is some(dilution) { dilution } else { 1 }
 }
 
-// Whether water that's above the range could give this reading at this dilution. The reader rounds
-// to the nearest thousandth.
-pub spec fn could_be_strong(assay: Assay, dilution: Int, reading: Reading) -> Bool {
-  weakest = assay.max_reading.units + 1
-  match reading {
-    :in_range(value) => dilution > 1 and 2 * (weakest - value.units * dilution) <= dilution
-    :above_range => true
-  }
-}
-
 pub spec fn Sample.calls_for_wash(self) -> Bool { @is_short or @starts_diluted }
 
-// Whether each offered test that was ordered has had a first reading, and none showed it strong.
+// Whether each offered test that was ordered has had a first reading, undiluted and in range.
 pub spec fn Sample.is_weak(self) -> Bool {
-  not @is_short and @unread.is_empty() and not @was_strong_at_first
+  not @calls_for_wash() and @unread.is_empty() and not @was_strong_at_first
 }
 
 // Whether drawing this much in all would leave the dead volume untouched.
@@ -217,16 +207,14 @@ pub spec fn History.after_reading(self, job: Job, reading: Reading, began_at: In
   number = @rack.get(job.tube) else return self
   sample = @samples.get(number) else return self
   attempt = sample.attempts.get(job.test) else return self
-  is_strong_at_first = sample.unread.has(job.test)
-    and @setup.tests.get(job.test) is some(assay)
-    and could_be_strong(assay, start_of(sample.arrival, job.test), reading)
+  is_strong_at_first = sample.unread.has(job.test) and reading is :above_range
   History {
     ..self,
     samples: @samples.with_entry(number, Sample {
       ..sample,
       attempts: sample.attempts.with_entry(job.test, Attempt { ..attempt, reading }),
       unread: sample.unread.without(job.test),
-      is_strong: sample.is_strong or reading is :above_range or is_strong_at_first,
+      is_strong: sample.is_strong or reading is :above_range,
       was_strong_at_first: sample.was_strong_at_first or is_strong_at_first,
     }),
     reader_busy_until: began_at + @setup.read_seconds,

@@ -1,5 +1,4 @@
 // A tube on the rack: how much of it is left, and how far each of its tests has got.
-import ./history { could_be_strong }
 import ./setup { Assay, Concentration, Dilution, Microliters, Setup }
 
 // What the reader makes of a cuvette.
@@ -9,7 +8,7 @@ pub type Reading = in_range(Concentration) | above_range
 pub data Draw { ul: Microliters, dilution: Dilution, is_repeat: Bool = false }
 
 // What the pipette brings to a draw from the tube that it was in before, the source. A source is
-// strong if any of its readings shows it to be, which isn't known until they've been taken.
+// strong if any of its readings is above the range, which isn't known until they've been taken.
 pub type Carryover = harmless | pending(source: Text) | strong(source: Text)
 
 // Why a test has no result.
@@ -143,8 +142,7 @@ pub fn Tube.record(edit self, test: Str, reading: Reading, assay: Assay) -> Bool
   claim result == (@tests[test] is :queued(_))
 
   spec before = (old @tests)[test]
-  claim before is :reacting(draw, _)
-    and @is_strong == (old @is_strong or shows_strong(assay, draw, reading))
+  claim before is :reacting(_, _) and @is_strong == (old @is_strong or reading is :above_range)
 
   // A value is only given, or held, if it's the one that was read.
   claim if @tests[test] is :finished(:measured(value, _)) | :held(_, :measured(value, _), _) {
@@ -200,30 +198,8 @@ pub fn Tube.record(edit self, test: Str, reading: Reading, assay: Assay) -> Bool
   }
 
   @tests[test] = progress
-  if shows_strong(assay, draw, reading) { @is_strong = true }
+  if reading is :above_range { @is_strong = true }
   progress is :queued(_)
-}
-
-// Whether the sample is above the range, or may be. A test that starts diluted can read in range
-// even so, and its rounded reading may be half a step too low.
-fn shows_strong(assay: Assay, draw: Draw, reading: Reading) -> Bool {
-  // Water that's above the range never passes for weak at first, whichever way it was rounded.
-  claim every water: Int {
-    if reading is :in_range(value)
-        and not draw.is_repeat
-        and value <= assay.max_reading
-        and water > assay.max_reading.units
-        and 2 * (water - value.units * draw.dilution) <= draw.dilution {
-      result
-    }
-  }
-
-  claim result == could_be_strong(assay, if draw.is_repeat { 1 } else { draw.dilution }, reading)
-
-  :in_range(value) = reading else return true
-  not draw.is_repeat
-    and draw.dilution > 1
-    and value.units * draw.dilution + draw.dilution / 2 > assay.max_reading.units
 }
 
 // Tells a test what the tube before it turned out to leave. Returns true as `record` does.

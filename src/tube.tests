@@ -108,17 +108,12 @@ test "a doubted test is repeated at its starting dilution, or else a further one
 }
 
 // At a dilution of 20, water of 50.001 reads 2.500, as water of 50 does.
-test "a diluted first reading shows a tube to be strong if its water may be above the range" {
-  (dilution, reading, leaves): (Dilution, Concentration, Carryover) = each(
-    (20, 20, :strong("A")),
-    (20, 2.5, :strong("A")),
-    (20, 2.499, :harmless),
-    (5, 10, :strong("A")),
-    (5, 9.999, :harmless),
-    (1, 50, :harmless),
-  )
+test "a tube that starts diluted calls for a wash whatever it reads, and keeps its value" {
+  (dilution, reading): (Dilution, Concentration) =
+    each((20, 20), (20, 2.5), (20, 2.499), (5, 10), (5, 9.999), (1, 50))
   tube = after_diluted_start(dilution, :in_range(reading))
-  expect tube.leaves() == leaves and tube.outcome("slow") == :measured(reading, dilution)
+  expect tube.calls_for_wash == (dilution > 1) and tube.leaves() == :harmless
+  expect tube.outcome("slow") == :measured(reading, dilution)
 }
 
 test "a repeat's reading in range doesn't make a tube strong" {
