@@ -1,5 +1,4 @@
 // A line of input, which announces one tube.
-import format
 import json { Json }
 import ./setup { Concentration, Dilution, Setup, Volume }
 
@@ -21,13 +20,8 @@ pub data Arrival {
 
 pub Arrival is Json {
   is_urgent as "urgent"
-  skip dilutions
+  dilutions as "dilute"
 }
-
-// A line that has `dilute`. It's read apart, so that no other line's reason hints at that name.
-pub data Diluted { tube: format.Flat<Arrival>, dilute: Map<Text, Dilution> }
-
-pub Diluted is Json
 
 pub data BadDilution {}
 
@@ -39,24 +33,10 @@ pub BadDilution is Shown {
 
 pub fn Arrival.parse(line: [u8]) -> Arrival {
   json.decode_strict<Arrival>(line) catch e {
-    if has_dilute(line) { parse_diluted(line) } else { fail e }
-  }
-}
-
-fn has_dilute(line: [u8]) -> Bool {
-  options = json.Options { allow_duplicates: true, keep_deeper_raw: true }
-  doc = json.parse_with(line, options) catch _ { return false }
-  doc.root().get("dilute") is not none
-}
-
-fn parse_diluted(line: [u8]) -> Arrival {
-  Diluted { tube, dilute } = json.decode_strict<Diluted>(line) catch e {
     // No test has a dilution such as 0 or 2.5.
     if e.cause is :invalid and e.logged_path() == "dilute.*" { fail BadDilution {} }
     fail e
   }
-
-  Arrival { ..tube.value, dilutions: dilute }
 }
 
 pub fn Arrival.starting_dilution(self, test: Str) -> Dilution { @dilutions.get(test) else 1 }

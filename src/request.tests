@@ -68,7 +68,8 @@ test "any other fault in a line with dilute gets its own reason" {
   expect complaint(diluting(dilute)).contains(reason)
 }
 
-test "a line without dilute isn't told of it, even if a name comes close" {
-  expect complaint(`{"id":"A","volume_ul":500,"tests":{"slow":1},"dilut":{}}`)
-    == "line 1: the name at column 46 isn't allowed here"
+test "a misspelled dilute gets a hint, as a misspelled urgent does" {
+  (typo, name) = each(("dilut", "dilute"), ("dilutte", "dilute"), ("urgnt", "urgent"))
+  expect complaint(diluting(`{"slow":5}`).replace("dilute", typo))
+    == "line 1: {typo} isn't allowed here. Did you mean {name}?"
 }

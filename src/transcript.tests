@@ -1,7 +1,6 @@
 // Checks what the whole program printed against the lines that it was sent, and then audits it.
-import format
 import json
-import ./arrival { Arrival, Diluted }
+import ./arrival { Arrival }
 import ./audit { check_run }
 import ./events { Event, Rejected, Rushed, What }
 import ./request { Rush }
@@ -15,11 +14,7 @@ pub data Sent { content: Content, at: Int = 0 }
 
 pub fn Sent.text(self) -> Text {
   match @content {
-    :tube(arrival) if arrival.dilutions.is_empty() => "{json.encode(arrival)}\n"
-    :tube(arrival) => {
-      line = Diluted { tube: format.Flat { value: arrival }, dilute: arrival.dilutions }
-      "{json.encode(line)}\n"
-    }
+    :tube(arrival) => "{json.encode(arrival)}\n".replace(`,"dilute":{}`, "")
     :rush(rush) => "{json.encode(rush)}\n"
     :junk(text) => "{text}\n"
     :blank => " \n"
