@@ -72,6 +72,18 @@ test "a bad line or an id that's in use is rejected, and the rest carry on" with
   })
 }
 
+test "a batch that's sent twice is run once, whether or not it fills the rack" with scenarios {
+  size = each(11, 12, 13, 30)
+  batch = List
+    .filled_by(size, n => "\{\"id\":\"T{n}\",\"volume_ul\":110,\"tests\":\{\"iron\":1}}\n")
+    .join("")
+  scenarios.run(main, autostart: false, files: [("setup", demo_json)], () => {
+    run = run_command("setup --instant", input: batch + batch)
+    expect run.exit_code == 1 and times(run.stdout, "ejected").size == size
+    expect times(run.stdout, "rejected") == List.filled_by(size, n => "T{n}@0")
+  })
+}
+
 test "a line with a bad dilute is rejected as it arrives, whatever its time and the rack's room"
     with scenarios {
   bad = quick_tube("D", at: 500).replace(`"at"`, `"dilute":{"quick":5},"at"`)
