@@ -13,6 +13,12 @@ pub type Lobby { urgent: Deque<Waiting> = Deque(), routine: Deque<Waiting> = Deq
 
 pub spec fn Lobby.tubes(self) -> [Waiting] { @urgent.items() + @routine.items() }
 
+// How many of the tubes have this id.
+pub spec fn Lobby.count_of(self, id: Text) -> Int {
+  @urgent.items().count(tube => tube.arrival.id == id)
+    + @routine.items().count(tube => tube.arrival.id == id)
+}
+
 pub fn Lobby.new() -> Lobby { Lobby {} }
 
 pub fn Lobby.is_full(self) -> Bool { @urgent.size + @routine.size >= capacity }

@@ -64,6 +64,12 @@ fn Desk.next_answer(edit self, time: Int) -> Answer? {
 
     @arrived += 1
     match line.content {
+      :tube(tube) if not @is_stopped and @aboard.has(tube.id) => {
+        return refusal(@arrived, tube.id, "a tube with this id is still on the rack")
+      }
+      :tube(tube) if @waiting.any(each => each.tube.id == tube.id) => {
+        return refusal(@arrived, tube.id, "a tube with this id is already waiting")
+      }
       :tube(tube) => @waiting.push(Waiting { line: @arrived, tube })
       :rush(rush) => return @rush(rush.tube)
       :junk(_) if @is_stopped => return refusal(@arrived, none, stopped_reason)
@@ -97,11 +103,7 @@ fn Desk.next_turn(edit self) -> Answer? {
   has_routine_place = @aboard.count((_, tube) => not tube.is_urgent) < routine_places
   place = @waiting.find_where(each => each.tube.is_urgent)
     else @waiting.find_where(_ => has_routine_place)
-  Waiting { line, tube } = @waiting.remove(try place)
-  if @aboard.has(tube.id) {
-    return refusal(line, tube.id, "a tube with this id is still on the rack")
-  }
-
+  tube = @waiting.remove(try place).tube
   @aboard[tube.id] = tube
   :load(tube)
 }

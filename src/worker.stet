@@ -34,6 +34,11 @@ type Worker {
 }
   claim @controller.is_at_rest()
 
+  // No two tubes on the rack or waiting share an id.
+  claim every id: Text {
+    @lobby.count_of(id) + (if @controller.rack.has(id) { 1 } else { 0 }) <= 1
+  }
+
 // Whether there's no place that a waiting tube may take.
 spec fn Worker.has_filled_places(self) -> Bool {
   every tube in @lobby.tubes() { not @controller.has_room_for(tube.arrival) }
