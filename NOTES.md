@@ -15,13 +15,14 @@ None.
 9. A result that's printed early is the one that its tube leaves with.
 10. The rack never holds more than `rack_positions` tubes, nor more routine ones than `rack_positions` minus `urgent_positions`.
 11. No test is dosed at a milder dilution than its line asked for.
+12. No two tubes on the rack or waiting share an id.
 
 ## Other rules
 - Lines arrive in order, each after the steps that are due by its `at`, so one with a late `at` holds up those behind it. A tube that's waiting for a place doesn't, but while 10,000 are waiting no line arrives, not even a rush.
 - A bad line is rejected as it arrives, and any `at` in it is ignored. A line that has `rush` and no `id` is judged as a rush, and any other as a tube.
 - A line is bad if its `dilute` names anything but an offered test of that tube, or gives it anything but 1 or one of its `dilutions`, written as a whole number.
 - Places are filled before the next step or line: urgent tubes first, and each kind in its order of arrival. A tube's turn comes when there's a place that it may take.
-- A rush makes the first waiting routine tube with its id urgent, behind the urgent ones that are waiting. It's rejected if there's no such tube.
+- A rush makes the waiting routine tube with its id urgent, behind the urgent ones that are waiting. It's rejected if there's no such tube.
 - Urgent repeats are booked first, then urgent first attempts, routine repeats and routine first attempts. Repeats go in the order that they were called for, and first attempts in the order of their tubes' loading and then as given. The pipette waits if the next test's turn at the reader isn't free.
 - Before an urgent dose, the pipette is washed if it has dosed a routine tube since its last wash, even one that has left. It's one ordinary wash, shared with any other that's due.
 - An urgent tube can cast doubt on the next tube of either kind, including the remaining draws of one that it interrupted.
@@ -39,7 +40,7 @@ None.
 - After a reading above the range, the repeat takes the mildest further dilution that fits and still leaves enough to spare for a draw at the test's highest. The highest itself needs only to fit. Nothing is set aside for that later draw, so another test's repeat may use it.
 - A doubted test that read in range is repeated at its starting dilution if that fits, and otherwise at the mildest further one that fits, with nothing kept back. That's chosen once it has been both read and doubted, and it's an ordinary repeat. It gets a reason only if no draw fits.
 - A doubted test that read above the range gets just the diluted repeat, if it can be diluted further. Otherwise it's repeated at its starting dilution if that fits.
-- A tube is rejected if its id is still on the rack when its turn comes, or if it has no tests. Blank lines are skipped.
+- A tube is rejected as its line arrives if one with its id is on the rack or waiting, even if it's urgent or the rack is full. It's also rejected if it has no tests. Blank lines are skipped.
 - Volumes and concentrations have at most three decimal places. Volumes go up to a liter, concentrations and `at` to a billion, and durations to a million seconds.
 - A signal turns away every waiting tube, in the order of their lines, and then each later line that had been read, a rush included. If the input hadn't ended, standard error names the last such line.
 - Output counts as lost from the first write that fails, and isn't tried again. If that write was a tube's `loaded`, the tube is on the rack, and is finished. An `ejected` that was cut short goes to standard error whole. The rack is finished even if standard error is lost too.

@@ -41,7 +41,7 @@ A tube with `"urgent":true` is loaded and dosed ahead of routine ones, and may t
     {"id":"spill","volume_ul":600,"tests":{"iron":0.5},"urgent":true}
     {"rush":"T7","at":40}
 
-Lines arrive in order. A tube that's waiting for a place doesn't hold up the next line, unless 10,000 are waiting.
+Lines arrive in order. A tube that's waiting for a place doesn't hold up the next line, unless 10,000 are waiting. A line is rejected as it arrives if its id is in use, with `a tube with this id is still on the rack` or `a tube with this id is already waiting`, and the earlier tube is unaffected.
 
 ## Output
 Each line is an event, with its second on the analyzer's clock: `loaded`, `wash`, `booked`, `dosed`, `read`, `doubted`, `result`, `ejected`, `rushed`, `rejected` (a line that loaded or rushed no tube) or `stopping`. A wash or a dose is printed as it begins, and a reading as it ends. A value has been corrected for its dilution.
@@ -62,6 +62,7 @@ An urgent tube's `loaded` ends with `"urgent":true`, and each of its tests gets 
 
 ## Limits
 - What a reader took and never saved can't be recovered, and nor can what it left unread in its pipe. Those writes succeeded, so the feeder doesn't repeat them on standard error.
+- An id is free again once its tube has been ejected, even in the same second. A copy of a line that arrives after that is run as a new tube, with the full volume that it gives. That includes a copy that was held up by an `at`, or by 10,000 waiting tubes.
 - A steady stream of urgent tubes holds up routine ones indefinitely, even those on the rack.
 - An urgent line still waits behind an earlier line's `at`. It also waits while 10,000 tubes are waiting, and so does a rush.
 - An urgent tube never takes a place from a tube on the rack, so if that's full, it waits for one to leave. `urgent_positions` keeps places free for it.
@@ -93,7 +94,8 @@ Results. The *tube before* a dose is the last other tube that the pipette was in
 - That value or reason never changes, so a `result` event gives the one that the tube leaves with.
 
 The rack and the order of work:
-- The rack never holds more than `rack_positions` tubes, nor more routine ones than `rack_positions` minus `urgent_positions`, nor two with one id.
+- The rack never holds more than `rack_positions` tubes, nor more routine ones than `rack_positions` minus `urgent_positions`.
+- No two tubes on the rack or waiting share an id. That a line is only rejected for its id if that's in use is only tested.
 - The analyzer takes no step while a waiting tube has a place that it may take.
 - No routine dose is booked while an urgent test on the rack is waiting to be booked. Within each kind, a waiting repeat is booked ahead of any first attempt.
 - A reading that ends in the same second as a dose or a booking is taken first.

@@ -7,7 +7,14 @@ const capacity = 10_000
 // A tube, and the number of the line that announced it.
 pub data Waiting { line: Int, arrival: Arrival }
 
-pub type Lobby { urgent: Deque<Waiting> = Deque(), routine: Deque<Waiting> = Deque() }
+pub type Lobby {
+  urgent: Deque<Waiting> = Deque(),
+  routine: Deque<Waiting> = Deque(),
+  ids: Set<Text> = Set(),
+}
+  claim every id: Text {
+    @count_of(id) == if @ids.has(id) { 1 } else { 0 }
+  }
   claim every tube in @urgent.items() { tube.arrival.is_urgent }
   claim every tube in @routine.items() { not tube.arrival.is_urgent }
 
@@ -23,11 +30,16 @@ pub fn Lobby.new() -> Lobby { Lobby {} }
 
 pub fn Lobby.is_full(self) -> Bool { @urgent.size + @routine.size >= capacity }
 
+pub fn Lobby.has(self, id: Str) -> Bool { @ids.has(id) }
+
 pub fn Lobby.add(edit self, take tube: Waiting) {
+  proved require not @has(tube.arrival.id)
+
+  @ids.add(tube.arrival.id)
   if tube.arrival.is_urgent { @urgent.push_back(tube) } else { @routine.push_back(tube) }
 }
 
-// Makes the first routine tube with this id the last of the urgent ones. Returns false if none is
+// Makes the routine tube with this id the last of the urgent ones. Returns false if none is
 // waiting.
 pub fn Lobby.rush(edit self, id: Str) -> Bool {
   for place, tube in @routine {
@@ -55,11 +67,13 @@ pub fn Lobby.first(self) -> read Waiting? {
 pub fn Lobby.pop_first(edit self) -> Waiting {
   claim (old self).first() is some(next) and identical(result, next)
 
-  @urgent.pop_front() else @routine.pop_front() else panic("a tube is waiting")
+  tube = @urgent.pop_front() else @routine.pop_front() else panic("a tube is waiting")
+  @ids.swap_remove(tube.arrival.id)
+  tube
 }
 
 // Removes every tube, and returns them in the order of their lines.
 pub fn Lobby.take_all(edit self) -> List<Waiting> {
-  Lobby { urgent, routine } = replace(edit self, Lobby {})
+  Lobby { urgent, routine, .. } = replace(edit self, Lobby {})
   (urgent.into_list() + routine.into_list()).sorted_by(tube => tube.line)
 }

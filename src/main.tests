@@ -96,13 +96,11 @@ test "a line with a bad dilute is rejected as it arrives, whatever its time and 
 
 test "a tube that's waiting for a place doesn't hold up the next line" with scenarios {
   input =
-    ["A", "B", "C", "D"].map(id => quick_tube(id)).join("") + quick_tube("A", at: 5) + "nonsense\n"
+    ["A", "B", "C", "D"].map(id => quick_tube(id)).join("") + quick_tube("E", at: 5) + "nonsense\n"
   with_feeder(() => {
     output = run_command("bench --instant", input).stdout
     expect times(output, "rejected") == ["?@5"]
-
-    // The first A has left by the time of the second's turn.
-    expect times(output, "loaded") == ["A@0", "B@0", "C@0", "D@15", "A@18"]
+    expect times(output, "loaded") == ["A@0", "B@0", "C@0", "D@15", "E@18"]
   })
 }
 
@@ -146,7 +144,7 @@ test "a rushed tube goes behind the urgent ones, and takes a free place at once"
   })
 }
 
-test "a rush takes the first routine tube that's waiting with its id, or is rejected"
+test "a rush takes the routine tube that's waiting with its id and not a copy, or is rejected"
     with scenarios {
   input = crowd(0)
     + quick_tube("D").replace("200", "300")
@@ -155,7 +153,7 @@ test "a rush takes the first routine tube that's waiting with its id, or is reje
     + ["D", "A", "S", "X"].map(id => rush(id, at: 2)).join("")
   with_feeder(() => {
     run = run_command("bench --instant", input)
-    expect run.exit_code == 1 and times(run.stdout, "rejected")[..3] == ["A@2", "S@2", "X@2"]
+    expect run.exit_code == 1 and times(run.stdout, "rejected") == ["D@0", "A@2", "S@2", "X@2"]
     expect run.stdout.contains(`"tube":"D","usable_ul":290,"urgent":true}`)
     expect run.stdout.contains(
       `"line":8,"tube":"A","reason":"no routine tube with this id is waiting"}`

@@ -147,7 +147,13 @@ fn Worker.receive_when_due(edit self, line: Line) {
 
   @run_until(request.at())
   match take request {
-    :tube(arrival) => @lobby.add(Waiting { line: line.number, arrival })
+    :tube(arrival) => if @controller.rack.has(arrival.id) {
+      @reject(line.number, arrival.id, "a tube with this id is still on the rack")
+    } else if @lobby.has(arrival.id) {
+      @reject(line.number, arrival.id, "a tube with this id is already waiting")
+    } else {
+      @lobby.add(Waiting { line: line.number, arrival })
+    }
     :rush(rush) => if @lobby.rush(rush.tube) {
       @output.print([Event.new(@controller.now, :rushed(Rushed { tube: rush.tube }))])
     } else {
@@ -156,7 +162,7 @@ fn Worker.receive_when_due(edit self, line: Line) {
   }
 }
 
-// Gives each waiting tube its turn, for as long as there's a place for the next.
+// Loads the waiting tubes, for as long as there's a place for the next.
 fn Worker.fill_places(edit self) {
   claim if succeeds { @has_filled_places() }
 
@@ -168,13 +174,8 @@ fn Worker.fill_places(edit self) {
 
     next = @lobby.first() else return
     if not @controller.has_room_for(next.arrival) { return }
-    Waiting { line, arrival } = @lobby.pop_first()
-    if @controller.rack.has(arrival.id) {
-      @reject(line, arrival.id, "a tube with this id is still on the rack")
-    } else {
-      @controller.load(arrival)
-      @output.print(@controller.take_events())
-    }
+    @controller.load(@lobby.pop_first().arrival)
+    @output.print(@controller.take_events())
   }
 }
 
