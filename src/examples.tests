@@ -501,3 +501,204 @@ pub fn dilution_examples() -> List<Example> {
     },
   ]
 }
+
+pub fn wash_examples() -> List<Example> {
+  [
+    // The tube after one that starts diluted gets its value.
+    Example {
+      setup: demo(),
+      input: [
+        `{"id":"A","volume_ul":600,"tests":{"nitrate":400},"dilute":{"nitrate":20}}`,
+        `{"id":"B","volume_ul":150,"tests":{"nitrate":1}}`,
+      ],
+      exit_code: 0,
+      output: [
+        `{"event":"loaded","at":0,"tube":"A","usable_ul":550}`,
+        `{"event":"booked","at":0,"tube":"A","test":"nitrate","dose_at":0,"read_at":306}`,
+        `{"event":"dosed","at":0,"tube":"A","test":"nitrate","ul":5,"dilution":20}`,
+        `{"event":"loaded","at":0,"tube":"B","usable_ul":100}`,
+        `{"event":"wash","at":6}`,
+        `{"event":"booked","at":6,"tube":"B","test":"nitrate","dose_at":16,"read_at":322}`,
+        `{"event":"dosed","at":16,"tube":"B","test":"nitrate","ul":100,"dilution":1}`,
+        `{"event":"read","at":310,"tube":"A","test":"nitrate","is_above_range":false}`,
+        `{"event":"ejected","at":310,"tube":"A","drawn_ul":5,"results":{"nitrate":{"value":400.000,"dilution":20}}}`,
+        `{"event":"read","at":326,"tube":"B","test":"nitrate","is_above_range":false}`,
+        `{"event":"ejected","at":326,"tube":"B","drawn_ul":100,"results":{"nitrate":{"value":1.000,"dilution":1}}}`,
+      ],
+    },
+    // The wash follows a weak tube that has left, and doesn't follow a `dilute` of 1.
+    Example {
+      setup: demo(),
+      input: [
+        `{"id":"A","volume_ul":600,"tests":{"iron":0.6,"nitrate":2},"dilute":{"iron":3}}`,
+        `{"id":"B","volume_ul":600,"tests":{"iron":1},"at":400,"dilute":{"iron":1}}`,
+        `{"id":"C","volume_ul":600,"tests":{"iron":1},"at":400}`,
+      ],
+      exit_code: 0,
+      output: [
+        `{"event":"loaded","at":0,"tube":"A","usable_ul":550}`,
+        `{"event":"booked","at":0,"tube":"A","test":"iron","dose_at":0,"read_at":66}`,
+        `{"event":"dosed","at":0,"tube":"A","test":"iron","ul":20,"dilution":3}`,
+        `{"event":"booked","at":6,"tube":"A","test":"nitrate","dose_at":6,"read_at":312}`,
+        `{"event":"dosed","at":6,"tube":"A","test":"nitrate","ul":100,"dilution":1}`,
+        `{"event":"read","at":70,"tube":"A","test":"iron","is_above_range":false}`,
+        `{"event":"read","at":316,"tube":"A","test":"nitrate","is_above_range":false}`,
+        `{"event":"ejected","at":316,"tube":"A","drawn_ul":120,"results":{"iron":{"value":0.600,"dilution":3},"nitrate":{"value":2.000,"dilution":1}}}`,
+        `{"event":"loaded","at":400,"tube":"B","usable_ul":550}`,
+        `{"event":"wash","at":400}`,
+        `{"event":"booked","at":400,"tube":"B","test":"iron","dose_at":410,"read_at":476}`,
+        `{"event":"loaded","at":400,"tube":"C","usable_ul":550}`,
+        `{"event":"dosed","at":410,"tube":"B","test":"iron","ul":60,"dilution":1}`,
+        `{"event":"booked","at":416,"tube":"C","test":"iron","dose_at":416,"read_at":482}`,
+        `{"event":"dosed","at":416,"tube":"C","test":"iron","ul":60,"dilution":1}`,
+        `{"event":"read","at":480,"tube":"B","test":"iron","is_above_range":false}`,
+        `{"event":"ejected","at":480,"tube":"B","drawn_ul":60,"results":{"iron":{"value":1.000,"dilution":1}}}`,
+        `{"event":"read","at":486,"tube":"C","test":"iron","is_above_range":false}`,
+        `{"event":"ejected","at":486,"tube":"C","drawn_ul":60,"results":{"iron":{"value":1.002,"dilution":1}}}`,
+      ],
+    },
+    // It's shared with other washes, and follows an urgent tube that cut in.
+    Example {
+      setup: demo(),
+      input: [
+        `{"id":"A","volume_ul":600,"tests":{"nitrate":100},"dilute":{"nitrate":5}}`,
+        `{"id":"B","volume_ul":600,"tests":{"ammonium":1,"iron":1}}`,
+        `{"id":"U","volume_ul":600,"tests":{"iron":24},"at":17,"urgent":true,"dilute":{"iron":12}}`,
+      ],
+      exit_code: 0,
+      output: [
+        `{"event":"loaded","at":0,"tube":"A","usable_ul":550}`,
+        `{"event":"booked","at":0,"tube":"A","test":"nitrate","dose_at":0,"read_at":306}`,
+        `{"event":"dosed","at":0,"tube":"A","test":"nitrate","ul":20,"dilution":5}`,
+        `{"event":"loaded","at":0,"tube":"B","usable_ul":550}`,
+        `{"event":"wash","at":6}`,
+        `{"event":"booked","at":6,"tube":"B","test":"ammonium","dose_at":16,"read_at":442}`,
+        `{"event":"dosed","at":16,"tube":"B","test":"ammonium","ul":80,"dilution":1}`,
+        `{"event":"loaded","at":17,"tube":"U","usable_ul":550,"urgent":true}`,
+        `{"event":"wash","at":22}`,
+        `{"event":"booked","at":22,"tube":"U","test":"iron","dose_at":32,"read_at":98}`,
+        `{"event":"dosed","at":32,"tube":"U","test":"iron","ul":5,"dilution":12}`,
+        `{"event":"wash","at":38}`,
+        `{"event":"booked","at":38,"tube":"B","test":"iron","dose_at":48,"read_at":114}`,
+        `{"event":"dosed","at":48,"tube":"B","test":"iron","ul":60,"dilution":1}`,
+        `{"event":"read","at":102,"tube":"U","test":"iron","is_above_range":false}`,
+        `{"event":"result","at":102,"tube":"U","test":"iron","value":24.000,"dilution":12}`,
+        `{"event":"ejected","at":102,"tube":"U","drawn_ul":5,"results":{"iron":{"value":24.000,"dilution":12}}}`,
+        `{"event":"read","at":118,"tube":"B","test":"iron","is_above_range":false}`,
+        `{"event":"read","at":310,"tube":"A","test":"nitrate","is_above_range":false}`,
+        `{"event":"ejected","at":310,"tube":"A","drawn_ul":20,"results":{"nitrate":{"value":100.000,"dilution":5}}}`,
+        `{"event":"read","at":446,"tube":"B","test":"ammonium","is_above_range":false}`,
+        `{"event":"ejected","at":446,"tube":"B","drawn_ul":140,"results":{"ammonium":{"value":1.000,"dilution":1},"iron":{"value":1.000,"dilution":1}}}`,
+      ],
+    },
+  ]
+}
+
+pub fn copy_examples() -> List<Example> {
+  [
+    // Copies of tubes that are on the rack or waiting are rejected as they arrive.
+    Example {
+      setup: Setup { ..demo(), rack_positions: 2 },
+      input: [
+        `{"id":"A","volume_ul":600,"tests":{"iron":1}}`,
+        `{"id":"B","volume_ul":600,"tests":{"iron":1}}`,
+        `{"id":"C","volume_ul":600,"tests":{"iron":1}}`,
+        `{"id":"A","volume_ul":600,"tests":{"iron":1}}`,
+        `{"id":"B","volume_ul":600,"tests":{"iron":1}}`,
+        `{"id":"C","volume_ul":600,"tests":{"iron":1}}`,
+      ],
+      exit_code: 1,
+      output: [
+        `{"event":"loaded","at":0,"tube":"A","usable_ul":550}`,
+        `{"event":"booked","at":0,"tube":"A","test":"iron","dose_at":0,"read_at":66}`,
+        `{"event":"dosed","at":0,"tube":"A","test":"iron","ul":60,"dilution":1}`,
+        `{"event":"loaded","at":0,"tube":"B","usable_ul":550}`,
+        `{"event":"rejected","at":0,"line":4,"tube":"A","reason":"a tube with this id is still on the rack"}`,
+        `{"event":"rejected","at":0,"line":5,"tube":"B","reason":"a tube with this id is still on the rack"}`,
+        `{"event":"rejected","at":0,"line":6,"tube":"C","reason":"a tube with this id is already waiting"}`,
+        `{"event":"booked","at":6,"tube":"B","test":"iron","dose_at":6,"read_at":72}`,
+        `{"event":"dosed","at":6,"tube":"B","test":"iron","ul":60,"dilution":1}`,
+        `{"event":"read","at":70,"tube":"A","test":"iron","is_above_range":false}`,
+        `{"event":"ejected","at":70,"tube":"A","drawn_ul":60,"results":{"iron":{"value":1.000,"dilution":1}}}`,
+        `{"event":"loaded","at":70,"tube":"C","usable_ul":550}`,
+        `{"event":"booked","at":70,"tube":"C","test":"iron","dose_at":70,"read_at":136}`,
+        `{"event":"dosed","at":70,"tube":"C","test":"iron","ul":60,"dilution":1}`,
+        `{"event":"read","at":76,"tube":"B","test":"iron","is_above_range":false}`,
+        `{"event":"ejected","at":76,"tube":"B","drawn_ul":60,"results":{"iron":{"value":1.002,"dilution":1}}}`,
+        `{"event":"read","at":140,"tube":"C","test":"iron","is_above_range":false}`,
+        `{"event":"ejected","at":140,"tube":"C","drawn_ul":60,"results":{"iron":{"value":1.002,"dilution":1}}}`,
+      ],
+    },
+    // A copy isn't there to be rushed.
+    Example {
+      setup: Setup { ..demo(), rack_positions: 2, urgent_positions: 1 },
+      input: [
+        `{"id":"A","volume_ul":600,"tests":{"iron":1}}`,
+        `{"id":"A","volume_ul":600,"tests":{"iron":2}}`,
+        `{"rush":"A"}`,
+      ],
+      exit_code: 1,
+      output: [
+        `{"event":"loaded","at":0,"tube":"A","usable_ul":550}`,
+        `{"event":"booked","at":0,"tube":"A","test":"iron","dose_at":0,"read_at":66}`,
+        `{"event":"dosed","at":0,"tube":"A","test":"iron","ul":60,"dilution":1}`,
+        `{"event":"rejected","at":0,"line":2,"tube":"A","reason":"a tube with this id is still on the rack"}`,
+        `{"event":"rejected","at":0,"line":3,"tube":"A","reason":"no routine tube with this id is waiting"}`,
+        `{"event":"read","at":70,"tube":"A","test":"iron","is_above_range":false}`,
+        `{"event":"ejected","at":70,"tube":"A","drawn_ul":60,"results":{"iron":{"value":1.000,"dilution":1}}}`,
+      ],
+    },
+    // An id is free in the second that its tube is ejected, and not before.
+    Example {
+      setup: Setup { ..demo(), rack_positions: 1 },
+      input: [
+        `{"id":"A","volume_ul":600,"tests":{"iron":1}}`,
+        `{"id":"A","volume_ul":600,"tests":{"iron":2},"at":69}`,
+        `{"id":"A","volume_ul":600,"tests":{"iron":0.5},"at":70}`,
+      ],
+      exit_code: 1,
+      output: [
+        `{"event":"loaded","at":0,"tube":"A","usable_ul":550}`,
+        `{"event":"booked","at":0,"tube":"A","test":"iron","dose_at":0,"read_at":66}`,
+        `{"event":"dosed","at":0,"tube":"A","test":"iron","ul":60,"dilution":1}`,
+        `{"event":"rejected","at":69,"line":2,"tube":"A","reason":"a tube with this id is still on the rack"}`,
+        `{"event":"read","at":70,"tube":"A","test":"iron","is_above_range":false}`,
+        `{"event":"ejected","at":70,"tube":"A","drawn_ul":60,"results":{"iron":{"value":1.000,"dilution":1}}}`,
+        `{"event":"loaded","at":70,"tube":"A","usable_ul":550}`,
+        `{"event":"booked","at":70,"tube":"A","test":"iron","dose_at":70,"read_at":136}`,
+        `{"event":"dosed","at":70,"tube":"A","test":"iron","ul":60,"dilution":1}`,
+        `{"event":"read","at":140,"tube":"A","test":"iron","is_above_range":false}`,
+        `{"event":"ejected","at":140,"tube":"A","drawn_ul":60,"results":{"iron":{"value":0.502,"dilution":1}}}`,
+      ],
+    },
+    // A waiting tube is unaffected by its copies, before and after it's rushed.
+    Example {
+      setup: Setup { ..demo(), rack_positions: 1 },
+      input: [
+        `{"id":"A","volume_ul":600,"tests":{"iron":1}}`,
+        `{"id":"B","volume_ul":600,"tests":{"iron":1}}`,
+        `{"id":"B","volume_ul":600,"tests":{"iron":2},"urgent":true,"at":5}`,
+        `{"rush":"B","at":6}`,
+        `{"id":"B","volume_ul":600,"tests":{"iron":3},"at":7}`,
+      ],
+      exit_code: 1,
+      output: [
+        `{"event":"loaded","at":0,"tube":"A","usable_ul":550}`,
+        `{"event":"booked","at":0,"tube":"A","test":"iron","dose_at":0,"read_at":66}`,
+        `{"event":"dosed","at":0,"tube":"A","test":"iron","ul":60,"dilution":1}`,
+        `{"event":"rejected","at":5,"line":3,"tube":"B","reason":"a tube with this id is already waiting"}`,
+        `{"event":"rushed","at":6,"tube":"B"}`,
+        `{"event":"rejected","at":7,"line":5,"tube":"B","reason":"a tube with this id is already waiting"}`,
+        `{"event":"read","at":70,"tube":"A","test":"iron","is_above_range":false}`,
+        `{"event":"ejected","at":70,"tube":"A","drawn_ul":60,"results":{"iron":{"value":1.000,"dilution":1}}}`,
+        `{"event":"loaded","at":70,"tube":"B","usable_ul":550,"urgent":true}`,
+        `{"event":"wash","at":70}`,
+        `{"event":"booked","at":70,"tube":"B","test":"iron","dose_at":80,"read_at":146}`,
+        `{"event":"dosed","at":80,"tube":"B","test":"iron","ul":60,"dilution":1}`,
+        `{"event":"read","at":150,"tube":"B","test":"iron","is_above_range":false}`,
+        `{"event":"result","at":150,"tube":"B","test":"iron","value":1.000,"dilution":1}`,
+        `{"event":"ejected","at":150,"tube":"B","drawn_ul":60,"results":{"iron":{"value":1.000,"dilution":1}}}`,
+      ],
+    },
+  ]
+}
