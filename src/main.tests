@@ -325,6 +325,21 @@ test "a signal turns away a rushed tube in its own line's place, and a rush to c
   })
 }
 
+test "a signal in the middle of a line takes the rest of it, and turns it away" with scenarios {
+  with_feeder(() => {
+    feeder = start_command("bench")
+    feeder.type_text(quick_tube("A") + quick_tube("B").first_bytes(20))
+    wait(1.5s)
+    feeder.signal(:term)
+    wait(500ms)
+    feeder.type_text(quick_tube("B")[20..] + quick_tube("C"))
+    expect feeder.wait_for_exit(1m) == 143
+    expect times(feeder.stdout(), "rejected") == ["B@1"]
+    expect times(feeder.stdout(), "ejected") == ["A@15"]
+    expect feeder.stderr() == "feeder: stopped, and read no input after line 2\n"
+  })
+}
+
 test "a signal doesn't wait for a tube that isn't due yet" with scenarios {
   with_feeder(() => {
     feeder = start_command("bench")
