@@ -1,13 +1,14 @@
-// These tests run the worker with an output that's slow or fills up, which a scenario can't play.
+// These tests run the worker with an output that's slow or fills up, and look at what it leaves of
+// its input. A scenario can do neither.
 import json
-import random
-import system { FakeStdin }
+import random { Rng }
+import system { FakeStdin, FakeStdout }
 import unix { FakeStderr, Stderr }
 import ./analyzer { Analyzer }
 import ./generate { random_lines, random_setup }
 import ./helpers { bench }
 import ./simulator { Simulator }
-import ./transcript { check_output }
+import ./transcript { Sent, check_output }
 
 // Each write takes a second. The one that goes past `room` bytes is cut there, and fails.
 type SlowStdout { room: Size = Size.largest(), kept: List<u8> = [] }
@@ -106,4 +107,56 @@ test "wherever the output is lost, the same tubes leave as after a stop there, e
   stopped = run_and_stop(setup, input, min(stop, lost.writes - 1))
   expect lost.stdout() == stopped.stdout().first_bytes(room)
   expect whole_ejections(lost.stdout()) + lost.stderr == whole_ejections(stopped.stdout())
+}
+
+// Cuts the input at any bytes, but often just before or after a newline.
+fn random_pieces(edit rng: Rng, input: Str) -> List<Text> {
+  var pieces = List<Text>(), rest = input
+  while rest.find('\n') is some(end) {
+    size = [end, end + 1, rng.below(30), rng.below(300)][rng.below(4)]
+    pieces.push(rest.first_bytes(size))
+    rest = rest[min(size, rest.size)..]
+  }
+
+  pieces
+}
+
+// A piece comes every 300 ms, and the stop falls between two, so three more come within a second.
+test "wherever a stop finds the input, each line is answered once or left whole" (seed: Int) {
+  var rng = random.new(seed)
+  setup = random_setup(edit rng)
+  lines = random_lines(edit rng, setup, longest_pause: 0)
+  input = lines.map(line => line.text()).join("")
+  pieces = random_pieces(edit rng, input)
+  sent = rng.below(pieces.size)
+
+  // It has to take each line that had begun by the stop, as far as that comes in time.
+  sent_size = pieces[..sent].join("").size
+  size_in_time = pieces.first_items(sent + 3).join("").size
+  var begun = List<Sent>(), taken = 0
+  for line in lines {
+    if taken >= sent_size { break }
+    part = copy line.text().first_bytes(size_in_time - taken)
+    taken += part.size
+    is_usable = part.ends_with("\n") or (not part.is_blank() and line.text() == "{part}\n")
+    begun.push(if is_usable { line } else { Sent { content: :junk(part) } })
+  }
+
+  with Analyzer = Simulator.new(setup), Stdin = FakeStdin.new(""), Stdout = FakeStdout.new() {
+    for place, piece in pieces { Stdin.after(300ms * (place + 1), piece) }
+    summary =
+      tasks.cancel_when(() => run(setup, :instant), () => { _ = tasks.sleep(300ms * sent + 150ms) })
+
+    left = Stdin.input + Stdin.scheduled.flat_map(((_, piece)) => piece)
+    expect left.utf8_lossy() == input[taken..] and summary.input_end == :stopped(begun.size)
+
+    stdout = Stdout.out.utf8_lossy()
+    events = stdout.lines().map(line => json.decode_strict<Event>(line))
+    _ = check_output(
+      setup,
+      begun,
+      stdout,
+      events.first_where(event => event.what.value is :stopping)?.at,
+    )
+  }
 }
