@@ -16,6 +16,7 @@ None.
 10. The rack never holds more than `rack_positions` tubes, nor more routine ones than `rack_positions` minus `urgent_positions`.
 11. No test is dosed at a milder dilution than its line asked for.
 12. No two tubes on the rack or waiting share an id.
+13. After a signal, while the output works, every nonblank line of a pipe has been answered once or is still whole in the pipe.
 
 ## Other rules
 - Lines arrive in order, each after the steps that are due by its `at`, so one with a late `at` holds up those behind it. A tube that's waiting for a place doesn't, but while 10,000 are waiting no line arrives, not even a rush.
@@ -43,6 +44,7 @@ None.
 - A tube is rejected as its line arrives if one with its id is on the rack or waiting, even if it's urgent or the rack is full. It's also rejected if it has no tests. Blank lines are skipped.
 - Volumes and concentrations have at most three decimal places. Volumes go up to a liter, concentrations and `at` to a billion, and durations to a million seconds.
 - A signal turns away every waiting tube, in the order of their lines, and then each later line that had been read, a rush included. If the input hadn't ended, standard error names the last such line.
+- The analyzer's clock waits while a stop takes the rest of a line, and then catches up. A part that's only spaces is turned away too, unless its line ends in time and is blank. Lost output stops the reading in the same way.
 - Output counts as lost from the first write that fails, and isn't tried again. If that write was a tube's `loaded`, the tube is on the rack, and is finished. An `ejected` that was cut short goes to standard error whole. The rack is finished even if standard error is lost too.
 - The simulated analyzer never breaks down or runs out of cuvettes. If the process is held up, as by a slow reader of its output, the analyzer's clock waits and then catches up, so no reaction is mistimed.
 - Nothing is saved, so a run that's killed loses the tubes on its rack.

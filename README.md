@@ -10,6 +10,8 @@ It keeps taking tubes from standard input while others react, and runs in real t
 
 Ctrl-C, SIGTERM or SIGHUP turns away the waiting tubes and finishes those on the rack. A second Ctrl-C ends it at once. Otherwise it exits with 0 when the input has ended and the rack is empty, 1 if it rejected a line, 2 if it couldn't use its options, setup or input, and 3 if its output was lost.
 
+A stop leaves a pipe at the start of a line, so another feeder can carry on from there. If it has taken part of a line, it takes the rest and nothing more, and turns that line away too. Standard error names the last line that it took.
+
 If its output is lost, as when Ctrl-C also ends a `tee` or the disk fills up, it loads no more tubes, and finishes those on the rack at the usual pace. Each `ejected` event that it couldn't write goes to standard error, and then comes `output was lost`. No other event does, so the tubes that it hadn't loaded get no answer. After a signal, it ends by that signal, whatever else went wrong.
 
 ## The setup
@@ -62,6 +64,7 @@ An urgent tube's `loaded` ends with `"urgent":true`, and each of its tests gets 
 
 ## Limits
 - What a reader took and never saved can't be recovered, and nor can what it left unread in its pipe. Those writes succeeded, so the feeder doesn't repeat them on standard error.
+- A stop gives the rest of a line one second, and reads it a byte at a time, which comes to a megabyte or two. After that it turns away the part as that line, and whoever reads the pipe next gets the tail.
 - An id is free again once its tube has been ejected, even in the same second. A copy of a line that arrives after that is run as a new tube, with the full volume that it gives. That includes a copy that was held up by an `at`, or by 10,000 waiting tubes.
 - A steady stream of urgent tubes holds up routine ones indefinitely, even those on the rack.
 - An urgent line still waits behind an earlier line's `at`. It also waits while 10,000 tubes are waiting, and so does a rush.

@@ -340,6 +340,23 @@ test "a signal in the middle of a line takes the rest of it, and turns it away" 
   })
 }
 
+test "it turns away the part, if the input ends or the rest takes more than a second"
+    with scenarios {
+  (part, rejected) = each((quick_tube("B").trim(), "B@1"), (`{"id":"B"`, "?@1"))
+  has_ended = each(true, false)
+  with_feeder(() => {
+    feeder = start_command("bench")
+    feeder.type_text(part)
+    wait(1.5s)
+    feeder.signal(:term)
+    expect feeder.wait_for_exit(900ms) is none
+    if has_ended { feeder.close_input() }
+    expect feeder.wait_for_exit(if has_ended { 50ms } else { 200ms }) == 143
+    expect times(feeder.stdout(), "rejected") == [rejected]
+    expect feeder.stderr() == "feeder: stopped, and read no input after line 1\n"
+  })
+}
+
 test "a signal doesn't wait for a tube that isn't due yet" with scenarios {
   with_feeder(() => {
     feeder = start_command("bench")

@@ -1,5 +1,6 @@
 // These tests run the worker with an output that's slow or fills up, and look at what it leaves of
 // its input. A scenario can do neither.
+import exec { Exec }
 import json
 import random { Rng }
 import system { FakeStdin, FakeStdout }
@@ -143,6 +144,7 @@ test "wherever a stop finds the input, each line is answered once or left whole"
   }
 
   with Analyzer = Simulator.new(setup), Stdin = FakeStdin.new(""), Stdout = FakeStdout.new() {
+    Exec.standard_stream.answer_next(:failed(:other))  // test/handover.sh has it succeed.
     for place, piece in pieces { Stdin.after(300ms * (place + 1), piece) }
     summary =
       tasks.cancel_when(() => run(setup, :instant), () => { _ = tasks.sleep(300ms * sent + 150ms) })
