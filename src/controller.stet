@@ -32,6 +32,13 @@ pub type Controller {
   claim @rack.values().count(tube => not tube.is_urgent)
     <= @setup.rack_positions - @setup.urgent_positions
 
+  // Only a load puts a tube on it.
+  claim every method except [load] {
+    every id: Text {
+      if @rack.has(id) { (old @rack).has(id) }
+    }
+  }
+
   // Each booking's reading begins exactly when its own test's reaction ends.
   claim @schedule.dose_seconds == @setup.dose_seconds
     and @schedule.wash_seconds == @setup.wash_seconds
@@ -169,6 +176,10 @@ pub fn Controller.idle_until(edit self, time: Time) {
 pub fn Controller.load(edit self, arrival: Arrival) {
   proved require @has_room_for(arrival) and not @rack.has(arrival.id)
   proved require @is_at_rest()
+
+  claim every id: Text {
+    if @rack.has(id) { (old @rack).has(id) or id == arrival.id }
+  }
 
   // Which tests fit is judged by this analyzer's own setup.
   claim before Tube.order(_, _, setup, _) { identical(setup, old @setup) }

@@ -66,6 +66,9 @@ pub fn Lobby.first(self) -> read Waiting? {
 
 pub fn Lobby.pop_first(edit self) -> Waiting {
   claim (old self).first() is some(next) and identical(result, next)
+  claim every id: Text {
+    (old self).count_of(id) == @count_of(id) + if id == result.arrival.id { 1 } else { 0 }
+  }
 
   tube = @urgent.pop_front() else @routine.pop_front() else panic("a tube is waiting")
   @ids.swap_remove(tube.arrival.id)
