@@ -119,6 +119,6 @@ The rack and the order of work:
 - That each urgent test gets just one `result`, as soon as it's final and in the right order.
 - The order within each kind's repeats and first attempts, the washes around a repeat and after a strong tube, that a diluted first attempt is booked like any other, and that no other wash or wait is needless.
 - The `booked`, `doubted` and other events, which of the two `above_range` reasons is given, and that the printed values match the samples.
-- Input, output, pacing and signals.
+- Input, output, pacing and signals. That includes that no tube is loaded once the output is lost, that each `ejected` then reaches one stream or the other, and where a stop leaves a pipe.
 
-src/audit.tests checks the rules in [NOTES.md](NOTES.md) against the events of hand-written and random runs. The random ones vary the whole setup, mix in urgent tubes and starting dilutions, and reuse ids. src/transcript.tests applies it, and a plain model of the waiting tubes, to what the whole program prints, in instant and live runs, with rushes, bad lines and a signal at a random time. src/worker.tests does the same with a stop in the middle of a slow write. test/run.sh runs the built program with real pipes and signals, and on 50,000 tubes, and test/long_lines.sh on lines of a few megabytes.
+src/audit.tests checks the rules in [NOTES.md](NOTES.md) against the events of hand-written and random runs. The random ones vary the whole setup, mix in urgent tubes and starting dilutions, and reuse ids. src/transcript.tests applies it, and a plain model of the waiting tubes, to what the whole program prints, in instant and live runs, with rushes, bad lines and a signal at a random time. src/worker.tests does the same with a stop in the middle of a slow write or of a line, and with output that's lost at any byte. test/run.sh runs the built program with real pipes and signals, and on 50,000 tubes, and test/long_lines.sh on lines of a few megabytes. test/lost_output.sh takes its output away, and test/handover.sh stops it and has a second feeder carry on from the same pipe.

@@ -56,7 +56,8 @@ fn send(
 // Adds as much of the rest of a line as comes in time. It reads a byte at a time, to leave the next
 // line whole. Returns none if the line proves to be blank.
 fn finish_line(part: [u8]) -> List<u8>? {
-  // After a signal, each read of Stdin takes a millisecond, so it's only for when this fails.
+  // After a signal, each read of Stdin takes a millisecond, which is too slow for a long line.
+  // So the stream is read directly, if it can be opened.
   direct: ConnId? = if Exec.standard_stream(:input) is :ok(stream) { stream } else { none }
   var text = copy part
   has_ended = tasks.uncanceled(rest_of_line_wait, () => {
