@@ -36,7 +36,7 @@ Each line is a tube or a rush. A tube's `tests` names the tests to run, each wit
 
     {"id":"outfall","volume_ul":500,"tests":{"nitrate":400},"dilute":{"nitrate":20}}
 
-Each name has to be one of the tube's tests that the setup offers, and each number one of that test's `dilutions`, or 1. Otherwise the line is rejected. A repeat is never milder than the start. If any of them is above 1, the pipette is washed before it goes on to another tube, however weak this one proves, so it casts no doubt.
+Each name has to be one of the tube's tests that the setup offers, and each number one of that test's `dilutions`, or 1. Otherwise the line is rejected. A repeat is never milder than the start. If any starting dilution is above 1, the pipette is washed before it goes on to another tube, however weak this one proves, so it casts no doubt.
 
 A tube with `"urgent":true` is loaded and dosed ahead of routine ones, and may take any free place. It may cut in between a routine tube's tests, after a wash, but nothing that's booked is moved. A rush makes a routine tube urgent if it's still waiting for the rack, and is rejected if not. Its `at` is optional too.
 
