@@ -7,10 +7,16 @@ import ./generate { random_lines, random_setup }
 import ./helpers { bench_json, demo_json }
 import ./transcript { check_output }
 
+fn with_files(files: [(Str, [u8])], scene: fn()) {
+  scenarios.run(main, autostart: false, files: files, scene)
+}
+
+// The machine has this one file, named "setup".
+pub fn with_setup(setup: [u8], scene: fn()) { with_files([("setup", setup)], scene) }
+
 fn with_feeder(scene: fn()) {
   reserved = bench_json.replace(`"carryover"`, `"urgent_positions": 2, "carryover"`)
-  files: [(Str, [u8])] = [("bench", bench_json), ("reserved", reserved), ("empty", "\{}")]
-  scenarios.run(main, autostart: false, files: files, scene)
+  with_files([("bench", bench_json), ("reserved", reserved), ("empty", "\{}")], scene)
 }
 
 // A line for a tube that needs only the test "quick", which is over 15 seconds after it starts.
@@ -77,7 +83,7 @@ test "a batch that's sent twice is run once, whether or not it fills the rack" w
   batch = List
     .filled_by(size, n => "\{\"id\":\"T{n}\",\"volume_ul\":110,\"tests\":\{\"iron\":1}}\n")
     .join("")
-  scenarios.run(main, autostart: false, files: [("setup", demo_json)], () => {
+  with_setup(demo_json, () => {
     run = run_command("setup --instant", input: batch + batch)
     expect run.exit_code == 1 and times(run.stdout, "ejected").size == size
     expect times(run.stdout, "rejected") == List.filled_by(size, n => "T{n}@0")
@@ -408,7 +414,7 @@ test "all that an instant run prints keeps the rules" (seed: Int) with scenarios
   var rng = random.new(seed)
   setup = random_setup(edit rng)
   lines = random_lines(edit rng, setup, longest_pause: 0)
-  scenarios.run(main, autostart: false, files: [("setup", json.encode(setup))], () => {
+  with_setup(json.encode(setup), () => {
     run = run_command("setup --instant", input: lines.map(line => line.text()).join(""))
     rejected_lines = check_output(setup, lines, run.stdout)
     expect run.exit_code == if rejected_lines == 0 { 0 } else { 1 }
@@ -422,7 +428,7 @@ test "so does all that a live run prints, with or without a signal" (seed: Int) 
   lines = random_lines(edit rng, setup, longest_pause: 30)
   stopped_at: Int? = if rng.below(3) == 0 { none } else { rng.below(400) }
   sent = lines.filter(line => not (stopped_at is some(stop) and line.at >= stop))
-  scenarios.run(main, autostart: false, files: [("setup", json.encode(setup))], () => {
+  with_setup(json.encode(setup), () => {
     feeder = start_command("setup")
     wait(500ms)
     var now = 0
@@ -475,7 +481,7 @@ test "a wash, a doubt, a reason, a rejection and a stop are printed in full" wit
 const demo_tubes: [u8] = embed "../demo/tubes.jsonl"
 
 test "the demo prints what README.md shows" with scenarios {
-  scenarios.run(main, autostart: false, files: [("setup", demo_json)], () => {
+  with_setup(demo_json, () => {
     run = run_command("setup --instant", demo_tubes)
     expect run.exit_code == 0
     expect times(run.stdout, "ejected")
@@ -489,7 +495,7 @@ test "the demo prints what README.md shows" with scenarios {
 test "the owner's examples print just what they should" with scenarios {
   examples = urgent_examples() + dilution_examples() + wash_examples() + copy_examples()
   example = examples[each(0..examples.size)]
-  scenarios.run(main, autostart: false, files: [("setup", json.encode(example.setup))], () => {
+  with_setup(json.encode(example.setup), () => {
     run = run_command("setup --instant", input: example.input.join("\n") + "\n")
     expect run.exit_code == example.exit_code and run.stdout == example.output.join("\n") + "\n"
   })
@@ -497,7 +503,7 @@ test "the owner's examples print just what they should" with scenarios {
 
 test "it doesn't start if every place is kept for urgent tubes" with scenarios {
   setup = demo_json.replace(`"urgent_positions": 0`, `"urgent_positions": 12`)
-  scenarios.run(main, autostart: false, files: [("setup", setup)], () => {
+  with_setup(setup, () => {
     run = run_command("setup --instant")
     expect run.exit_code == 2 and run.stdout == "" and run.stderr.contains("urgent_positions")
   })
@@ -506,7 +512,7 @@ test "it doesn't start if every place is kept for urgent tubes" with scenarios {
 test "a spill ten minutes into a batch of 300 takes minutes, live or replayed" with scenarios {
   rest = `"volume_ul":600,"tests":{"nitrate":4,"phosphate":1,"ammonium":0.5,"iron":1}`
   batch = List.filled_by(300, n => "\{\"id\":\"T{n}\",{rest}}\n").join("")
-  scenarios.run(main, autostart: false, files: [("setup", demo_json)], () => {
+  with_setup(demo_json, () => {
     output = if each(true, false) {
       spill = "\{\"id\":\"spill\",{rest},\"urgent\":true,\"at\":600}\n"
       run_command("setup --instant", input: batch + spill).stdout
