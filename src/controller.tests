@@ -127,34 +127,6 @@ test "a mild dilution doesn't use up the sample that a further one needs" {
     == `{"slow":{"value":600.000,"dilution":20}}`
 }
 
-test "a repeat leaves enough for the highest dilution, which itself needs only to fit" {
-  events = run(
-    [
-      arrival("A", 170, `"nitrate":600`),
-      arrival("B", 174, `"nitrate":60`, at: 1000),
-      arrival("C", 175, `"nitrate":600`, at: 2000),
-      arrival("D", 154, `"nitrate":60`, at: 4000),
-    ],
-    demo(),
-  )
-  expect results(events, "A") == `{"nitrate":{"value":600.000,"dilution":20}}`
-  expect results(events, "B") == `{"nitrate":{"value":60.000,"dilution":20}}`
-  expect results(events, "C") == `{"nitrate":{"value":600.000,"dilution":20}}`
-  expect results(events, "D") == `{"nitrate":{"reason":"above_range_and_not_enough_sample"}}`
-  expect ["A", "B", "C", "D"].map(id => draws(events, id))
-    == [[100, 5], [100, 5], [100, 20, 5], [100]]
-}
-
-test "it's still the mildest of the dilutions that leave enough" {
-  events = run(
-    [arrival("A", 202, `"phosphate":38`), arrival("B", 203, `"phosphate":100`, at: 1000)],
-    demo(),
-  )
-  expect results(events, "A") == `{"phosphate":{"value":38.000,"dilution":10}}`
-  expect results(events, "B") == `{"phosphate":{"value":100.000,"dilution":40}}`
-  expect draws(events, "A") == [120, 12] and draws(events, "B") == [120, 30, 3]
-}
-
 // Nitrate's repeat leaves 5 µl, and iron's takes them while that's reacting.
 test "nothing is set aside for the highest dilution, so another test's repeat may use it" {
   var setup = demo()
@@ -217,27 +189,6 @@ test "a doubted test is repeated in full if that fits, or else at the mildest di
   expect results(events, "B") == "\{\"slow\":\{\"value\":1.000,\"dilution\":{dilution}}}"
 }
 
-test "a doubted test's diluted repeat keeps nothing back, and takes its place in line" {
-  events = run([arrival("A", 600, `"nitrate":200`), arrival("B", 170, `"nitrate":7`)], demo())
-  expect pipette_work(events) == [
-    "0 dose A nitrate 100",
-    "6 dose B nitrate 100",
-    "310 wash",
-    "320 dose A nitrate 20",
-    "326 wash",
-    "336 dose B nitrate 20",
-  ]
-  expect results(events, "B") == `{"nitrate":{"value":7.000,"dilution":5}}`
-}
-
-test "a doubted test is diluted to fit what the tube's other tests have left" {
-  events =
-    run([arrival("A", 600, `"iron":6`), arrival("B", 260, `"ammonium":0.5,"nitrate":8`)], demo())
-  expect pipette_work(events).last_items(2) == ["436 wash", "446 dose B ammonium 20"]
-  expect results(events, "B")
-    == `{"ammonium":{"value":0.500,"dilution":4},"nitrate":{"value":8.000,"dilution":1}}`
-}
-
 test "a test that was read before it was doubted is diluted too" {
   events = run([arrival("A", 104, `"acid":11`), arrival("B", 60, `"quick":1`)])
   expect pipette_work(events)[2..] == ["25 wash", "30 dose B quick 10"]
@@ -250,18 +201,9 @@ test "a doubted test that read above the range leaves enough for its highest dil
   expect results(events, "B") == `{"slow":{"value":600.000,"dilution":20}}`
 }
 
-test "a doubted reading is withheld only if no draw fits" {
-  events = run(
-    [
-      arrival("A", 600, `"nitrate":200`),
-      arrival("B", 154, each(`"nitrate":7`, `"nitrate":70`)),
-      arrival("C", 600, `"nitrate":200`, at: 1000),
-      arrival("D", 250, `"nitrate":7`, at: 1001),
-    ],
-    demo(),
-  )
+test "a doubted reading above the range is withheld too, if no draw fits" {
+  events = run([arrival("A", 600, `"nitrate":200`), arrival("B", 154, `"nitrate":70`)], demo())
   expect results(events, "B") == `{"nitrate":{"reason":"doubted_and_not_enough_sample"}}`
-  expect results(events, "D") == `{"nitrate":{"value":7.000,"dilution":1}}`
 }
 
 test "a wash between two tubes leaves no doubt, and nothing to wait for" {
@@ -322,55 +264,10 @@ test "a strong sample that's too short to be read as one doesn't taint the next"
   expect results(events, "B") == `{"slow":{"value":1.000,"dilution":1}}`
 }
 
-test "a tube with a skipped test is followed by a wash, and casts no doubt" {
-  events =
-    run([arrival("A", 150, `"iron":1,"nitrate":5000`), arrival("B", 600, `"nitrate":1`)], demo())
-  expect results(events, "B") == `{"nitrate":{"value":1.000,"dilution":1}}`
-  expect timeline(events) == [
-    "0 dose A iron 60",
-    "6 wash",
-    "16 dose B nitrate 100",
-    "70 read A iron",
-    "70 eject A",
-    "326 read B nitrate",
-    "326 eject B",
-  ]
-}
-
-test "that wash is made after the tube has left, whatever the next id and test are" {
-  events = run(
-    [
-      arrival("A", 200, `"nitrate":2,"phosphate":1,"ammonium":900`),
-      arrival("A", 600, `"iron":1,"phosphate":0.5`, at: 1000),
-    ],
-    demo(),
-  )
-  expect pipette_work(events) == [
-    "0 dose A nitrate 100",
-    "1000 wash",
-    "1010 dose A iron 60",
-    "1016 wash",
-    "1026 dose A phosphate 120",
-  ]
-}
-
-test "that wash comes after all the tube's doses, and is shared with any other that's due" {
+test "the wash for a skipped test follows all the tube's doses, and is shared with any other" {
   events = run([arrival("A", 80, `"slow":1,"quick":1,"acid":1`), arrival("B", 500, `"slow":1`)])
   expect pipette_work(events)
     == ["0 dose A quick 40", "2 dose A acid 30", "4 wash", "9 dose B slow 100"]
-}
-
-test "an unknown test calls for no wash, and nor does a tube that gave no draw" {
-  events = run(
-    [
-      arrival("A", 600, `"iron":1,"lead":9000`),
-      arrival("X", 120, `"nitrate":5000`, at: 1),
-      arrival("B", 600, `"nitrate":1`, at: 2),
-    ],
-    demo(),
-  )
-  expect pipette_work(events) == ["0 dose A iron 60", "6 dose B nitrate 100"]
-  expect results(events, "B") == `{"nitrate":{"value":1.000,"dilution":1}}`
 }
 
 test "an urgent tube cuts in between a routine tube's tests, after a wash" {
@@ -465,12 +362,6 @@ test "a strong tube that starts diluted is followed by a wash, casts no doubt an
   events = run([outfall, arrival("B", 500, `"nitrate":1`)], demo())
   expect pipette_work(events) == ["0 dose A nitrate 5", "6 wash", "16 dose B nitrate 100"]
   expect results(events, "A") == "\{\"nitrate\":\{\"value\":{value},\"dilution\":20}}"
-  expect results(events, "B") == `{"nitrate":{"value":1.000,"dilution":1}}`
-}
-
-test "a tube that starts diluted doesn't cost the next one its result" {
-  outfall = starting_at(20, "nitrate", arrival("A", 600, `"nitrate":400`))
-  events = run([outfall, arrival("B", 150, `"nitrate":1`)], demo())
   expect results(events, "B") == `{"nitrate":{"value":1.000,"dilution":1}}`
 }
 

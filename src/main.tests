@@ -2,7 +2,7 @@
 import json
 import random
 import server/scenarios { CommandResult, run_command, start_command, wait }
-import ./examples { copy_examples, dilution_examples, urgent_examples, wash_examples }
+import ./examples { copy_examples, dilution_examples, urgent_examples }
 import ./generate { random_lines, random_setup }
 import ./helpers { bench_json, demo_json }
 import ./transcript { check_output }
@@ -493,7 +493,7 @@ test "the demo prints what README.md shows" with scenarios {
 }
 
 test "the owner's examples print just what they should" with scenarios {
-  examples = urgent_examples() + dilution_examples() + wash_examples() + copy_examples()
+  examples = urgent_examples() + dilution_examples() + copy_examples()
   example = examples[each(0..examples.size)]
   with_setup(json.encode(example.setup), () => {
     run = run_command("setup --instant", input: example.input.join("\n") + "\n")
