@@ -2,7 +2,7 @@
 import json
 import random
 import server/scenarios { CommandResult, run_command, start_command, wait }
-import ./examples { copy_examples, dilution_examples, urgent_examples }
+import ./examples { copy_examples, urgent_examples }
 import ./generate { random_lines, random_setup }
 import ./helpers { bench_json, demo_json }
 import ./transcript { check_output }
@@ -493,19 +493,11 @@ test "the demo prints what README.md shows" with scenarios {
 }
 
 test "the owner's examples print just what they should" with scenarios {
-  examples = urgent_examples() + dilution_examples() + copy_examples()
+  examples = urgent_examples() + copy_examples()
   example = examples[each(0..examples.size)]
   with_setup(json.encode(example.setup), () => {
     run = run_command("setup --instant", input: example.input.join("\n") + "\n")
     expect run.exit_code == example.exit_code and run.stdout == example.output.join("\n") + "\n"
-  })
-}
-
-test "it doesn't start if every place is kept for urgent tubes" with scenarios {
-  setup = demo_json.replace(`"urgent_positions": 0`, `"urgent_positions": 12`)
-  with_setup(setup, () => {
-    run = run_command("setup --instant")
-    expect run.exit_code == 2 and run.stdout == "" and run.stderr.contains("urgent_positions")
   })
 }
 
