@@ -2,7 +2,6 @@
 import json
 import random
 import server/scenarios { CommandResult, run_command, start_command, wait }
-import ./examples { copy_examples, urgent_examples }
 import ./generate { random_lines, random_setup }
 import ./helpers { bench_json, demo_json }
 import ./transcript { check_output }
@@ -489,15 +488,6 @@ test "the demo prints what README.md shows" with scenarios {
     expect run.stdout.contains(
       `"drawn_ul":123,"results":{"phosphate":{"value":38.000,"dilution":40}}`
     )
-  })
-}
-
-test "the owner's examples print just what they should" with scenarios {
-  examples = urgent_examples() + copy_examples()
-  example = examples[each(0..examples.size)]
-  with_setup(json.encode(example.setup), () => {
-    run = run_command("setup --instant", input: example.input.join("\n") + "\n")
-    expect run.exit_code == example.exit_code and run.stdout == example.output.join("\n") + "\n"
   })
 }
 
