@@ -1,7 +1,7 @@
 import json
 import random
 import ./audit { check_run }
-import ./generate { random_arrivals, random_concentration, random_setup, random_start }
+import ./generate { random_arrivals, random_concentration, random_setup, random_start, retimed }
 import ./helpers { bench, demo }
 import ./setup { Concentration, Dilution, Microliters, Volume }
 import ./simulator { Simulator }
@@ -386,40 +386,10 @@ test "a starting dilution of 1 calls for no wash" {
   expect pipette_work(events) == ["0 dose A nitrate 100", "6 dose B iron 60"]
 }
 
-// These lie at and around the top of each test's range, plain and diluted.
-const concentrations: List<Concentration> = [
-  0, 0.001, 1, 3.5, 9.999, 10, 10.001, 40, 49.999, 50, 50.001, 251, 1000, 5000,
-]
-
 test "the rules hold for any timings and any stream of tubes" (seed: Int) {
   var rng = random.new(seed)
-  var setup = Setup {
-    ..bench(),
-    rack_positions: 1 + rng.below(8),
-    dose_seconds: 1 + rng.below(5),
-    wash_seconds: 1 + rng.below(5),
-    read_seconds: 1 + rng.below(8),
-  }
-
-  for test in setup.tests.keys() { setup.tests[test].reaction_seconds = 1 + rng.below(40) }
-
-  var arrivals = List<Arrival>(), at = 0
-  for number in 0..30 {
-    var tests: List<Text> = ["slow", "quick", "acid", "gold"]
-    rng.shuffle(edit tests)
-    strengths = if rng.below(3) == 0 { concentrations.size } else { 6 }
-    at += rng.below(2) * rng.below(30)
-    arrivals.push(Arrival {
-      id: "T{number}",
-      volume_ul: Volume.units(500 * rng.below(700)),
-      tests: Map.of_pairs(
-        tests[..1 + rng.below(4)].map(test => (test, concentrations[rng.below(strengths)]))
-      ),
-      at,
-    })
-  }
-
-  _ = run(arrivals, setup)
+  setup = retimed(edit rng, bench())
+  _ = run(random_arrivals(edit rng, setup, 30), setup)
 }
 
 test "the rules hold for any dilutions and incompatible pairs, and when ids recur" (seed: Int) {

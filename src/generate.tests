@@ -1,6 +1,7 @@
 // Random analyzers, and streams of tubes for them.
 import random { Rng }
 import ./arrival { Arrival }
+import ./helpers { bench }
 import ./request { Rush }
 import ./setup { Assay, Concentration, Dilution, Fraction, Setup, Volume }
 import ./transcript { Sent }
@@ -8,7 +9,7 @@ import ./transcript { Sent }
 const offered: List<Text> = ["a", "b", "c", "d"]
 const carryovers: List<Fraction> = [0, 0.000001, 0.01, 0.3, 1]
 
-// Its dilutions may be missing, repeated or out of order.
+// Its dilutions may be missing, repeated or out of order. `retimed` gives it its reaction time.
 fn random_assay(edit rng: Rng) -> Assay {
   sample_ul = [1, 12, 30, 40, 60, 100][rng.below(6)]
   var dilutions = List<Dilution>()
@@ -18,7 +19,21 @@ fn random_assay(edit rng: Rng) -> Assay {
   }
 
   max_reading = Concentration.units(500 * rng.below(100))
-  Assay { sample_ul, reaction_seconds: 1 + rng.below(40), max_reading, dilutions }
+  Assay { sample_ul, reaction_seconds: 1, max_reading, dilutions }
+}
+
+// Gives the setup a new rack and new timings, and keeps the rest.
+pub fn retimed(edit rng: Rng, take setup: Setup) -> Setup {
+  for test in setup.tests.keys() { setup.tests[test].reaction_seconds = 1 + rng.below(40) }
+  rack_positions = 1 + rng.below(8)
+  Setup {
+    ..setup,
+    rack_positions,
+    urgent_positions: rng.below(2) * rng.below(rack_positions),
+    dose_seconds: 1 + rng.below(5),
+    wash_seconds: 1 + rng.below(5),
+    read_seconds: 1 + rng.below(8),
+  }
 }
 
 // A test may be incompatible with itself.
@@ -29,27 +44,20 @@ pub fn random_setup(edit rng: Rng) -> Setup {
     incompatible.push((offered[rng.below(4)], offered[rng.below(4)]))
   }
 
-  rack_positions = 1 + rng.below(8)
-  Setup {
-    rack_positions,
-    urgent_positions: rng.below(2) * rng.below(rack_positions),
-    dead_volume_ul: Volume.units(250 * rng.below(80)),
-    dose_seconds: 1 + rng.below(5),
-    wash_seconds: 1 + rng.below(5),
-    read_seconds: 1 + rng.below(8),
-    carryover: carryovers[rng.below(carryovers.size)],
-    tests,
-    incompatible,
-  }
+  dead_volume_ul = Volume.units(250 * rng.below(80))
+  carryover = carryovers[rng.below(carryovers.size)]
+  retimed(edit rng, Setup { ..bench(), dead_volume_ul, carryover, tests, incompatible })
 }
 
-// Half of these lie at or just above the top of the range, plain or diluted.
+// Most of these lie at an end of the range, or just beside one, plain or diluted.
 pub fn random_concentration(edit rng: Rng, assay: Assay, may_be_strong: Bool) -> Concentration {
   top = assay.max_reading.units * if may_be_strong { rng.choice(assay.dilutions) else 1 } else { 1 }
-  Concentration.units(match rng.below(4) {
-    0 => top
-    1 if may_be_strong => top + 1
-    2 if may_be_strong => rng.below(1 + 100 * top)
+  Concentration.units(match rng.below(10) {
+    0 | 1 => top
+    2 | 3 if may_be_strong => top + 1
+    4 | 5 if may_be_strong => rng.below(1 + [100, 500][rng.below(2)] * top)
+    6 => min(top, rng.below(2))
+    7 => max(0, top - 1)
     else => rng.below(1 + top)
   })
 }
@@ -68,12 +76,12 @@ pub fn random_arrivals(edit rng: Rng, setup: Setup, count: Int) -> List<Arrival>
   dilute_percent = [0, 10, 30, 70][rng.below(4)]
   var arrivals = List<Arrival>(), at = 0
   for _ in 0..count {
-    var names = offered + ["gold"], tests = Map<Text, Concentration>()
+    var names = setup.tests.keys() + ["gold"], tests = Map<Text, Concentration>()
     var dilutions = Map<Text, Dilution>()
     rng.shuffle(edit names)
     may_be_strong = rng.below(3) == 0
     for name in names[..1 + rng.below(4)] {
-      assay = setup.tests.get(name) else setup.tests["a"]
+      assay = setup.tests.get(name) else setup.tests.values()[0]
       tests[name] = random_concentration(edit rng, assay, may_be_strong)
       if setup.tests.has(name) and rng.below(100) < dilute_percent {
         dilutions[name] = random_start(edit rng, assay)

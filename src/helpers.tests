@@ -1,3 +1,5 @@
+import json
+import ./events { Event }
 import ./setup { Setup }
 
 // Small numbers, so that a test's times can be worked out by hand.
@@ -22,4 +24,18 @@ pub const demo_json: [u8] = embed "../demo/analyzer.json"
 
 pub fn demo() -> Setup {
   Setup.parse(demo_json) catch _ { panic("the demo's setup is valid") }
+}
+
+pub fn events_in(output: Str) -> List<Event> {
+  output.lines().map(line => json.decode_strict<Event>(line))
+}
+
+// Returns the `ejected` lines, but for a last one that was cut.
+pub fn whole_ejections(output: Str) -> Text {
+  lines = output.split('\n').list()
+  lines[..lines.size - 1]
+    .filter_map(line => {
+      if line.starts_with(`{"event":"ejected"`) { "{line}\n" } else { none }
+    })
+    .join("")
 }

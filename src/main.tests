@@ -3,7 +3,7 @@ import json
 import random
 import server/scenarios { CommandResult, run_command, start_command, wait }
 import ./generate { random_lines, random_setup }
-import ./helpers { bench_json, demo_json }
+import ./helpers { bench_json, demo_json, whole_ejections }
 import ./transcript { check_output }
 
 fn with_files(files: [(Str, [u8])], scene: fn()) {
@@ -204,10 +204,6 @@ test "it loads no more tubes once its output is lost, and doesn't wait for more 
   })
 }
 
-fn ejected_lines(output: Str) -> Text {
-  output.lines().filter(line => line.contains(`"ejected"`)).map(line => "{line}\n").join("")
-}
-
 const lost_message = "feeder: output was lost: \"standard output\": it's closed\n"
 
 // A is strong, so it and B are repeated, and the last leaves at 42. D is waiting for a place.
@@ -226,7 +222,7 @@ test "if its reader goes, by Ctrl-C or not, the rack is finished on time and on 
     expect times(feeder.stderr(), "ejected") == ["C@21", "A@35"]
     expect feeder.wait_for_exit(1s) == if is_ctrl_c { 130 } else { 3 }
     expect feeder.stderr()
-      == ejected_lines(run_command("bench --instant", rack).stdout) + lost_message
+      == whole_ejections(run_command("bench --instant", rack).stdout) + lost_message
   })
 }
 

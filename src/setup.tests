@@ -1,13 +1,11 @@
-import ./helpers { bench, bench_json }
-
-const demo: [u8] = embed "../demo/analyzer.json"
+import ./helpers { bench, bench_json, demo }
 
 fn complaint(from: Str, to: Str) -> Text {
   _ = Setup.parse(bench_json.replace(from, to)) catch e { return "{e}" }
   "accepted"
 }
 
-test "the demo's setup is valid" { expect Setup.parse(demo).tests.size == 4 }
+test "the demo's setup is valid" { expect demo().tests.size == 4 }
 
 test "a setup that can't work is refused, with the reason" {
   expect complaint("[5, 20]", "[5, 30]").contains("whole microliters")

@@ -2,7 +2,8 @@
 import json
 import ./arrival { Arrival }
 import ./audit { check_run }
-import ./events { Event, Rejected, Rushed, What }
+import ./events { Rejected, Rushed, What }
+import ./helpers { events_in }
 import ./request { Rush }
 import ./setup { Setup }
 
@@ -124,7 +125,7 @@ fn Answer.check(self, what: What) {
 // Each line that isn't blank has to be answered once, in its turn and as soon as it can be.
 // `stopped_at` is the second in which a signal came, if one did. Returns how many were rejected.
 pub fn check_output(setup: Setup, lines: [Sent], stdout: Str, stopped_at: Int? = none) -> Int {
-  events = stdout.lines().map(line => json.decode_strict<Event>(line))
+  events = events_in(stdout)
   var desk = Desk { setup, lines: copy lines }, loaded = List<Arrival>()
   for event in events {
     what = event.what.value

@@ -1,13 +1,12 @@
 // These tests run the worker with an output that's slow or fills up, and look at what it leaves of
 // its input. A scenario can do neither.
 import exec { Exec }
-import json
 import random { Rng }
 import system { FakeStdin, FakeStdout }
 import unix { FakeStderr, Stderr }
 import ./analyzer { Analyzer }
 import ./generate { random_lines, random_setup }
-import ./helpers { bench }
+import ./helpers { bench, events_in, whole_ejections }
 import ./simulator { Simulator }
 import ./transcript { Sent, check_output }
 
@@ -58,6 +57,10 @@ fn run_and_stop(setup: Setup, input: Str, writes: Size, room: Size = Size.larges
   }
 }
 
+fn stopped_at(events: [Event]) -> Int? {
+  events.first_where(event => event.what.value is :stopping)?.at
+}
+
 test "a stop that comes as an ejection is printed turns away the tube that waited for its place" {
   input = """
     \{"id":"A","volume_ul":200,"tests":\{"quick":1}}
@@ -76,22 +79,11 @@ test "whichever write a stop comes in, no tube is loaded after it, and the rules
   setup = random_setup(edit rng)
   lines = random_lines(edit rng, setup, longest_pause: 0)
   printed = run_and_stop(setup, lines.map(line => line.text()).join(""), rng.below(120))
-  later = printed.after_stop.lines().map(line => json.decode_strict<Event>(line))
+  later = events_in(printed.after_stop)
   expect later.all(event => event.what.value is not :loaded(_))
 
-  stopping = later.first_where(event => event.what.value is :stopping)
-  expect later.is_empty() or stopping is not none
-  _ = check_output(setup, lines, printed.stdout(), stopping?.at)
-}
-
-// Leaves out a last line that was cut.
-fn whole_ejections(output: Str) -> Text {
-  lines = output.split('\n').list()
-  lines[..lines.size - 1]
-    .filter_map(line => {
-      if line.starts_with(`{"event":"ejected"`) { "{line}\n" } else { none }
-    })
-    .join("")
+  expect later.is_empty() or stopped_at(later) is not none
+  _ = check_output(setup, lines, printed.stdout(), stopped_at(later))
 }
 
 // The test above audits the run that this one is compared with. A stop may come too, before or
@@ -153,12 +145,6 @@ test "wherever a stop finds the input, each line is answered once or left whole"
     expect left.utf8_lossy() == input[taken..] and summary.input_end == :stopped(begun.size)
 
     stdout = Stdout.out.utf8_lossy()
-    events = stdout.lines().map(line => json.decode_strict<Event>(line))
-    _ = check_output(
-      setup,
-      begun,
-      stdout,
-      events.first_where(event => event.what.value is :stopping)?.at,
-    )
+    _ = check_output(setup, begun, stdout, stopped_at(events_in(stdout)))
   }
 }
