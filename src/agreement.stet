@@ -25,22 +25,22 @@ pub spec fn is_undecided(history: History, id: Text) -> Bool {
 // Whether a mark is true of the tube that the pipette really came from.
 pub spec fn describes(history: History, mark: Carryover, source: Number?) -> Bool {
   match mark {
-    :harmless => history.is_harmless(source)
+    :no_doubt => history.is_harmless(source)
     :pending(id) => {
       source is some(number)
         and history.rack.get(id) == number
-        and not history.calls_for_wash(source)
+        and not history.may_hide_strength(source)
     }
     :strong(_) => history.is_strong(source)
   }
 }
 
-// If a tube calls for a wash, what it leaves is washed out, so its mark needn't be true.
+// A tube that may hide its strength is followed by a wash, so its mark needn't be true.
 pub spec fn marks_agree(history: History, pipette: Pipette) -> Bool {
-  pipette.owes_wash == history.calls_for_wash(history.last_tube)
-    and (pipette.owes_wash or describes(history, pipette.carries, history.last_tube))
+  pipette.last_may_hide_strength == history.may_hide_strength(history.last_tube)
+    and (pipette.last_may_hide_strength or describes(history, pipette.carries, history.last_tube))
     and describes(history, pipette.brought, history.tube_before)
-    and not history.calls_for_wash(history.tube_before)
+    and not history.may_hide_strength(history.tube_before)
     and (if pipette.last_tube is some(id) { history.rack.has(id) })
     and every id, number in history.rack {
       (pipette.last_tube == id) == (history.last_tube == number)
@@ -54,17 +54,17 @@ pub spec fn tube_agrees(history: History, tube: Tube) -> Bool {
     and not sample.can_supply(tube.usable_ul + 1, history.setup)
     and tube.is_urgent == sample.arrival.is_urgent
     and tube.is_strong == sample.is_strong
-    and tube.calls_for_wash == sample.calls_for_wash()
+    and tube.may_hide_strength == sample.may_hide_strength()
     and (sample.is_strong or not sample.was_strong_at_first)
 }
 
-// Whether a job stands only in the line for its kind: urgent or routine, and a repeat or not.
-pub spec fn is_in_its_line(history: History, backlog: Backlog, job: Job) -> Bool {
+// Whether a job stands only in the lane for its kind: urgent or routine, and a repeat or not.
+pub spec fn is_in_its_lane(history: History, backlog: Backlog, job: Job) -> Bool {
   backlog.is_only_in(job, history.is_urgent(job.tube), history.is_repeat(job))
 }
 
 // Whether a draw is the right size for its dilution, and that's one that the tube's line allows.
-spec fn fits(setup: Setup, arrival: Arrival, test: Text, draw: Draw) -> Bool {
+spec fn is_allowed_draw(setup: Setup, arrival: Arrival, test: Text, draw: Draw) -> Bool {
   setup.tests.get(test) is some(assay)
     and draw.ul * draw.dilution == assay.sample_ul
     and draw.dilution >= start_of(arrival, test)
@@ -74,7 +74,7 @@ spec fn fits(setup: Setup, arrival: Arrival, test: Text, draw: Draw) -> Bool {
 // How a test stands when its tube is loaded.
 pub spec fn is_fresh(setup: Setup, arrival: Arrival, test: Text, progress: Progress) -> Bool {
   match progress {
-    :queued(draw) => fits(setup, arrival, test, draw) and not draw.is_repeat
+    :queued(draw) => is_allowed_draw(setup, arrival, test, draw) and not draw.is_repeat
     :finished(:failed(:not_enough_sample)) => setup.tests.has(test)
     :finished(:failed(:unknown_test)) => not setup.tests.has(test)
     else => false
@@ -91,13 +91,13 @@ pub spec fn test_agrees(history: History, job: Job, tracked: Progress?) -> Bool 
 
   sample.arrival.tests.has(job.test) and match progress {
     :queued(draw) => {
-      fits(history.setup, sample.arrival, job.test, draw)
+      is_allowed_draw(history.setup, sample.arrival, job.test, draw)
         and is_unread != draw.is_repeat
         and sample.attempts.has(job.test) == draw.is_repeat
         and not history.is_reacting(job)
     }
     :reacting(draw, mark) => {
-      fits(history.setup, sample.arrival, job.test, draw)
+      is_allowed_draw(history.setup, sample.arrival, job.test, draw)
         and is_unread != draw.is_repeat
         and history.attempt(job) is some(attempt)
         and attempt.reading is none
@@ -105,7 +105,7 @@ pub spec fn test_agrees(history: History, job: Job, tracked: Progress?) -> Bool 
         and describes(history, mark, attempt.after)
     }
     :held(draw, outcome, source) => {
-      fits(history.setup, sample.arrival, job.test, draw)
+      is_allowed_draw(history.setup, sample.arrival, job.test, draw)
         and not is_unread
         and history.shows(job, outcome)
         and history.attempt(job) is some(attempt)
@@ -115,13 +115,13 @@ pub spec fn test_agrees(history: History, job: Job, tracked: Progress?) -> Bool 
   }
 }
 
-// The history has the same tests awaiting a first reading as the tube has, so what the tube says
-// that it leaves in the pipette is true, unless it calls for a wash.
-pub proof fn leaves_is_true(history: History, rack: Map<Text, Tube>, id: Text) {
+// The history has the same tests awaiting a first reading as the tube has, so what the tube says of
+// its carryover is true, unless it may hide its strength.
+pub proof fn carryover_is_true(history: History, rack: Map<Text, Tube>, id: Text) {
   require rack.get(id) is some(tube) and tube.id == id and tube_agrees(history, tube)
   require every job: Job { test_agrees(history, job, progress_of(rack, job)) }
-  claim rack[id].calls_for_wash or describes(history, rack[id].leaves(), history.rack.get(id))
-  claim (rack[id].leaves() is :pending(_)) == is_undecided(history, id)
+  claim rack[id].may_hide_strength or describes(history, rack[id].carryover(), history.rack.get(id))
+  claim (rack[id].carryover() is :pending(_)) == is_undecided(history, id)
   claim if rack[id].is_finished() {
     history.sample(id) is some(sample) and sample.unread.is_empty()
   }
@@ -182,8 +182,8 @@ pub proof fn unfinished_tube_has_work(history: History, rack: Map<Text, Tube>, i
   }
 }
 
-// A test that has been dosed is a repeat when it's queued again, so it joins the right line.
-pub proof fn repeat_joins_its_line(
+// A test that has been dosed is a repeat when it's queued again, so it joins the right lane.
+pub proof fn repeat_joins_its_lane(
   history: History,
   rack: Map<Text, Tube>,
   before: Backlog,
@@ -193,7 +193,7 @@ pub proof fn repeat_joins_its_line(
   require rack.get(job.tube) is some(tube) and tube.id == job.tube and tube_agrees(history, tube)
   require progress_of(rack, job) is some(:reacting(_, _) | :held(_, _, _))
   require test_agrees(history, job, progress_of(rack, job))
-  require every each: Job { is_in_its_line(history, before, each) }
+  require every each: Job { is_in_its_lane(history, before, each) }
   require after.has_added(before, job, rack[job.tube].is_urgent, is_repeat: true)
-  claim every each: Job { is_in_its_line(history, after, each) }
+  claim every each: Job { is_in_its_lane(history, after, each) }
 }

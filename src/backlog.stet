@@ -1,6 +1,7 @@
 // The jobs that have their sample set aside and no booking yet, in the order that they're booked.
 import ./schedule { Job }
 
+// Each kind of job waits in a lane of its own.
 pub type Backlog {
   urgent_repeats: Deque<Job> = Deque(),
   urgent_firsts: Deque<Job> = Deque(),
@@ -9,7 +10,7 @@ pub type Backlog {
 }
 
 // The jobs of one kind, oldest first.
-pub spec fn Backlog.line(self, is_urgent: Bool, is_repeat: Bool) -> [Job] {
+pub spec fn Backlog.lane(self, is_urgent: Bool, is_repeat: Bool) -> [Job] {
   if is_urgent {
     if is_repeat { @urgent_repeats.items() } else { @urgent_firsts.items() }
   } else {
@@ -21,10 +22,10 @@ pub spec fn Backlog.line(self, is_urgent: Bool, is_repeat: Bool) -> [Job] {
 pub spec fn Backlog.items(self) -> [Job] {
   opaque
 
-  @line(is_urgent: true, is_repeat: true)
-    + @line(is_urgent: true, is_repeat: false)
-    + @line(is_urgent: false, is_repeat: true)
-    + @line(is_urgent: false, is_repeat: false)
+  @lane(is_urgent: true, is_repeat: true)
+    + @lane(is_urgent: true, is_repeat: false)
+    + @lane(is_urgent: false, is_repeat: true)
+    + @lane(is_urgent: false, is_repeat: false)
 }
 
 pub spec fn Backlog.count_of(self, job: Job) -> Int {
@@ -38,16 +39,16 @@ pub spec fn Backlog.count_of(self, job: Job) -> Int {
     + @routine_firsts.items().count_of(job)
 }
 
-// Whether the job stands in no line but this one.
+// Whether the job stands in no lane but this one.
 pub spec fn Backlog.is_only_in(self, job: Job, is_urgent: Bool, is_repeat: Bool) -> Bool {
   opaque
 
   claim if @count_of(job) == 0 { result }
 
-  @line(is_urgent, is_repeat).count_of(job) == @count_of(job)
+  @lane(is_urgent, is_repeat).count_of(job) == @count_of(job)
 }
 
-// Whether each job stands where it did, but for this one, which has joined the given line.
+// Whether each job stands where it did, but for this one, which has joined the given lane.
 pub spec fn Backlog.has_added(
   self,
   before: Backlog,

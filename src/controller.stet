@@ -2,7 +2,7 @@
 // and calls `step` then.
 import format
 import ./agreement {
-  describes, is_fresh, is_in_its_line, is_undecided, marks_agree, progress_of, source_of,
+  describes, is_fresh, is_in_its_lane, is_undecided, marks_agree, progress_of, source_of,
   test_agrees, tube_agrees,
 }
 import ./analyzer { Analyzer }
@@ -64,7 +64,7 @@ pub type Controller {
   claim if @next_dose is some(booking) {
     @instrument.history.pipette_busy_until <= booking.dose_at
       and @instrument.history.is_clean_for(booking.job.test)
-      and not @instrument.history.would_miss_wash(booking.job.tube)
+      and not @instrument.history.would_follow_hidden_strength(booking.job.tube)
       and not @instrument.history.would_follow_routine_dose(booking.job.tube)
   }
 
@@ -89,7 +89,7 @@ pub type Controller {
     @instrument.history.reader_busy_until <= booking.read_at
   }
 
-  // No test is forgotten: one that's queued is in line just once, and one that's reacting is
+  // No test is forgotten: one that's queued is in the backlog just once, and one that's reacting is
   // booked.
   claim every job: Job {
     @backlog.count_of(job)
@@ -102,8 +102,8 @@ pub type Controller {
     }
   }
 
-  // Each kind of job has its own line, and no other kind stands in it.
-  claim every job: Job { is_in_its_line(@instrument.history, @backlog, job) }
+  // Each kind of job has its own lane, and no other kind stands in it.
+  claim every job: Job { is_in_its_lane(@instrument.history, @backlog, job) }
 
   claim every pub method {
     if (old self).is_at_rest() { @is_at_rest() }
@@ -198,7 +198,7 @@ pub fn Controller.load(edit self, arrival: Arrival) {
       planned.has(each) == (tube.tests.get(each) is some(:queued(_)))
     }
 
-    invariant tube.calls_for_wash == any each: Text {
+    invariant tube.may_hide_strength == any each: Text {
       tube.tests.has(each)
         and ((@setup.tests.has(each) and not planned.has(each)) or start_of(arrival, each) > 1)
     }
@@ -214,7 +214,7 @@ pub fn Controller.load(edit self, arrival: Arrival) {
       if job.tube == arrival.id {
         @backlog.is_only_in(job, arrival.is_urgent, is_repeat: false)
       } else {
-        is_in_its_line(@instrument.history, @backlog, job)
+        is_in_its_lane(@instrument.history, @backlog, job)
       }
     }
 
@@ -308,7 +308,7 @@ fn Controller.book(edit self) {
   claim @is_at_rest()
   claim before Instrument.wash(_, time) { time == old @now }
 
-  // It books the job at the front of the line, where urgent jobs, and then repeats, stand ahead.
+  // It books the job at the front of the backlog, where urgent jobs, and then repeats, stand ahead.
   claim @next_dose is some(booking) and (old @backlog).items() == [booking.job] + @backlog.items()
 
   // So no routine dose is booked while an urgent test is waiting, and no first attempt while a
@@ -324,24 +324,24 @@ fn Controller.book(edit self) {
   prove every other: Job {
     if @backlog.count_of(other) > 0 { not history.outranks(other, job) }
   } by {
-    prove is_in_its_line(history, @backlog, job) and is_in_its_line(history, @backlog, other)
+    prove is_in_its_lane(history, @backlog, job) and is_in_its_lane(history, @backlog, other)
   }
 
   if @pipette.needs_wash(job, @rack[job.tube], @setup) { @wash() }
 
   // Washed or not, the pipette is now ready for this job.
   prove @instrument.history.is_clean_for(job.test)
-  prove not @instrument.history.would_miss_wash(job.tube)
+  prove not @instrument.history.would_follow_hidden_strength(job.tube)
   prove not @instrument.history.would_follow_routine_dose(job.tube)
 
   @backlog.remove_first()
 
-  // Only this job has left the line.
+  // Only this job has left the backlog.
   prove every each: Job {
     @backlog.count_of(each) + (if each == job { 1 } else { 0 }) == (old @backlog).count_of(each)
   }
 
-  prove every each: Job { is_in_its_line(@instrument.history, @backlog, each) }
+  prove every each: Job { is_in_its_lane(@instrument.history, @backlog, each) }
   booking = @schedule.book(job, @setup.tests[job.test].reaction_seconds, @now)
   prove every each in @schedule.bookings { each == booking or (old @schedule).bookings.has(each) }
   @next_dose = booking
@@ -376,7 +376,7 @@ fn Controller.dose(edit self) {
   spec history = @instrument.history
   spec rack = @rack
   Booking { job, .. } = @next_dose.take() else panic("a dose is booked")
-  proof agreement.leaves_is_true(history, rack, job.tube)
+  proof agreement.carryover_is_true(history, rack, job.tube)
   edit tube = @rack[job.tube]
   carryover = @pipette.dip(job, tube)
   draw = tube.draw(job.test, carryover)
@@ -391,8 +391,8 @@ fn Controller.dose(edit self) {
     }
 
     prove @backlog.count_of(job) == 0
-    prove every other: Job { is_in_its_line(@instrument.history, @backlog, other) } by {
-      prove is_in_its_line(history, @backlog, other)
+    prove every other: Job { is_in_its_lane(@instrument.history, @backlog, other) } by {
+      prove is_in_its_lane(history, @backlog, other)
     }
 
     prove if carryover is :pending(id) { (old self).waits_for(id) }
@@ -425,9 +425,9 @@ fn Controller.read(edit self) {
 
   job = @take_reading()
   source = job.tube
-  proof agreement.leaves_is_true(@instrument.history, @rack, source)
-  leaves = @rack[source].leaves()
-  followers = if leaves is :pending(_) { List<Job>() } else { @resolve(source, leaves) }
+  proof agreement.carryover_is_true(@instrument.history, @rack, source)
+  carryover = @rack[source].carryover()
+  followers = if carryover is :pending(_) { List<Job>() } else { @resolve(source, carryover) }
   @report_any_result(job)
   for follower in followers { @report_any_result(follower) }
   @eject_finished()
@@ -473,11 +473,11 @@ fn Controller.take_reading(edit self) -> Job {
   spec backlog = @backlog
   if @rack[job.tube].record(job.test, reading, @setup.tests[job.test]) {
     @backlog.add(job, @rack[job.tube].is_urgent, is_repeat: true)
-    proof agreement.repeat_joins_its_line(history, rack, backlog, @backlog, job)
+    proof agreement.repeat_joins_its_lane(history, rack, backlog, @backlog, job)
   }
 
-  prove every other: Job { is_in_its_line(@instrument.history, @backlog, other) } by {
-    prove is_in_its_line(history, @backlog, other)
+  prove every other: Job { is_in_its_lane(@instrument.history, @backlog, other) } by {
+    prove is_in_its_lane(history, @backlog, other)
   }
 
   spec own = job
@@ -495,11 +495,11 @@ fn Controller.take_reading(edit self) -> Job {
 }
 
 // Passes on what a tube turned out to leave, to the draws that came after it, and returns those.
-fn Controller.resolve(edit self, source: Str, leaves: Carryover) -> List<Job> {
-  proved require leaves is not :pending(_)
+fn Controller.resolve(edit self, source: Str, carryover: Carryover) -> List<Job> {
+  proved require carryover is not :pending(_)
   proved require @rack.get(source) is some(tube)
-    and (tube.calls_for_wash
-      or describes(@instrument.history, leaves, @instrument.history.rack.get(source)))
+    and (tube.may_hide_strength
+      or describes(@instrument.history, carryover, @instrument.history.rack.get(source)))
   claim identical(@instrument, old @instrument)
   claim every id: Text {
     if @waits_for(id) { id != source and (old self).waits_for(id) }
@@ -507,7 +507,7 @@ fn Controller.resolve(edit self, source: Str, leaves: Carryover) -> List<Job> {
 
   claim before Tube.resolve(_, test, _, assay) { identical(assay, (old @setup).tests[test]) }
 
-  @pipette.resolve(source, leaves)
+  @pipette.resolve(source, carryover)
   spec before = self
   jobs = @jobs_that_depend_on(source)
   for done, job in jobs {
@@ -518,12 +518,12 @@ fn Controller.resolve(edit self, source: Str, leaves: Carryover) -> List<Job> {
       }
     }
 
-    @report_any_doubt(job, leaves)
+    @report_any_doubt(job, carryover)
     spec rack = @rack
     spec backlog = @backlog
-    if @rack[job.tube].resolve(job.test, leaves, @setup.tests[job.test]) {
+    if @rack[job.tube].resolve(job.test, carryover, @setup.tests[job.test]) {
       @backlog.add(job, @rack[job.tube].is_urgent, is_repeat: true)
-      proof agreement.repeat_joins_its_line(@instrument.history, rack, backlog, @backlog, job)
+      proof agreement.repeat_joins_its_lane(@instrument.history, rack, backlog, @backlog, job)
     }
 
     prove every other: Job {
@@ -533,7 +533,7 @@ fn Controller.resolve(edit self, source: Str, leaves: Carryover) -> List<Job> {
     prove test_agrees(@instrument.history, job, progress_of(@rack, job)) by {
       prove test_agrees(@instrument.history, job, progress_of(rack, job))
       prove source_of(progress_of(rack, job)) == source
-      prove describes(@instrument.history, leaves, @instrument.history.rack.get(source))
+      prove describes(@instrument.history, carryover, @instrument.history.rack.get(source))
     }
   }
 
@@ -638,7 +638,7 @@ fn Controller.eject(edit self, tube: Tube) {
     results[test] = TestResult.of(outcome)
   }
 
-  proof agreement.leaves_is_true(@instrument.history, @rack, tube.id)
+  proof agreement.carryover_is_true(@instrument.history, @rack, tube.id)
   @instrument.eject(tube)
   @rack.swap_remove(tube.id)
   @pipette.forget(tube.id)

@@ -29,11 +29,12 @@ pub spec fn start_of(arrival: Arrival, test: Text) -> Int {
   if arrival.dilutions.get(test) is some(dilution) { dilution } else { 1 }
 }
 
-pub spec fn Sample.calls_for_wash(self) -> Bool { @is_short or @starts_diluted }
+// Whether it could be strong without any reading above the range.
+pub spec fn Sample.may_hide_strength(self) -> Bool { @is_short or @starts_diluted }
 
 // Whether each offered test that was ordered has had a first reading, undiluted and in range.
 pub spec fn Sample.is_weak(self) -> Bool {
-  not @calls_for_wash() and @unread.is_empty() and not @was_strong_at_first
+  not @may_hide_strength() and @unread.is_empty() and not @was_strong_at_first
 }
 
 // Whether drawing this much in all would leave the dead volume untouched.
@@ -109,14 +110,14 @@ pub spec fn History.is_strong(self, source: Number?) -> Bool {
   source is some(number) and @samples.get(number) is some(sample) and sample.is_strong
 }
 
-pub spec fn History.calls_for_wash(self, source: Number?) -> Bool {
-  source is some(number) and @samples.get(number) is some(sample) and sample.calls_for_wash()
+pub spec fn History.may_hide_strength(self, source: Number?) -> Bool {
+  source is some(number) and @samples.get(number) is some(sample) and sample.may_hide_strength()
 }
 
 // Whether a draw from this tube would come unwashed from another that had a test skipped, or has
 // one that starts diluted.
-pub spec fn History.would_miss_wash(self, id: Text) -> Bool {
-  @calls_for_wash(if @last_tube == @rack.get(id) { @tube_before } else { @last_tube })
+pub spec fn History.would_follow_hidden_strength(self, id: Text) -> Bool {
+  @may_hide_strength(if @last_tube == @rack.get(id) { @tube_before } else { @last_tube })
 }
 
 // Whether this tube is urgent, and a draw from it would come unwashed after a routine one.

@@ -60,7 +60,7 @@ pub fn Instrument.dose(edit self, job: Job, ul: Microliters, began_at: Time) {
 
   // It's also washed on leaving a tube that had a test skipped for want of sample, or has one that
   // starts diluted.
-  proved require not @history.would_miss_wash(job.tube)
+  proved require not @history.would_follow_hidden_strength(job.tube)
 
   // And it's washed between a routine dose and an urgent one.
   proved require not @history.would_follow_routine_dose(job.tube)

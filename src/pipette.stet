@@ -9,9 +9,9 @@ pub type Pipette {
   has_dosed_repeat: Bool = false,
   pub readonly has_dosed_routine: Bool = false,
   pub readonly last_tube: Text? = none,
-  pub readonly owes_wash: Bool = false,         // The last tube calls for one, even if it has left.
-  pub readonly brought: Carryover = :harmless,  // What it brought to the last tube.
-  pub readonly carries: Carryover = :harmless,  // What it would take from there to another.
+  pub readonly last_may_hide_strength: Bool = false,  // This stays when the last tube is ejected.
+  pub readonly brought: Carryover = :no_doubt,        // What it brought to the last tube.
+  pub readonly carries: Carryover = :no_doubt,        // What it would take from there to another.
 }
 
 pub fn Pipette.new() -> Pipette { Pipette {} }
@@ -27,7 +27,7 @@ pub fn Pipette.needs_wash(self, job: Job, tube: Tube, setup: Setup) -> Bool {
     }
   }
 
-  claim if @owes_wash and @last_tube != job.tube { result }
+  claim if @last_may_hide_strength and @last_tube != job.tube { result }
   claim if tube.is_urgent and @has_dosed_routine { result }
 
   // A repeat has a wash on each side, so that it can't be tainted, and can't taint another sample.
@@ -37,7 +37,7 @@ pub fn Pipette.needs_wash(self, job: Job, tube: Tube, setup: Setup) -> Bool {
   if tube.is_urgent and @has_dosed_routine { return true }
 
   // A tube may be strong in a test that was skipped or started diluted, and still read in range.
-  if @owes_wash and @last_tube != job.tube { return true }
+  if @last_may_hide_strength and @last_tube != job.tube { return true }
 
   // No draw is booked that's sure to be doubted.
   if @carryover_to(job.tube) is :strong(_) { return true }
@@ -52,19 +52,19 @@ pub fn Pipette.dip(edit self, job: Job, tube: Tube) -> Carryover {
   claim @tests.has(job.test) and @tests.has_all(old @tests)
 
   @tests.add(job.test)
-  @has_dosed_repeat = tube.next_draw(job.test).is_repeat
+  if tube.next_draw(job.test).is_repeat { @has_dosed_repeat = true }
   if not tube.is_urgent { @has_dosed_routine = true }
   @brought = @carryover_to(job.tube)
   @last_tube = job.tube
-  @owes_wash = tube.calls_for_wash
-  @carries = tube.leaves()
+  @last_may_hide_strength = tube.may_hide_strength
+  @carries = tube.carryover()
   @brought
 }
 
-// Notes what a tube turned out to leave.
-pub fn Pipette.resolve(edit self, tube: Str, leaves: Carryover) {
-  if @brought == :pending(tube) { @brought = leaves }
-  if @carries == :pending(tube) { @carries = leaves }
+// Notes how a tube turned out.
+pub fn Pipette.resolve(edit self, tube: Str, carryover: Carryover) {
+  if @brought == :pending(tube) { @brought = carryover }
+  if @carries == :pending(tube) { @carries = carryover }
 }
 
 // The next tube with an ejected tube's id is another sample.

@@ -9,7 +9,8 @@ pub data Draw { ul: Microliters, dilution: Dilution, is_repeat: Bool = false }
 
 // What the pipette brings to a draw from the tube that it was in before, the source. A source is
 // strong if any of its readings is above the range, which isn't known until they've been taken.
-pub type Carryover = harmless | pending(source: Text) | strong(source: Text)
+// A source that casts `no_doubt` may still leave a trace.
+pub type Carryover = no_doubt | pending(source: Text) | strong(source: Text)
 
 // Why a test has no result.
 pub type Reason =
@@ -56,8 +57,8 @@ pub type Tube {
   pub readonly is_strong: Bool = false,
 
   // A test was skipped for want of sample, or starts diluted. Either way, the tube may be strong
-  // with no reading above the range.
-  pub readonly calls_for_wash: Bool = false,
+  // with no reading above the range, so the pipette is washed on leaving it.
+  pub readonly may_hide_strength: Bool = false,
 }
   // The draws that have been made and those still to come fit in the usable volume.
   claim @drawn_ul + @tests.values().sum(progress => progress.reserved_ul()) <= @usable_ul
@@ -111,7 +112,10 @@ pub fn Tube.order(edit self, test: Str, setup: Setup, dilution: Dilution = 1) ->
   }
 
   @tests[test] = progress
-  if progress is :finished(:failed(:not_enough_sample)) or dilution > 1 { @calls_for_wash = true }
+  if progress is :finished(:failed(:not_enough_sample)) or dilution > 1 {
+    @may_hide_strength = true
+  }
+
   progress is :queued(_)
 }
 
@@ -156,7 +160,7 @@ pub fn Tube.record(edit self, test: Str, reading: Reading, assay: Assay) -> Bool
   }
 
   // A good reading is never thrown away.
-  claim if before is :reacting(draw, :harmless) and reading is :in_range(value) {
+  claim if before is :reacting(draw, :no_doubt) and reading is :in_range(value) {
     @tests[test] == :finished(:measured(value, draw.dilution))
   }
 
@@ -202,15 +206,15 @@ pub fn Tube.record(edit self, test: Str, reading: Reading, assay: Assay) -> Bool
   progress is :queued(_)
 }
 
-// Tells a test what the tube before it turned out to leave. Returns true as `record` does.
+// Tells a test how the tube before it turned out. Returns true as `record` does.
 pub fn Tube.resolve(edit self, test: Str, take carryover: Carryover, assay: Assay) -> Bool {
   claim result == (@tests[test] is :queued(_))
 
-  // A held outcome is released as it was, and only if the tube before it was harmless.
+  // A held outcome is released as it was, and only if the tube before it casts no doubt.
   spec before = (old @tests)[test]
   claim if before is :held(draw, outcome, _) {
     match old carryover {
-      :harmless => @tests[test] == :finished(outcome)
+      :no_doubt => @tests[test] == :finished(outcome)
       :pending(source) => @tests[test] == :held(draw, outcome, source)
       :strong(_) => @tests[test] is :queued(_) | :finished(:failed(:doubted_and_not_enough_sample))
     }
@@ -235,10 +239,12 @@ pub fn Tube.resolve(edit self, test: Str, take carryover: Carryover, assay: Assa
   progress is :queued(_)
 }
 
-// What a pipette that has been in this tube would carry to the next. Repeats aren't waited for,
-// since they're followed by a wash, and two tubes could otherwise wait for each other.
-pub fn Tube.leaves(self) -> Carryover {
-  claim if result is :harmless {
+// What a pipette that has been in this tube would carry to the next, as far as its readings show.
+// So it can be `:no_doubt` for a very strong tube that `may_hide_strength`, and only the wash after
+// that one keeps the next safe. Repeats aren't waited for, since they're followed by a wash, and
+// two tubes could otherwise wait for each other.
+pub fn Tube.carryover(self) -> Carryover {
+  claim if result is :no_doubt {
     not @is_strong and every _, progress in @tests {
       if progress is :queued(draw) | :reacting(draw, _) { draw.is_repeat }
     }
@@ -249,7 +255,7 @@ pub fn Tube.leaves(self) -> Carryover {
   } else if @tests.any((_, progress) => progress.awaits_first_reading()) {
     :pending(@id)
   } else {
-    :harmless
+    :no_doubt
   }
 }
 
@@ -262,7 +268,7 @@ fn judge(
   spare_ul: Int,
 ) -> Progress {
   match carryover {
-    :harmless => :finished(outcome)
+    :no_doubt => :finished(outcome)
     :pending(source) => :held(draw, outcome, source)
     :strong(_) => doubted_repeat(assay, draw, spare_ul)
   }

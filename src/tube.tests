@@ -26,7 +26,7 @@ test "a test that the analyzer doesn't offer takes no sample" {
 
 test "a tube is finished once its last test has been read" {
   var tube = tube_with(200, ["slow", "quick"])
-  expect tube.draw("slow", :harmless).ul == 100 and tube.draw("quick", :harmless).ul == 40
+  expect tube.draw("slow", :no_doubt).ul == 100 and tube.draw("quick", :no_doubt).ul == 40
   expect not tube.read("quick", :in_range(2.5))
   expect not tube.is_finished()
   expect not tube.read("slow", :in_range(50))
@@ -37,7 +37,7 @@ test "a tube is finished once its last test has been read" {
 // What follows a first reading of "slow" that's above the range. It can be diluted 5 or 20 times.
 fn after_strong_reading(usable_ul: Microliters, tests: [Str] = ["slow"]) -> Progress {
   var tube = tube_with(usable_ul, tests)
-  _ = tube.draw("slow", :harmless)
+  _ = tube.draw("slow", :no_doubt)
   _ = tube.read("slow", :above_range)
   tube.tests["slow"]
 }
@@ -70,7 +70,7 @@ test "a test that starts diluted has only that draw set aside, and tries no othe
 
   var short = Tube.new("B", 19)
   expect not short.order("slow", bench(), dilution: 5)
-  expect short.outcome("slow") == :failed(:not_enough_sample) and short.calls_for_wash
+  expect short.outcome("slow") == :failed(:not_enough_sample) and short.may_hide_strength
 }
 
 // A tube whose test "slow" has been started at a dilution, and read.
@@ -78,7 +78,7 @@ fn after_diluted_start(
   dilution: Dilution,
   reading: Reading,
   usable_ul: Microliters = 500,
-  carryover: Carryover = :harmless,
+  carryover: Carryover = :no_doubt,
 ) -> Tube {
   var tube = Tube.new("A", usable_ul)
   _ = tube.order("slow", bench(), dilution)
@@ -107,17 +107,10 @@ test "a doubted test is repeated at its starting dilution, or else a further one
   expect after_diluted_start(dilution, reading, usable_ul, :strong("S")).tests["slow"] == progress
 }
 
-// At a dilution of 20, water of 50.001 reads 2.500, as water of 50 does.
-test "a tube that starts diluted calls for a wash whatever it reads, and keeps its value" {
-  (dilution, reading): (Dilution, Concentration) =
-    each((20, 20), (20, 2.5), (20, 2.499), (5, 10), (5, 9.999), (1, 50))
+test "a tube that starts diluted may hide its strength, casts no doubt, and keeps its value" {
+  dilution: Dilution = each(1, 5, 20)
+  reading: Concentration = each(0, 20, 50)
   tube = after_diluted_start(dilution, :in_range(reading))
-  expect tube.calls_for_wash == (dilution > 1) and tube.leaves() == :harmless
+  expect tube.may_hide_strength == (dilution > 1) and tube.carryover() == :no_doubt
   expect tube.outcome("slow") == :measured(reading, dilution)
-}
-
-test "a repeat's reading in range doesn't make a tube strong" {
-  var tube = after_diluted_start(1, :in_range(50), 105, :strong("S"))
-  expect tube.draw("slow", :harmless).dilution == 20
-  expect not tube.read("slow", :in_range(2.5)) and tube.leaves() == :harmless
 }

@@ -1,27 +1,8 @@
 #!/bin/sh
 # A feeder that's stopped leaves a real pipe at the start of a line, for another to carry on from.
-set -eu
+. "$(dirname "$0")/common.sh"
 
-cat > setup.json <<'END'
-{
-  "rack_positions": 3, "dead_volume_ul": 10,
-  "dose_seconds": 2, "wash_seconds": 5, "read_seconds": 3,
-  "tests": { "a": { "sample_ul": 100, "reaction_seconds": 60, "max_reading": 50 } }
-}
-END
-
-fail() { echo "$1" >&2; exit 1; }
-
-# await TEXT [FILLER]: waits for the feeder to print the text, and prints the filler meanwhile.
-await() {
-  tries=0
-  until grep -q "$1" out; do
-    tries=$((tries + 1))
-    [ "$tries" -le 600 ] || { kill -9 "${feeder-}" || true; fail "never printed $1"; }
-    printf '%s' "${2-}"
-    sleep 0.05
-  done
-}
+write_setup 3 0 "\"a\": $(assay 60 '[]')"
 
 # Stops a feeder on standard input once its first tube has left, and sets `last` to the line that
 # it names.

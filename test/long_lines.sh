@@ -1,16 +1,8 @@
 #!/bin/sh
 # A line of a few megabytes mustn't hold up the tubes around it, whichever part of it is long.
-set -eu
+. "$(dirname "$0")/common.sh"
 
-cat > setup.json <<'END'
-{
-  "rack_positions": 3, "dead_volume_ul": 10,
-  "dose_seconds": 2, "wash_seconds": 5, "read_seconds": 3,
-  "tests": { "a": { "sample_ul": 100, "reaction_seconds": 60, "max_reading": 50, "dilutions": [5] } }
-}
-END
-
-fail() { echo "$1"; exit 1; }
+write_setup 3 0 "\"a\": $(assay 60 '[5]')"
 
 # Prints a piece 200,000 times, with its number in place of any %d.
 many() { awk -v piece="$1" 'BEGIN { for (n = 0; n < 200000; n++) printf piece, n }'; }

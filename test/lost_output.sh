@@ -1,17 +1,9 @@
 #!/bin/sh
 # However the built program's output is lost, each tube on the rack leaves once, on one stream or
 # the other.
-set -eu
+. "$(dirname "$0")/common.sh"
 
-cat > setup.json <<'END'
-{
-  "rack_positions": 20, "dead_volume_ul": 10, "carryover": 0.01,
-  "dose_seconds": 2, "wash_seconds": 5, "read_seconds": 3,
-  "tests": { "a": { "sample_ul": 100, "reaction_seconds": 300, "max_reading": 50, "dilutions": [5] } }
-}
-END
-
-fail() { echo "$1"; exit 1; }
+write_setup 20 0.01 "\"a\": $(assay 300 '[5]')"
 
 # Every third tube is strong. Each id ends in a line separator, which a log would escape.
 awk 'BEGIN {

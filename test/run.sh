@@ -1,29 +1,9 @@
 #!/bin/sh
 # Runs the built program, $PROGRAM, with a real pipe, clock and signal, and on a long input.
-set -eu
+. "$(dirname "$0")/common.sh"
 
-cat > setup.json <<'END'
-{
-  "rack_positions": 50, "dead_volume_ul": 10, "carryover": 0.01,
-  "dose_seconds": 2, "wash_seconds": 5, "read_seconds": 3,
-  "tests": {
-    "slow": { "sample_ul": 100, "reaction_seconds": 300, "max_reading": 50, "dilutions": [5, 20] },
-    "acid": { "sample_ul": 30, "reaction_seconds": 20, "max_reading": 10 }
-  },
-  "incompatible": [["acid", "slow"]]
-}
-END
-
-fail() { echo "$1"; exit 1; }
-
-await() {
-  tries=0
-  until grep -q "$1" out; do
-    tries=$((tries + 1))
-    [ "$tries" -le 600 ] || fail "never printed $1"
-    sleep 0.05
-  done
-}
+acid='{ "sample_ul": 30, "reaction_seconds": 20, "max_reading": 10 }'
+write_setup 50 0.01 "\"slow\": $(assay 300 '[5, 20]'), \"acid\": $acid" '[["acid", "slow"]]'
 
 # The input stays open, and a strong tube still gets its repeat after SIGTERM.
 mkfifo inlet
