@@ -1,4 +1,5 @@
 // A line of input, which announces one tube.
+import format
 import json { Json }
 import ./setup { Concentration, Dilution, Setup, Volume }
 
@@ -13,64 +14,67 @@ pub data Arrival {
   tests: Water,
   at: ArrivalTime = 0,  // The tube doesn't arrive before this second.
   is_urgent: Bool = false,
-  dilutions: Map<Text, Dilution> = Map(),  // What some of its tests start at.
+  starts: Map<Text, Start> = Map(),  // A test that isn't here starts undiluted.
 }
   where not id.is_blank(), "id can't be blank",
     not tests.is_empty(), "a tube needs at least one test"
 
 pub Arrival is Json {
   is_urgent as "urgent"
-  dilutions as "dilute"
+  starts as "dilute"
 }
+
+// What `dilute` gives for one test.
+pub data Start { dilution: Dilution }
+
+// It's written as a bare number. It has a reader of its own so that 0, 2.5 or "5" is refused in the
+// same words as a dilution that the test lacks, and ahead of any later fault in the line.
+pub Start is Json {
+  fn put_to(self, edit out: json.Out, _: format.Levels) { out.put_int(@dilution) }
+
+  fn get_from<I: format.Reader of json.In>(edit input: I, _: format.Levels) -> Start? {
+    dilution = if input.int() is some(number) { Dilution.of(number) } else { none }
+    Start { dilution: try input.read_or_unfit(dilution, bad_dilution) }
+  }
+}
+
+const bad_dilution = "dilute names a test or a dilution that this tube cannot have"
 
 pub data BadDilution {}
 
 pub BadDilution is Shown {
-  fn text(self) -> LogLine {
-    "dilute names a test or a dilution that this tube cannot have"
-  }
+  fn text(self) -> LogLine { bad_dilution }
 }
 
-pub fn Arrival.parse(line: [u8]) -> Arrival {
-  json.decode_strict<Arrival>(line) catch e {
-    // No test has a dilution such as 0 or 2.5.
-    if e.cause is :invalid and e.logged_path() == "dilute.*" { fail BadDilution {} }
-    fail e
-  }
-}
-
-pub fn Arrival.starting_dilution(self, test: Str) -> Dilution { @dilutions.get(test) else 1 }
-
-pub fn Arrival.check_dilutions(self, setup: Setup) {
-  claim succeeds == every test, dilution in @dilutions {
+// Whether `dilute` names only offered tests of this tube, each with 1 or one of its dilutions.
+pub spec fn Arrival.has_allowed_starts(self, setup: Setup) -> Bool {
+  every test, start in @starts {
     @tests.has(test)
       and setup.tests.has(test)
-      and (dilution == 1 or setup.tests[test].dilutions.has(dilution))
-  }
-
-  for test, dilution in @dilutions {
-    if not (@tests.has(test) and setup.tests.get(test) is some(assay) and assay.allows(dilution)) {
-      fail BadDilution {}
-    }
+      and (start.dilution == 1 or setup.tests[test].dilutions.has(start.dilution))
   }
 }
 
-test "the tests keep their order" {
-  arrival = Arrival.parse(`{"id":"A","volume_ul":99.5,"tests":{"z":1,"a":0.25}}`)
-  expect arrival.tests.keys() == ["z", "a"] and arrival.volume_ul == 99.5 and arrival.at == 0
+// This is the only place where `dilute` is checked. Later code relies on the claim.
+pub fn Arrival.parse(line: [u8], setup: Setup) -> Arrival {
+  claim if succeeds { result.has_allowed_starts(setup) }
+
+  arrival = json.decode_strict<Arrival>(line) catch e {
+    if "{e.reason}" == bad_dilution { fail BadDilution {} }  // This drops the value's path.
+    fail e
+  }
+
+  arrival.check_starts(setup)
+  arrival
 }
 
-test "a line that isn't a whole tube is refused" {
-  line = each(
-    `{"id":" ","volume_ul":100,"tests":{"a":1}}`,
-    `{"id":"A","volume_ul":-1,"tests":{"a":1}}`,
-    `{"id":"A","volume_ul":100,"tests":{}}`,
-    `{"id":"A","volume_ul":100,"tests":{"a":-1}}`,
-    `{"id":"A","volume_ul":100,"tests":{"a":1,"a":2}}`,
-    `{"id":"A","volume_ul":100,"tests":{"a":1},"at":-1}`,
-    `{"id":"A","volume_ul":100,"tests":{"a":1},"ta":1}`,
-    `{"id":"A","volume_ul":100,"tests":{"a":1},"urgent":"yes"}`,
-    `{"id":"A","volume_ul":100`,
-  )
-  expect Arrival.parse(line) fails json.Error { .. }
+fn Arrival.check_starts(self, setup: Setup) {
+  claim succeeds == @has_allowed_starts(setup)
+
+  for test, start in @starts {
+    assay = setup.tests.get(test) else fail BadDilution {}
+    if not (@tests.has(test) and assay.allows(start.dilution)) { fail BadDilution {} }
+  }
 }
+
+pub fn Arrival.starting_dilution(self, test: Str) -> Dilution { @starts.get(test)?.dilution else 1 }

@@ -93,10 +93,12 @@ fn Audit.number(self, id: Str) -> Number { @aboard.get(id) else panic("it isn't 
 fn Audit.is_urgent(self, tube: Number) -> Bool { @arrivals[tube].is_urgent }
 
 // The dilution that a test's line asked for.
-fn Audit.start(self, tube: Number, test: Str) -> Int { @arrivals[tube].dilutions.get(test) else 1 }
+fn Audit.start(self, tube: Number, test: Str) -> Int {
+  @arrivals[tube].starts.get(test)?.dilution else 1
+}
 
 fn Audit.starts_diluted(self, tube: Number) -> Bool {
-  @arrivals[tube].dilutions.any((_, dilution) => dilution > 1)
+  @arrivals[tube].starts.any((_, start) => start.dilution > 1)
 }
 
 fn Audit.first_ul(self, tube: Number, test: Str) -> Int {

@@ -175,7 +175,7 @@ pub fn Controller.idle_until(edit self, time: Time) {
 
 pub fn Controller.load(edit self, arrival: Arrival) {
   proved require @has_room_for(arrival) and not @rack.has(arrival.id)
-  proved require @is_at_rest()
+  proved require @is_at_rest() and arrival.has_allowed_starts(@setup)
 
   claim every id: Text {
     if @rack.has(id) { (old @rack).has(id) or id == arrival.id }

@@ -1,6 +1,7 @@
 // Helpers for running the controller, and its plainest runs. The rest of its tests are in
 // controller_tests/, by topic.
 import json
+import ./arrival { Start }
 import ./audit { check_run }
 import ./helpers { bench }
 import ./setup { Dilution }
@@ -8,7 +9,8 @@ import ./simulator { Simulator }
 
 // `tests` is what goes between the braces of the JSON object.
 pub fn routine(id: Str, volume_ul: Int, tests: Str, at: Int = 0) -> Arrival {
-  Arrival.parse("\{\"id\":\"{id}\",\"volume_ul\":{volume_ul},\"tests\":\{{tests}},\"at\":{at}}")
+  line = "\{\"id\":\"{id}\",\"volume_ul\":{volume_ul},\"tests\":\{{tests}},\"at\":{at}}"
+  Arrival.parse(line, bench())
 }
 
 pub fn urgent(id: Str, volume_ul: Int, tests: Str, at: Int = 0) -> Arrival {
@@ -16,7 +18,7 @@ pub fn urgent(id: Str, volume_ul: Int, tests: Str, at: Int = 0) -> Arrival {
 }
 
 pub fn starting_at(dilution: Dilution, test: Str, take tube: Arrival) -> Arrival {
-  tube.dilutions[test] = dilution
+  tube.starts[test] = Start { dilution }
   tube
 }
 

@@ -1,6 +1,6 @@
 // Random analyzers, and streams of tubes for them.
 import random { Rng }
-import ./arrival { Arrival }
+import ./arrival { Arrival, Start }
 import ./helpers { bench }
 import ./request { Rush }
 import ./setup { Assay, Concentration, Dilution, Fraction, Setup, Volume }
@@ -77,21 +77,21 @@ pub fn random_arrivals(edit rng: Rng, setup: Setup, count: Int) -> List<Arrival>
   var arrivals = List<Arrival>(), at = 0
   for _ in 0..count {
     var names = setup.tests.keys() + ["gold"], tests = Map<Text, Concentration>()
-    var dilutions = Map<Text, Dilution>()
+    var starts = Map<Text, Start>()
     rng.shuffle(edit names)
     may_be_strong = rng.below(3) == 0
     for name in names[..1 + rng.below(4)] {
       assay = setup.tests.get(name) else setup.tests.values()[0]
       tests[name] = random_concentration(edit rng, assay, may_be_strong)
       if setup.tests.has(name) and rng.below(100) < dilute_percent {
-        dilutions[name] = random_start(edit rng, assay)
+        starts[name] = Start { dilution: random_start(edit rng, assay) }
       }
     }
 
     at += rng.below(2) * rng.below(longest_gap)
     volume_ul = Volume.units(500 * rng.below(700))
     is_urgent = rng.below(100) < urgent_percent
-    arrivals.push(Arrival { id: "T{rng.below(ids)}", volume_ul, tests, at, is_urgent, dilutions })
+    arrivals.push(Arrival { id: "T{rng.below(ids)}", volume_ul, tests, at, is_urgent, starts })
   }
 
   arrivals

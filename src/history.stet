@@ -26,7 +26,7 @@ pub spec data Sample {
 
 // The dilution that the tube's line asked a test to start at.
 pub spec fn start_of(arrival: Arrival, test: Text) -> Int {
-  if arrival.dilutions.get(test) is some(dilution) { dilution } else { 1 }
+  if arrival.starts.get(test) is some(start) { start.dilution } else { 1 }
 }
 
 // Whether it could be strong without any reading above the range.

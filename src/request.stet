@@ -12,12 +12,13 @@ pub type Request = tube(Arrival) | rush(Rush)
 
 // Nearly every line is a tube, so that's tried first.
 pub fn Request.parse(line: [u8], setup: Setup) -> Request {
-  arrival = Arrival.parse(line) catch e {
+  claim if succeeds and result is :tube(arrival) { arrival.has_allowed_starts(setup) }
+
+  arrival = Arrival.parse(line, setup) catch e {
     if is_meant_as_rush(line) { return :rush(json.decode_strict<Rush>(line)) }
     fail e
   }
 
-  arrival.check_dilutions(setup)
   :tube(arrival)
 }
 

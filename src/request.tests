@@ -73,3 +73,9 @@ test "a misspelled dilute gets a hint, as a misspelled urgent does" {
   expect complaint(diluting(`{"slow":5}`).replace("dilute", typo))
     == "line 1: {typo} isn't allowed here. Did you mean {name}?"
 }
+
+test "a line with two faults is rejected for the first, unless only the setup shows that one" {
+  expect complaint(diluting(`{"slow":0},"at":-1`)).starts_with("dilute names")
+  expect complaint(`{"at":-1,"dilute":{"slow":0}}`).starts_with(`"at"`)
+  expect complaint(diluting(`{"slow":4},"at":-1`)).starts_with(`"at"`)
+}

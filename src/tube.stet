@@ -93,7 +93,7 @@ fn Tube.spare_ul(self) -> Int {
 // be run.
 pub fn Tube.order(edit self, test: Str, setup: Setup, dilution: Dilution = 1) -> Bool {
   require not @tests.has(test)
-  require if setup.tests.get(test) is some(assay) { assay.allows(dilution) }
+  proved require if setup.tests.get(test) is some(assay) { assay.allows(dilution) }
 
   // A test is run, at that dilution, whenever it's offered and that draw fits.
   claim result

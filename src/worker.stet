@@ -34,6 +34,9 @@ type Worker {
 }
   claim @controller.is_at_rest()
 
+  // Each waiting tube's `dilute` has been checked against this analyzer's setup.
+  claim every tube in @lobby.tubes() { tube.arrival.has_allowed_starts(@controller.setup) }
+
   // No two tubes on the rack or waiting share an id.
   claim every id: Text {
     @lobby.count_of(id) + (if @controller.rack.has(id) { 1 } else { 0 }) <= 1

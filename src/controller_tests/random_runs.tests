@@ -1,6 +1,6 @@
 // Random analyzers and tubes. Every run is audited.
 import random
-import ../arrival { Arrival }
+import ../arrival { Arrival, Start }
 import ../controller { results, run }
 import ../generate { random_arrivals, random_concentration, random_setup, random_start, retimed }
 import ../helpers { bench }
@@ -34,7 +34,7 @@ test "a fuller tube with one test never gets a worse answer" (seed: Int, is_dilu
       id: "A",
       volume_ul: Volume.units(1000 * ul),
       tests: Map.of_pairs([("a", truth)]),
-      dilutions: Map.of_pairs([("a", start)]),
+      starts: Map.of_pairs([("a", Start { dilution: start })]),
     }
 
     has_value = results(run(before + [tube], setup), "A").contains("value")
