@@ -12,43 +12,49 @@ const rest_of_line_wait = 1s
 
 pub data Line { number: Int, text: List<u8>, received_at: Time }
 
+// The queue that takes lines from this task to the worker.
+pub type Lines = concurrent fn(take queue.Request<Line>) -> queue.Response<Line>
+
 pub type InputEnd = complete | stopped(last_line: Int) | failed(io.Error)
+
+// `lines_taken` counts the blank ones too.
+type Intake { input: io.Reader, pace: Pace, lines_taken: Int = 0 }
 
 // Sends on each line that isn't blank, until the input ends or the task is canceled, and closes the
 // queue.
-pub fn read_lines(
-  lines: concurrent fn(take queue.Request<Line>) -> queue.Response<Line>,
-  pace: Pace,
-) -> InputEnd {
-  var input = io.stdin(), number = 0, end = InputEnd.complete
-  loop {
-    next = input.read_line() catch e {
-      // A file still has the part of a line that was read, but a pipe doesn't.
-      if tasks.is_canceled() and input.size() is none and not input.buffered().is_empty() {
-        number += 1
-        if finish_line(input.buffered()) is some(text) { send(lines, number, text, pace) }
-      }
-
-      end = if tasks.is_canceled() { :stopped(number) } else { :failed(e) }
-      break
-    }
-
-    text = next else break
-    number += 1
-    if not text.trim().is_empty() { send(lines, number, text, pace) }
+pub fn read_lines(lines: Lines, pace: Pace) -> InputEnd {
+  var intake = Intake { input: io.stdin(), pace }
+  end = intake.read_to_end(lines) catch e {
+    if tasks.is_canceled() { intake.stop(lines) } else { :failed(e) }
   }
 
   queue.close(lines)
   end
 }
 
+fn Intake.read_to_end(edit self, lines: Lines) -> InputEnd {
+  while @input.read_line() is some(text) {
+    @lines_taken += 1
+    if not text.trim().is_empty() { send(lines, @lines_taken, text, @pace) }
+  }
+
+  :complete
+}
+
+// Leaves the input at the start of a line. A file still has the part of a line that was read, but a
+// pipe doesn't, so there the rest is taken too.
+fn Intake.stop(edit self, lines: Lines) -> InputEnd {
+  is_pipe = @input.size() is none
+  if is_pipe and not @input.buffered().is_empty() {
+    @lines_taken += 1
+    if finish_line(@input.buffered()) is some(text) { send(lines, @lines_taken, text, @pace) }
+  }
+
+  :stopped(@lines_taken)
+}
+
 // A line that has been read is passed on even after a cancel, so that it gets an answer.
-fn send(
-  lines: concurrent fn(take queue.Request<Line>) -> queue.Response<Line>,
-  number: Int,
-  take text: List<u8>,
-  pace: Pace,
-) {
+fn send(lines: Lines, number: Int, take text: List<u8>, pace: Pace) {
   line = Line { number, text, received_at: pace.now() }
   if not tasks.uncanceled(forever, () => queue.put(lines, line)) { panic("the queue is open") }
 }

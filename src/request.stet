@@ -8,15 +8,14 @@ pub data Rush { tube: Text, at: ArrivalTime = 0 }
 
 pub Rush is Json { tube as "rush" }
 
-pub type Request = tube(Arrival) | rush(Rush)
+pub type Request = tube(Arrival) | rush(Rush) | bad(reason: Text)
 
 // Nearly every line is a tube, so that's tried first.
 pub fn Request.parse(line: [u8], setup: Setup) -> Request {
-  claim if succeeds and result is :tube(arrival) { arrival.has_allowed_starts(setup) }
+  claim if result is :tube(arrival) { arrival.has_allowed_starts(setup) }
 
   arrival = Arrival.parse(line, setup) catch e {
-    if is_meant_as_rush(line) { return :rush(json.decode_strict<Rush>(line)) }
-    fail e
+    return if is_meant_as_rush(line) { parse_rush(line) } else { :bad("{e}") }
   }
 
   :tube(arrival)
@@ -27,17 +26,25 @@ fn is_meant_as_rush(line: [u8]) -> Bool {
   doc.root().get("rush") is not none and doc.root().get("id") is none
 }
 
+fn parse_rush(line: [u8]) -> Request {
+  rush = json.decode_strict<Rush>(line) catch e { return :bad("{e}") }
+  :rush(rush)
+}
+
 // The id of the tube that it's about.
-pub fn Request.id(self) -> Text {
+pub fn Request.id(self) -> Text? {
   match self {
     :tube(arrival) => arrival.id
     :rush(rush) => rush.tube
+    :bad(_) => none
   }
 }
 
+// The earliest second at which it arrives. Any time in a bad line is ignored.
 pub fn Request.at(self) -> ArrivalTime {
   match self {
     :tube(arrival) => arrival.at
     :rush(rush) => rush.at
+    :bad(_) => 0
   }
 }

@@ -1,8 +1,7 @@
 import ./helpers { bench }
 
 fn complaint(line: Str) -> Text {
-  _ = Request.parse(line, bench()) catch e { return "{e}" }
-  "accepted"
+  if Request.parse(line, bench()) is :bad(reason) { reason } else { "accepted" }
 }
 
 test "a rush names a tube, and may have a time" {

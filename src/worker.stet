@@ -3,9 +3,10 @@
 import io
 import queue
 import tasks
+import ./arrival { Arrival }
 import ./controller { Controller }
-import ./events { Event, Rejected, Rushed }
-import ./intake { InputEnd, Line }
+import ./events { Event, Rejected, Rushed, What }
+import ./intake { InputEnd, Line, Lines }
 import ./lobby { Lobby, Waiting }
 import ./output { Output }
 import ./pace { Pace }
@@ -58,7 +59,7 @@ pub fn run(setup: Setup, pace: Pace) -> Summary {
   Summary { rejected_lines: worker.rejected_lines, input_end, output_loss: worker.output.loss }
 }
 
-fn Worker.serve(edit self, lines: concurrent fn(take queue.Request<Line>) -> queue.Response<Line>) {
+fn Worker.serve(edit self, lines: Lines) {
   proved require @has_filled_places()
 
   // Whatever goes wrong, it doesn't stop until every tube that was loaded has left, and none is
@@ -77,15 +78,11 @@ fn Worker.serve(edit self, lines: concurrent fn(take queue.Request<Line>) -> que
 }
 
 // Turns away the tubes that are waiting, and finishes those on the rack, repeats and all.
-fn Worker.wind_down(
-  edit self,
-  in_hand: Line?,
-  lines: concurrent fn(take queue.Request<Line>) -> queue.Response<Line>,
-) {
+fn Worker.wind_down(edit self, in_hand: Line?, lines: Lines) {
   @is_winding_down = true
   waiting = @lobby.take_all()  // This comes first, so that no step loads them.
   @run_until(@pace.now())
-  @output.print([Event.new(@controller.now, :stopping)])
+  @announce(:stopping)
   for tube in waiting { @reject(tube.line, tube.arrival.id, stopped_reason) }
   if in_hand is some(line) { @turn_away(line) }
   while queue.pop(lines) is :ok(line) { @turn_away(line) }
@@ -93,8 +90,7 @@ fn Worker.wind_down(
 }
 
 fn Worker.turn_away(edit self, line: Line) {
-  id: Text? = Request.parse(line.text, @controller.setup).id() catch _ { none }
-  @reject(line.number, id, stopped_reason)
+  @reject(line.number, Request.parse(line.text, @controller.setup).id(), stopped_reason)
 }
 
 fn Worker.finish_rack(edit self) {
@@ -105,10 +101,7 @@ fn Worker.finish_rack(edit self) {
 }
 
 // Keeps the analyzer running until there's a line that may arrive, or the input ends.
-fn Worker.next_line(
-  edit self,
-  lines: concurrent fn(take queue.Request<Line>) -> queue.Response<Line>,
-) -> Line? {
+fn Worker.next_line(edit self, lines: Lines) -> Line? {
   proved require @has_filled_places()
   claim if succeeds { @has_filled_places() }
 
@@ -131,37 +124,40 @@ fn Worker.next_line(
   }
 }
 
+// Runs the analyzer until the line has arrived, and acts on it.
 fn Worker.admit(edit self, line: Line) {
   proved require @has_filled_places()
   claim if succeeds { @has_filled_places() }
 
-  @receive_when_due(line) catch Stopped(_) { fail Stopped { line } }
+  request = Request.parse(line.text, @controller.setup)
+  @run_until(max(line.received_at, request.at())) catch Stopped(_) { fail Stopped { line } }
+  match take request {
+    :tube(arrival) => @receive(line.number, arrival)
+    :rush(rush) => @rush(line.number, rush.tube)
+    :bad(reason) => @reject(line.number, none, reason)
+  }
+
   @fill_places()
 }
 
-// Runs the analyzer until the line has arrived, and adds or rushes its tube among those waiting.
-fn Worker.receive_when_due(edit self, line: Line) {
-  proved require @has_filled_places()
+// Adds a tube to those that are waiting, if its id is free.
+fn Worker.receive(edit self, line: Int, take arrival: Arrival) {
+  proved require arrival.has_allowed_starts(@controller.setup)
 
-  @run_until(line.received_at)
-  request = Request.parse(line.text, @controller.setup) catch e {
-    return @reject(line.number, none, "{e}")
+  if @controller.rack.has(arrival.id) {
+    @reject(line, arrival.id, "a tube with this id is still on the rack")
+  } else if @lobby.has(arrival.id) {
+    @reject(line, arrival.id, "a tube with this id is already waiting")
+  } else {
+    @lobby.add(Waiting { line, arrival })
   }
+}
 
-  @run_until(request.at())
-  match take request {
-    :tube(arrival) => if @controller.rack.has(arrival.id) {
-      @reject(line.number, arrival.id, "a tube with this id is still on the rack")
-    } else if @lobby.has(arrival.id) {
-      @reject(line.number, arrival.id, "a tube with this id is already waiting")
-    } else {
-      @lobby.add(Waiting { line: line.number, arrival })
-    }
-    :rush(rush) => if @lobby.rush(rush.tube) {
-      @output.print([Event.new(@controller.now, :rushed(Rushed { tube: rush.tube }))])
-    } else {
-      @reject(line.number, rush.tube, "no routine tube with this id is waiting")
-    }
+fn Worker.rush(edit self, line: Int, id: Str) {
+  if @lobby.rush(id) {
+    @announce(:rushed(Rushed { tube: id }))
+  } else {
+    @reject(line, id, "no routine tube with this id is waiting")
   }
 }
 
@@ -184,8 +180,10 @@ fn Worker.fill_places(edit self) {
 
 fn Worker.reject(edit self, line: Int, take tube: Text?, take reason: Text) {
   @rejected_lines += 1
-  @output.print([Event.new(@controller.now, :rejected(Rejected { line, tube, reason }))])
+  @announce(:rejected(Rejected { line, tube, reason }))
 }
+
+fn Worker.announce(edit self, take what: What) { @output.print([Event.new(@controller.now, what)]) }
 
 fn Worker.run_until(edit self, time: Time) {
   proved require @has_filled_places()

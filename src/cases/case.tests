@@ -18,10 +18,10 @@ pub data Case {
 
 fn content_of(line: Str, setup: Setup) -> Content {
   if line.is_blank() { return :blank }
-  request = Request.parse(line, setup) catch _ { return :junk(line) }
-  match take request {
+  match Request.parse(line, setup) {
     :tube(arrival) => :tube(arrival)
     :rush(rush) => :rush(rush)
+    :bad(_) => :junk(line)
   }
 }
 
