@@ -1,5 +1,5 @@
 // Feeds the tubes on standard input to the controller, takes its steps on time, and prints what
-// happens.
+// happens. It does that until the work is done or it's stopped, and after a stop it winds down.
 import io
 import queue
 import tasks
@@ -31,7 +31,6 @@ type Worker {
   lobby: Lobby = Lobby.new(),
   output: Output = Output.new(),
   rejected_lines: Int = 0,
-  is_winding_down: Bool = false,
 }
   claim @controller.is_at_rest()
 
@@ -66,38 +65,25 @@ fn Worker.serve(edit self, lines: Lines) {
   // waiting.
   claim @controller.rack.is_empty() and @lobby.tubes().is_empty()
 
-  {
-    while @next_line(lines) is some(line) { @admit(line) }
-    @finish_rack()
-  } catch Stopped(stopped) {
+  @work(lines) catch Stopped(stopped) {
     tasks.cancel_siblings()  // Lost output doesn't cancel the intake, as a signal does.
-    tasks.uncanceled(forever, () => @wind_down(stopped.line, lines)) catch Stopped(_) {
-      panic("winding down can't be stopped")
-    }
+    tasks.uncanceled(forever, () => @wind_down(stopped.line, lines))
   }
 }
 
-// Turns away the tubes that are waiting, and finishes those on the rack, repeats and all.
-fn Worker.wind_down(edit self, in_hand: Line?, lines: Lines) {
-  @is_winding_down = true
-  waiting = @lobby.take_all()  // This comes first, so that no step loads them.
-  @run_until(@pace.now())
-  @announce(:stopping)
-  for tube in waiting { @reject(tube.line, tube.arrival.id, stopped_reason) }
-  if in_hand is some(line) { @turn_away(line) }
-  while queue.pop(lines) is :ok(line) { @turn_away(line) }
-  @finish_rack()
-}
-
-fn Worker.turn_away(edit self, line: Line) {
-  @reject(line.number, Request.parse(line.text, @controller.setup).id(), stopped_reason)
-}
-
-fn Worker.finish_rack(edit self) {
+// Admits every line and finishes every tube, unless it fails with `Stopped`.
+fn Worker.work(edit self, lines: Lines) {
   proved require @has_filled_places()
   claim if succeeds { @controller.rack.is_empty() and @lobby.tubes().is_empty() }
 
+  while @next_line(lines) is some(line) { @admit(line) }
   while @controller.next_step_at() is not none { @step() }
+}
+
+// This is what notices a stop. Until the worker winds down, it has to follow every wait, and every
+// print, which may have waited long for its reader, or found it gone.
+fn Worker.check_for_stop(self) {
+  if tasks.is_canceled() or @output.loss is not none { fail Stopped {} }
 }
 
 // Keeps the analyzer running until there's a line that may arrive, or the input ends.
@@ -115,7 +101,7 @@ fn Worker.next_line(edit self, lines: Lines) -> Line? {
     }
 
     _ = tasks.limit_waits(patience, () => queue.wait_for_item(lines))
-    if tasks.is_canceled() { fail Stopped {} }
+    @check_for_stop()
     match queue.try_pop(lines) {
       :ok(line) => return line
       :done => return none
@@ -137,6 +123,7 @@ fn Worker.admit(edit self, line: Line) {
     :bad(reason) => @reject(line.number, none, reason)
   }
 
+  @check_for_stop()
   @fill_places()
 }
 
@@ -165,25 +152,11 @@ fn Worker.rush(edit self, line: Int, id: Str) {
 fn Worker.fill_places(edit self) {
   claim if succeeds { @has_filled_places() }
 
-  loop {
-    // This follows every print, which may have waited long for its reader, or found it gone.
-    if tasks.is_canceled() or (@output.loss is not none and not @is_winding_down) {
-      fail Stopped {}
-    }
-
-    next = @lobby.first() else return
-    if not @controller.has_room_for(next.arrival) { return }
+  while @lobby.first() is some(next) and @controller.has_room_for(next.arrival) {
     @controller.load(@lobby.pop_first().arrival)
-    @output.print(@controller.take_events())
+    @print_events()
   }
 }
-
-fn Worker.reject(edit self, line: Int, take tube: Text?, take reason: Text) {
-  @rejected_lines += 1
-  @announce(:rejected(Rejected { line, tube, reason }))
-}
-
-fn Worker.announce(edit self, take what: What) { @output.print([Event.new(@controller.now, what)]) }
 
 fn Worker.run_until(edit self, time: Time) {
   proved require @has_filled_places()
@@ -202,12 +175,54 @@ fn Worker.step(edit self) {
 
   @wait_until(@controller.next_step_at() else panic("there's a step to take"))
   @controller.step()
-  @output.print(@controller.take_events())
+  @print_events()
   @fill_places()
 }
 
 fn Worker.wait_until(self, time: Time) {
-  wait = @pace.time_until(time)
-  if wait > 0s { _ = tasks.sleep(wait) }
-  if not tasks.yield_now() { fail Stopped {} }
+  @pace.wait_until(time)
+  @check_for_stop()
 }
+
+fn Worker.print_events(edit self) {
+  @output.print(@controller.take_events())
+  @check_for_stop()
+}
+
+// Turns away the tubes that are waiting, and finishes those on the rack, repeats and all. Nothing
+// from here on checks for a stop, or loads a tube.
+fn Worker.wind_down(edit self, in_hand: Line?, lines: Lines) {
+  claim @controller.rack.is_empty() and @lobby.tubes().is_empty()
+
+  waiting = @lobby.take_all()
+  stopped_at = @pace.now()
+  @take_steps_left(due_by: stopped_at)
+  @controller.idle_until(stopped_at)
+  @announce(:stopping)
+  for tube in waiting { @reject(tube.line, tube.arrival.id, stopped_reason) }
+  if in_hand is some(line) { @turn_away(line) }
+  while queue.pop(lines) is :ok(line) { @turn_away(line) }
+  @take_steps_left(due_by: Int.max_value())
+}
+
+fn Worker.take_steps_left(edit self, due_by: Time) {
+  // So here too, the analyzer takes no step while a waiting tube could be loaded.
+  proved require @lobby.tubes().is_empty()
+
+  while @controller.next_step_at() is some(due) and due <= due_by {
+    @pace.wait_until(due)
+    @controller.step()
+    @output.print(@controller.take_events())
+  }
+}
+
+fn Worker.turn_away(edit self, line: Line) {
+  @reject(line.number, Request.parse(line.text, @controller.setup).id(), stopped_reason)
+}
+
+fn Worker.reject(edit self, line: Int, take tube: Text?, take reason: Text) {
+  @rejected_lines += 1
+  @announce(:rejected(Rejected { line, tube, reason }))
+}
+
+fn Worker.announce(edit self, take what: What) { @output.print([Event.new(@controller.now, what)]) }
