@@ -72,13 +72,61 @@ spec fn is_allowed_draw(setup: Setup, arrival: Arrival, test: Text, draw: Draw) 
 }
 
 // How a test stands when its tube is loaded.
-pub spec fn is_fresh(setup: Setup, arrival: Arrival, test: Text, progress: Progress) -> Bool {
+spec fn is_fresh(setup: Setup, arrival: Arrival, test: Text, progress: Progress) -> Bool {
   match progress {
     :queued(draw) => is_allowed_draw(setup, arrival, test, draw) and not draw.is_repeat
     :finished(:failed(:not_enough_sample)) => setup.tests.has(test)
     :finished(:failed(:unknown_test)) => not setup.tests.has(test)
     else => false
   }
+}
+
+// How a tube stands once some or all of its line's tests have been ordered.
+pub spec fn is_new(tube: Tube, arrival: Arrival, setup: Setup) -> Bool {
+  tube.id == arrival.id
+    and tube.is_urgent == arrival.is_urgent
+    and tube.usable_ul == setup.usable_ul(arrival.volume_ul)
+    and tube.drawn_ul == 0
+    and not tube.is_strong
+    and (every test, progress in tube.tests { is_fresh(setup, arrival, test, progress) })
+    and tube.may_hide_strength == any test: Text {
+      tube.tests.has(test)
+        and ((setup.tests.has(test) and not is_queued(tube, test)) or start_of(arrival, test) > 1)
+    }
+}
+
+spec fn is_queued(tube: Tube, test: Text) -> Bool { tube.tests.get(test) is some(:queued(_)) }
+
+pub spec fn queued_tests(tube: Tube) -> SpecSet<Text> {
+  opaque
+
+  claim every test: Text { result.has(test) == is_queued(tube, test) }
+
+  SpecSet.of(tube.tests.keys()).filter(test => is_queued(tube, test))
+}
+
+// Whether the backlog has gained just the tube's queued tests, `but` for some, each in its lane.
+pub spec fn has_first_attempts(
+  backlog: Backlog,
+  before: Backlog,
+  tube: Tube,
+  but: SpecMap<Text, Progress>,
+) -> Bool {
+  (every job: Job {
+    backlog.count_of(job)
+      == before.count_of(job)
+        + if job.tube == tube.id and is_queued(tube, job.test) and not but.has(job.test) {
+          1
+        } else {
+          0
+        }
+  })
+    and every job: Job, urgent: Bool, repeat: Bool {
+      if before.is_only_in(job, urgent, repeat)
+          and (job.tube != tube.id or (urgent == tube.is_urgent and not repeat)) {
+        backlog.is_only_in(job, urgent, repeat)
+      }
+    }
 }
 
 pub spec fn test_agrees(history: History, job: Job, tracked: Progress?) -> Bool {
@@ -196,4 +244,35 @@ pub proof fn repeat_joins_its_lane(
   require every each: Job { is_in_its_lane(history, before, each) }
   require after.has_added(before, job, rack[job.tube].is_urgent, is_repeat: true)
   claim every each: Job { is_in_its_lane(history, after, each) }
+}
+
+// A new tube's tests join the lane for their kind, and no other job changes its kind.
+pub proof fn load_keeps_lanes(
+  history: History,
+  before: Backlog,
+  after: Backlog,
+  arrival: Arrival,
+  tube: Tube,
+) {
+  require history.is_numbered() and tube.id == arrival.id and tube.is_urgent == arrival.is_urgent
+  require every job: Job { is_in_its_lane(history, before, job) }
+  require every job: Job {
+    if job.tube == tube.id { before.count_of(job) == 0 }
+  }
+
+  require has_first_attempts(after, before, tube, but: SpecMap())
+
+  spec next = history.after_load(arrival, queued_tests(tube))
+  claim every job: Job { is_in_its_lane(next, after, job) } by {
+    spec urgent = next.is_urgent(job.tube)
+    spec repeat = next.is_repeat(job)
+    if job.tube == tube.id {
+      prove urgent == tube.is_urgent and not repeat
+    } else {
+      prove urgent == history.is_urgent(job.tube) and repeat == history.is_repeat(job)
+    }
+
+    prove before.is_only_in(job, urgent, repeat)
+    prove after.is_only_in(job, urgent, repeat)
+  }
 }

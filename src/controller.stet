@@ -2,14 +2,13 @@
 // and calls `step` then.
 import format
 import ./agreement {
-  describes, is_fresh, is_in_its_lane, is_undecided, marks_agree, progress_of, source_of,
-  test_agrees, tube_agrees,
+  describes, has_first_attempts, is_in_its_lane, is_new, is_undecided, marks_agree, progress_of,
+  queued_tests, source_of, test_agrees, tube_agrees,
 }
 import ./analyzer { Analyzer }
 import ./arrival { Arrival }
 import ./backlog { Backlog }
 import ./events { Booked, Dosed, Doubted, Ejected, Event, Loaded, Read, Settled, TestResult, What }
-import ./history { start_of }
 import ./instrument { Instrument }
 import ./pipette { Pipette }
 import ./schedule { Booking, Job, Schedule, Time }
@@ -173,6 +172,7 @@ pub fn Controller.idle_until(edit self, time: Time) {
   @now = max(@now, time)
 }
 
+// Puts a tube on the rack, and queues each of its tests that can be run.
 pub fn Controller.load(edit self, arrival: Arrival) {
   proved require @has_room_for(arrival) and not @rack.has(arrival.id)
   proved require @is_at_rest() and arrival.has_allowed_starts(@setup)
@@ -184,48 +184,13 @@ pub fn Controller.load(edit self, arrival: Arrival) {
   // Which tests fit is judged by this analyzer's own setup.
   claim before Tube.order(_, _, setup, _) { identical(setup, old @setup) }
 
-  usable_ul = @setup.usable_ul(arrival.volume_ul)
-  var tube = Tube.new(arrival.id, usable_ul, arrival.is_urgent)
-  spec var planned = SpecSet<Text>()
-  for test, _ in arrival.tests {
-    invariant tube.id == arrival.id and tube.usable_ul == usable_ul and tube.drawn_ul == 0
-    invariant not tube.is_strong and tube.is_urgent == arrival.is_urgent
-    invariant every each: Text {
-      tube.tests.has(each) == (arrival.tests.has(each) and not _rest.has(each))
-    }
-
-    invariant every each: Text {
-      planned.has(each) == (tube.tests.get(each) is some(:queued(_)))
-    }
-
-    invariant tube.may_hide_strength == any each: Text {
-      tube.tests.has(each)
-        and ((@setup.tests.has(each) and not planned.has(each)) or start_of(arrival, each) > 1)
-    }
-
-    invariant every each, progress in tube.tests { is_fresh(@setup, arrival, each, progress) }
-    invariant every job: Job {
-      @backlog.count_of(job)
-        == (old @backlog).count_of(job)
-          + if job.tube == arrival.id and planned.has(job.test) { 1 } else { 0 }
-    }
-
-    invariant every job: Job {
-      if job.tube == arrival.id {
-        @backlog.is_only_in(job, arrival.is_urgent, is_repeat: false)
-      } else {
-        is_in_its_lane(@instrument.history, @backlog, job)
-      }
-    }
-
-    if tube.order(test, @setup, arrival.starting_dilution(test)) {
-      @backlog.add(Job { tube: arrival.id, test }, arrival.is_urgent, is_repeat: false)
-      spec planned = planned.with_key(test)
-    }
-  }
-
-  @instrument.load(arrival, proof_only(planned))
+  tube = order_tests(arrival, @setup)
+  usable_ul = tube.usable_ul
+  queue_first_attempts(edit @backlog, tube)
+  @instrument.load(arrival, proof_only(queued_tests(tube)))
+  proof agreement.load_keeps_lanes((old @instrument).history, old @backlog, @backlog, arrival, tube)
   @rack[arrival.id] = tube
+
   urgent: Bool? = if arrival.is_urgent { true } else { none }
   @report(:loaded(Loaded { tube: arrival.id, usable_ul, urgent }))
   if arrival.is_urgent {
@@ -233,6 +198,37 @@ pub fn Controller.load(edit self, arrival: Arrival) {
   }
 
   @eject_finished()
+}
+
+// Sets sample aside for the tests in their order, as far as it goes.
+fn order_tests(arrival: Arrival, setup: Setup) -> Tube {
+  proved require arrival.has_allowed_starts(setup)
+  claim is_new(result, arrival, setup)
+  claim every test: Text { result.tests.has(test) == arrival.tests.has(test) }
+
+  var tube = Tube.new(arrival.id, setup.usable_ul(arrival.volume_ul), arrival.is_urgent)
+  for test, _ in arrival.tests {
+    invariant is_new(tube, arrival, setup)
+    invariant every each: Text {
+      tube.tests.has(each) == (arrival.tests.has(each) and not _rest.has(each))
+    }
+
+    _ = tube.order(test, setup, arrival.starting_dilution(test))
+  }
+
+  tube
+}
+
+fn queue_first_attempts(edit backlog: Backlog, tube: Tube) {
+  claim has_first_attempts(backlog, old backlog, tube, but: SpecMap())
+
+  for test, progress in tube.tests {
+    invariant has_first_attempts(backlog, old backlog, tube, but: _rest)
+
+    if progress is :queued(_) {
+      backlog.add(Job { tube: tube.id, test }, tube.is_urgent, is_repeat: false)
+    }
+  }
 }
 
 fn Controller.next_step(self) -> (Time, Step)? {
