@@ -276,3 +276,91 @@ pub proof fn load_keeps_lanes(
     prove after.is_only_in(job, urgent, repeat)
   }
 }
+
+pub proof fn first_is_not_outranked(history: History, backlog: Backlog, job: Job) {
+  require backlog.first() == job
+  require every each: Job { is_in_its_lane(history, backlog, each) }
+  claim every other: Job {
+    if backlog.count_of(other) > 0 { not history.outranks(other, job) }
+  } by {
+    prove is_in_its_lane(history, backlog, job) and is_in_its_lane(history, backlog, other)
+  }
+}
+
+// Whether a mark in the pipette, or a test on the rack, is waiting to hear of this tube.
+pub spec fn is_awaited(rack: Map<Text, Tube>, pipette: Pipette, source: Text) -> Bool {
+  pipette.brought == :pending(source)
+    or pipette.carries == :pending(source)
+    or any job: Job { source_of(progress_of(rack, job)) == source }
+}
+
+// A change to one test of one tube leaves every other job as it was.
+pub proof fn others_stay(before: Map<Text, Tube>, after: Map<Text, Tube>, job: Job) {
+  require before.has(job.tube) and after.has(job.tube)
+  require every id: Text { id == job.tube or identical(after.get(id), before.get(id)) }
+  require every test: Text {
+    test == job.test or after[job.tube].tests.get(test) == before[job.tube].tests.get(test)
+  }
+
+  claim every other: Job {
+    other == job or progress_of(after, other) == progress_of(before, other)
+  }
+}
+
+// A dose makes its own job a repeat, but that one has left the backlog.
+pub proof fn dose_keeps_lanes(history: History, backlog: Backlog, job: Job, ul: Int, at: Int) {
+  require history.is_numbered() and backlog.count_of(job) == 0
+  require every other: Job { is_in_its_lane(history, backlog, other) }
+
+  spec next = history.after_dose(job, ul, at)
+  claim every other: Job { is_in_its_lane(next, backlog, other) } by {
+    prove is_in_its_lane(history, backlog, other)
+    prove other == job
+      or (next.is_urgent(other.tube) == history.is_urgent(other.tube)
+        and next.is_repeat(other) == history.is_repeat(other))
+  }
+}
+
+// A dose decides no tube and finishes none, and only its own tube is newly waited for.
+pub proof fn dose_keeps_rest(
+  history: History,
+  rack: Map<Text, Tube>,
+  pipette: Pipette,
+  next_rack: Map<Text, Tube>,
+  next_pipette: Pipette,
+  job: Job,
+  ul: Int,
+  at: Int,
+) {
+  require history.is_numbered()
+  require every id: Text {
+    if is_awaited(rack, pipette, id) { is_undecided(history, id) }
+  }
+
+  require every _, tube in rack { not tube.is_finished() }
+  require every id: Text { id == job.tube or identical(next_rack.get(id), rack.get(id)) }
+  require every other: Job {
+    other == job or progress_of(next_rack, other) == progress_of(rack, other)
+  }
+
+  require progress_of(next_rack, job) is some(:reacting(_, mark)) and mark == next_pipette.brought
+  require next_pipette.brought == pipette.brought or next_pipette.brought == pipette.carries
+  require if next_pipette.carries is :pending(id) { is_undecided(history, id) }
+
+  spec next = history.after_dose(job, ul, at)
+  claim every id: Text {
+    if is_awaited(next_rack, next_pipette, id) { is_undecided(next, id) }
+  }
+
+  claim every _, tube in next_rack { not tube.is_finished() }
+
+  prove every id: Text { is_undecided(next, id) == is_undecided(history, id) }
+  prove if next_pipette.brought is :pending(id) { is_awaited(rack, pipette, id) }
+  prove every id: Text {
+    if is_awaited(next_rack, next_pipette, id) {
+      is_awaited(rack, pipette, id) or next_pipette.carries == :pending(id)
+    }
+  }
+
+  prove next_rack[job.tube].tests[job.test] is :reacting(_, _)
+}

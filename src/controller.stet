@@ -122,9 +122,7 @@ spec fn Controller.is_up_to_date(self) -> Bool {
 }
 
 spec fn Controller.waits_for(self, source: Text) -> Bool {
-  @pipette.brought == :pending(source)
-    or @pipette.carries == :pending(source)
-    or any job: Job { source_of(progress_of(@rack, job)) == source }
+  agreement.is_awaited(@rack, @pipette, source)
 }
 
 type Step = read | dose | book
@@ -299,48 +297,39 @@ pub fn Controller.step(edit self) {
   }
 }
 
+// Books the dose and the reading of the next job, after a wash if that job needs one.
 fn Controller.book(edit self) {
   proved require @next_dose is none and @is_at_rest()
   claim @is_at_rest()
-  claim before Instrument.wash(_, time) { time == old @now }
 
   // It books the job at the front of the backlog, where urgent jobs, and then repeats, stand ahead.
   claim @next_dose is some(booking) and (old @backlog).items() == [booking.job] + @backlog.items()
 
   // So no routine dose is booked while an urgent test is waiting, and no first attempt while a
   // repeat of its own kind is.
-  spec history = (old @instrument).history
   claim @next_dose is some(booking) and every other: Job {
     if progress_of(old @rack, other) is some(:queued(_)) {
-      not history.outranks(other, booking.job)
+      not (old @instrument).history.outranks(other, booking.job)
     }
   }
 
   job = @backlog.first() else panic("a job is waiting")
-  prove every other: Job {
-    if @backlog.count_of(other) > 0 { not history.outranks(other, job) }
-  } by {
-    prove is_in_its_lane(history, @backlog, job) and is_in_its_lane(history, @backlog, other)
-  }
-
-  if @pipette.needs_wash(job, @rack[job.tube], @setup) { @wash() }
-
-  // Washed or not, the pipette is now ready for this job.
-  prove @instrument.history.is_clean_for(job.test)
-  prove not @instrument.history.would_follow_hidden_strength(job.tube)
-  prove not @instrument.history.would_follow_routine_dose(job.tube)
-
+  proof agreement.first_is_not_outranked(@instrument.history, @backlog, job)
+  @wash_if_needed(job)
   @backlog.remove_first()
+  booking = @schedule.book(job, @setup.tests[job.test].reaction_seconds, @now)
+  @next_dose = booking
 
-  // Only this job has left the backlog.
-  prove every each: Job {
-    @backlog.count_of(each) + (if each == job { 1 } else { 0 }) == (old @backlog).count_of(each)
+  // Only this job has left the backlog, and only its booking has joined the schedule.
+  proof {
+    prove every each: Job {
+      @backlog.count_of(each) + (if each == job { 1 } else { 0 }) == (old @backlog).count_of(each)
+    }
+
+    prove every each: Job { is_in_its_lane(@instrument.history, @backlog, each) }
+    prove every each in @schedule.bookings { each == booking or (old @schedule).bookings.has(each) }
   }
 
-  prove every each: Job { is_in_its_lane(@instrument.history, @backlog, each) }
-  booking = @schedule.book(job, @setup.tests[job.test].reaction_seconds, @now)
-  prove every each in @schedule.bookings { each == booking or (old @schedule).bookings.has(each) }
-  @next_dose = booking
   @report(:booked(Booked {
     tube: job.tube,
     test: job.test,
@@ -349,57 +338,40 @@ fn Controller.book(edit self) {
   }))
 }
 
-fn Controller.wash(edit self) {
+fn Controller.wash_if_needed(edit self, job: Job) {
   proved require @next_dose is none
 
+  // Washed or not, the pipette is then ready for this job.
+  claim @instrument.history.is_clean_for(job.test)
+  claim not @instrument.history.would_follow_hidden_strength(job.tube)
+  claim not @instrument.history.would_follow_routine_dose(job.tube)
+
+  if not @pipette.needs_wash(job, @rack[job.tube], @setup) { return }
   @schedule.book_wash(@now)
   @pipette.wash()
   @instrument.wash(@now)
   @report(:wash)
 }
 
+// Makes the booked draw, which picks up whatever the pipette carries from the tube before.
 fn Controller.dose(edit self) {
   proved require @next_dose is some(booking) and booking.dose_at == @now
   proved require @is_at_rest()
   claim @is_at_rest()
-  claim before Analyzer.dose(job, ul, time) {
-    (old @next_dose)?.job == job
-      and time == old @now
-      and last Tube.draw returned draw
-      and draw.ul == ul
-  }
 
-  spec history = @instrument.history
-  spec rack = @rack
+  spec before = self
   Booking { job, .. } = @next_dose.take() else panic("a dose is booked")
-  proof agreement.carryover_is_true(history, rack, job.tube)
+  proof agreement.carryover_is_true(@instrument.history, @rack, job.tube)
   edit tube = @rack[job.tube]
   carryover = @pipette.dip(job, tube)
   draw = tube.draw(job.test, carryover)
   @instrument.dose(job, draw.ul, @now)
   proof {
-    prove every id: Text {
-      is_undecided(@instrument.history, id) == is_undecided(history, id)
-    }
-
-    prove every other: Job {
-      other == job or progress_of(@rack, other) == progress_of(rack, other)
-    }
-
-    prove @backlog.count_of(job) == 0
-    prove every other: Job { is_in_its_lane(@instrument.history, @backlog, other) } by {
-      prove is_in_its_lane(history, @backlog, other)
-    }
-
-    prove if carryover is :pending(id) { (old self).waits_for(id) }
-    prove every id: Text {
-      if @waits_for(id) { (old self).waits_for(id) or @pipette.carries == :pending(id) }
-    }
-
-    prove @is_up_to_date()
-    prove @rack[job.tube].tests[job.test] is :reacting(_, _)
-    prove every id, each in @rack { id == job.tube or identical(each, rack[id]) }
-    prove @is_at_rest()
+    agreement.others_stay(before.rack, @rack, job)
+    agreement.dose_keeps_lanes(before.instrument.history, @backlog, job, draw.ul, @now)
+    agreement.dose_keeps_rest(
+      before.instrument.history, before.rack, before.pipette, @rack, @pipette, job, draw.ul, @now,
+    )
   }
 
   @report(:dosed(Dosed { tube: job.tube, test: job.test, ul: draw.ul, dilution: draw.dilution }))
