@@ -230,8 +230,8 @@ pub proof fn unfinished_tube_has_work(history: History, rack: Map<Text, Tube>, i
   }
 }
 
-// A test that has been dosed is a repeat when it's queued again, so it joins the right lane.
-pub proof fn repeat_joins_its_lane(
+// A test that has been dosed is a repeat if it's queued again, so it joins the right lane.
+pub proof fn repeat_keeps_lanes(
   history: History,
   rack: Map<Text, Tube>,
   before: Backlog,
@@ -242,8 +242,31 @@ pub proof fn repeat_joins_its_lane(
   require progress_of(rack, job) is some(:reacting(_, _) | :held(_, _, _))
   require test_agrees(history, job, progress_of(rack, job))
   require every each: Job { is_in_its_lane(history, before, each) }
-  require after.has_added(before, job, rack[job.tube].is_urgent, is_repeat: true)
-  claim every each: Job { is_in_its_lane(history, after, each) }
+  require identical(after, before)
+    or after.has_added(before, job, rack[job.tube].is_urgent, is_repeat: true)
+  claim every each: Job { is_in_its_lane(history, after, each) } by {
+    prove history.is_repeat(job) and history.is_urgent(job.tube) == rack[job.tube].is_urgent
+    prove is_in_its_lane(history, before, each)
+  }
+}
+
+// A reading changes no job's kind.
+pub proof fn reading_keeps_lanes(
+  history: History,
+  backlog: Backlog,
+  job: Job,
+  reading: Reading,
+  at: Int,
+) {
+  require history.is_numbered()
+  require every other: Job { is_in_its_lane(history, backlog, other) }
+
+  spec next = history.after_reading(job, reading, at)
+  claim every other: Job { is_in_its_lane(next, backlog, other) } by {
+    prove is_in_its_lane(history, backlog, other)
+    prove next.is_urgent(other.tube) == history.is_urgent(other.tube)
+      and next.is_repeat(other) == history.is_repeat(other)
+  }
 }
 
 // A new tube's tests join the lane for their kind, and no other job changes its kind.
@@ -294,6 +317,17 @@ pub spec fn is_awaited(rack: Map<Text, Tube>, pipette: Pipette, source: Text) ->
     or any job: Job { source_of(progress_of(rack, job)) == source }
 }
 
+// A tube is only waited for until it has proved weak or strong.
+pub spec fn awaits_only_undecided(
+  history: History,
+  rack: Map<Text, Tube>,
+  pipette: Pipette,
+) -> Bool {
+  every id: Text {
+    if is_awaited(rack, pipette, id) { is_undecided(history, id) }
+  }
+}
+
 // A change to one test of one tube leaves every other job as it was.
 pub proof fn others_stay(before: Map<Text, Tube>, after: Map<Text, Tube>, job: Job) {
   require before.has(job.tube) and after.has(job.tube)
@@ -321,6 +355,33 @@ pub proof fn dose_keeps_lanes(history: History, backlog: Backlog, job: Job, ul: 
   }
 }
 
+// The pipette's new marks are true of the dose, and no other test's mark is made false by it.
+pub proof fn dose_keeps_marks(
+  history: History,
+  rack: Map<Text, Tube>,
+  before: Pipette,
+  after: Pipette,
+  job: Job,
+  ul: Int,
+  at: Int,
+) {
+  require history.is_numbered() and marks_agree(history, before)
+  require not history.would_follow_hidden_strength(job.tube)
+  require every other: Job { test_agrees(history, other, progress_of(rack, other)) }
+  require after.last_tube == job.tube and history.rack.has(job.tube)
+  require after.brought
+    == if before.last_tube == job.tube { before.brought } else { before.carries }
+  require after.last_may_hide_strength == history.may_hide_strength(history.rack.get(job.tube))
+  require after.last_may_hide_strength
+    or describes(history, after.carries, history.rack.get(job.tube))
+
+  spec next = history.after_dose(job, ul, at)
+  claim marks_agree(next, after)
+  claim every other: Job {
+    other == job or test_agrees(next, other, progress_of(rack, other))
+  }
+}
+
 // A dose decides no tube and finishes none, and only its own tube is newly waited for.
 pub proof fn dose_keeps_rest(
   history: History,
@@ -333,9 +394,7 @@ pub proof fn dose_keeps_rest(
   at: Int,
 ) {
   require history.is_numbered()
-  require every id: Text {
-    if is_awaited(rack, pipette, id) { is_undecided(history, id) }
-  }
+  require awaits_only_undecided(history, rack, pipette)
 
   require every _, tube in rack { not tube.is_finished() }
   require every id: Text { id == job.tube or identical(next_rack.get(id), rack.get(id)) }
@@ -348,9 +407,7 @@ pub proof fn dose_keeps_rest(
   require if next_pipette.carries is :pending(id) { is_undecided(history, id) }
 
   spec next = history.after_dose(job, ul, at)
-  claim every id: Text {
-    if is_awaited(next_rack, next_pipette, id) { is_undecided(next, id) }
-  }
+  claim awaits_only_undecided(next, next_rack, next_pipette)
 
   claim every _, tube in next_rack { not tube.is_finished() }
 
@@ -363,4 +420,49 @@ pub proof fn dose_keeps_rest(
   }
 
   prove next_rack[job.tube].tests[job.test] is :reacting(_, _)
+}
+
+// A new tube makes no difference to the washes that another needs.
+pub proof fn load_keeps_washes(history: History, arrival: Arrival, planned: SpecSet<Text>) {
+  require history.is_numbered() and not history.rack.has(arrival.id)
+  require if history.tube_before is some(number) { history.samples.has(number) }
+
+  spec next = history.after_load(arrival, planned)
+  claim every id: Text {
+    if history.rack.has(id) {
+      next.would_follow_hidden_strength(id) == history.would_follow_hidden_strength(id)
+        and next.would_follow_routine_dose(id) == history.would_follow_routine_dose(id)
+    }
+  }
+}
+
+// A new tube's tests wait for nothing, and it decides no other tube.
+pub proof fn load_keeps_waits(
+  history: History,
+  before: Map<Text, Tube>,
+  after: Map<Text, Tube>,
+  pipette: Pipette,
+  arrival: Arrival,
+  planned: SpecSet<Text>,
+) {
+  require history.is_numbered() and not history.rack.has(arrival.id)
+  require every id: Text { id == arrival.id or identical(after.get(id), before.get(id)) }
+  require after.get(arrival.id) is some(tube) and is_new(tube, arrival, history.setup)
+  require awaits_only_undecided(history, before, pipette)
+
+  spec next = history.after_load(arrival, planned)
+  claim awaits_only_undecided(next, after, pipette)
+
+  prove every job: Job {
+    source_of(progress_of(after, job)) is none
+      or progress_of(after, job) == progress_of(before, job)
+  }
+
+  prove every id: Text {
+    if is_awaited(after, pipette, id) { is_awaited(before, pipette, id) }
+  }
+
+  prove every id: Text {
+    if is_undecided(history, id) { is_undecided(next, id) }
+  }
 }

@@ -104,6 +104,40 @@ pub type Controller {
   // Each kind of job has its own lane, and no other kind stands in it.
   claim every job: Job { is_in_its_lane(@instrument.history, @backlog, job) }
 
+  // The instrument doses and reads only at the booked times.
+  claim every method {
+    before Analyzer.dose(job, _, time) {
+      (old @next_dose) is some(booking) and booking.job == job and booking.dose_at == time
+    }
+  }
+
+  claim every method {
+    before Analyzer.measure(job, time) {
+      (old @schedule).bookings.first() is some(booking)
+        and booking.job == job
+        and booking.read_at == time
+    }
+  }
+
+  // It draws just what has been charged to the tube.
+  claim every method {
+    before Analyzer.dose(_, ul, _) { last Tube.draw returned draw and draw.ul == ul }
+  }
+
+  // A wash begins as soon as the pipette is free.
+  claim every method {
+    before Instrument.wash(_, time) { time == max(old @now, old @schedule.pipette_free_at) }
+  }
+
+  // A repeat is chosen from all the dilutions that the setup gives its test.
+  claim every method {
+    before Tube.record(_, test, _, assay) { identical(assay, (old @setup).tests[test]) }
+  }
+
+  claim every method {
+    before Tube.resolve(_, test, _, assay) { identical(assay, (old @setup).tests[test]) }
+  }
+
   claim every pub method {
     if (old self).is_at_rest() { @is_at_rest() }
   }
@@ -114,11 +148,8 @@ pub spec fn Controller.is_at_rest(self) -> Bool {
   @is_up_to_date() and every _, tube in @rack { not tube.is_finished() }
 }
 
-// A tube is only waited for until it has proved weak or strong.
 spec fn Controller.is_up_to_date(self) -> Bool {
-  every id: Text {
-    if @waits_for(id) { is_undecided(@instrument.history, id) }
-  }
+  agreement.awaits_only_undecided(@instrument.history, @rack, @pipette)
 }
 
 spec fn Controller.waits_for(self, source: Text) -> Bool {
@@ -182,12 +213,19 @@ pub fn Controller.load(edit self, arrival: Arrival) {
   // Which tests fit is judged by this analyzer's own setup.
   claim before Tube.order(_, _, setup, _) { identical(setup, old @setup) }
 
+  spec history = @instrument.history
   tube = order_tests(arrival, @setup)
+  spec new_tube = tube  // The proof needs it after it has moved to the rack.
   usable_ul = tube.usable_ul
   queue_first_attempts(edit @backlog, tube)
   @instrument.load(arrival, proof_only(queued_tests(tube)))
-  proof agreement.load_keeps_lanes((old @instrument).history, old @backlog, @backlog, arrival, tube)
   @rack[arrival.id] = tube
+
+  proof {
+    agreement.load_keeps_lanes(history, old @backlog, @backlog, arrival, new_tube)
+    agreement.load_keeps_washes(history, arrival, queued_tests(new_tube))
+    agreement.load_keeps_waits(history, old @rack, @rack, @pipette, arrival, queued_tests(new_tube))
+  }
 
   urgent: Bool? = if arrival.is_urgent { true } else { none }
   @report(:loaded(Loaded { tube: arrival.id, usable_ul, urgent }))
@@ -267,27 +305,6 @@ pub fn Controller.next_step_at(self) -> Time? {
 pub fn Controller.step(edit self) {
   proved require @is_at_rest()
 
-  // The instrument doses and reads only at the booked times.
-  claim before Analyzer.dose(job, _, time) {
-    (old @next_dose) is some(booking) and booking.job == job and booking.dose_at == time
-  }
-
-  claim before Analyzer.measure(job, time) {
-    (old @schedule).bookings.first() is some(booking)
-      and booking.job == job
-      and booking.read_at == time
-  }
-
-  // A wash begins as soon as the pipette is free.
-  claim before Instrument.wash(_, time) { time == max(old @now, old @schedule.pipette_free_at) }
-
-  // It draws just what has been charged to the tube.
-  claim before Analyzer.dose(_, ul, _) { last Tube.draw returned draw and draw.ul == ul }
-
-  // A repeat is chosen from all the dilutions that the setup gives its test.
-  claim before Tube.record(_, test, _, assay) { identical(assay, (old @setup).tests[test]) }
-  claim before Tube.resolve(_, test, _, assay) { identical(assay, (old @setup).tests[test]) }
-
   (time, step) = @next_step() else panic("a step is due")
   @now = time
   match step {
@@ -326,7 +343,10 @@ fn Controller.book(edit self) {
       @backlog.count_of(each) + (if each == job { 1 } else { 0 }) == (old @backlog).count_of(each)
     }
 
-    prove every each: Job { is_in_its_lane(@instrument.history, @backlog, each) }
+    prove every each: Job { is_in_its_lane(@instrument.history, @backlog, each) } by {
+      prove is_in_its_lane(@instrument.history, old @backlog, each)
+    }
+
     prove every each in @schedule.bookings { each == booking or (old @schedule).bookings.has(each) }
   }
 
@@ -359,43 +379,37 @@ fn Controller.dose(edit self) {
   proved require @is_at_rest()
   claim @is_at_rest()
 
-  spec before = self
+  spec history = @instrument.history
+  spec rack = @rack
+  spec pipette = @pipette
   Booking { job, .. } = @next_dose.take() else panic("a dose is booked")
-  proof agreement.carryover_is_true(@instrument.history, @rack, job.tube)
   edit tube = @rack[job.tube]
   carryover = @pipette.dip(job, tube)
   draw = tube.draw(job.test, carryover)
   @instrument.dose(job, draw.ul, @now)
+
   proof {
-    agreement.others_stay(before.rack, @rack, job)
-    agreement.dose_keeps_lanes(before.instrument.history, @backlog, job, draw.ul, @now)
-    agreement.dose_keeps_rest(
-      before.instrument.history, before.rack, before.pipette, @rack, @pipette, job, draw.ul, @now,
-    )
+    agreement.carryover_is_true(history, rack, job.tube)
+    agreement.others_stay(rack, @rack, job)
+    agreement.dose_keeps_lanes(history, @backlog, job, draw.ul, @now)
+    agreement.dose_keeps_marks(history, rack, pipette, @pipette, job, draw.ul, @now)
+    agreement.dose_keeps_rest(history, rack, pipette, @rack, @pipette, job, draw.ul, @now)
   }
 
   @report(:dosed(Dosed { tube: job.tube, test: job.test, ul: draw.ul, dilution: draw.dilution }))
   @report_any_doubt(job, carryover)
 }
 
+// Takes the reading that's due, and then does all that follows from it.
 fn Controller.read(edit self) {
   proved require @is_reading_due()
   proved require @is_up_to_date()
   claim @is_at_rest()
-  claim before Analyzer.measure(job, time) {
-    (old @schedule).bookings.first() is some(booking)
-      and booking.job == job
-      and booking.read_at == time
-  }
-
-  claim before Tube.record(_, test, _, assay) { identical(assay, (old @setup).tests[test]) }
-  claim before Tube.resolve(_, test, _, assay) { identical(assay, (old @setup).tests[test]) }
 
   job = @take_reading()
-  source = job.tube
-  proof agreement.carryover_is_true(@instrument.history, @rack, source)
-  carryover = @rack[source].carryover()
-  followers = if carryover is :pending(_) { List<Job>() } else { @resolve(source, carryover) }
+  proof agreement.carryover_is_true(@instrument.history, @rack, job.tube)
+  carryover = @rack[job.tube].carryover()
+  followers = if carryover is :pending(_) { List<Job>() } else { @resolve(job.tube, carryover) }
   @report_any_result(job)
   for follower in followers { @report_any_result(follower) }
   @eject_finished()
@@ -407,7 +421,7 @@ spec fn Controller.is_reading_due(self) -> Bool {
     and booking.read_at + @setup.read_seconds == @now
 }
 
-// Returns the job that was read.
+// Records the reading on its tube, and queues any repeat. Returns the job that was read.
 fn Controller.take_reading(edit self) -> Job {
   proved require @is_reading_due()
   claim @rack.has(result.tube)
@@ -421,48 +435,36 @@ fn Controller.take_reading(edit self) -> Job {
     }
   }
 
-  claim before Tube.record(_, test, _, assay) { identical(assay, (old @setup).tests[test]) }
-  claim before Analyzer.measure(job, time) {
-    (old @schedule).bookings.first() is some(booking)
-      and booking.job == job
-      and booking.read_at == time
-  }
-
   spec history = @instrument.history
   spec rack = @rack
+  spec backlog = @backlog
   Booking { job, .. } = @schedule.finish_reading()
   began_at = @now - @setup.read_seconds
   reading = @instrument.measure(job, began_at)
-  prove every other: Job {
-    @instrument.history.is_urgent(other.tube) == history.is_urgent(other.tube)
-      and @instrument.history.is_repeat(other) == history.is_repeat(other)
+  edit tube = @rack[job.tube]
+  if tube.record(job.test, reading, @setup.tests[job.test]) {
+    queue_repeat(edit @backlog, tube, job)
   }
 
-  spec backlog = @backlog
-  if @rack[job.tube].record(job.test, reading, @setup.tests[job.test]) {
-    @backlog.add(job, @rack[job.tube].is_urgent, is_repeat: true)
-    proof agreement.repeat_joins_its_lane(history, rack, backlog, @backlog, job)
-  }
-
-  prove every other: Job { is_in_its_lane(@instrument.history, @backlog, other) } by {
-    prove is_in_its_lane(history, @backlog, other)
-  }
-
-  spec own = job
-  proof agreement.reading_leaves_others(history, rack, @pipette, own, reading, began_at)
-  prove every other: Job {
-    other == own or progress_of(@rack, other) == progress_of(rack, other)
-  }
-
-  prove test_agrees(@instrument.history, own, progress_of(@rack, own)) by {
-    prove test_agrees(history, own, progress_of(rack, own))
+  // The job's test agrees with its new reading, and nothing else is upset by that.
+  proof {
+    agreement.others_stay(rack, @rack, job)
+    agreement.repeat_keeps_lanes(history, rack, backlog, @backlog, job)
+    agreement.reading_keeps_lanes(history, @backlog, job, reading, began_at)
+    agreement.reading_leaves_others(history, rack, @pipette, job, reading, began_at)
+    prove test_agrees(history, job, progress_of(rack, job))
+    prove test_agrees(@instrument.history, job, progress_of(@rack, job))
   }
 
   @report(:read(Read { tube: job.tube, test: job.test, is_above_range: reading is :above_range }))
   job
 }
 
-// Passes on what a tube turned out to leave, to the draws that came after it, and returns those.
+fn queue_repeat(edit backlog: Backlog, tube: Tube, job: Job) {
+  backlog.add(job, tube.is_urgent, is_repeat: true)
+}
+
+// Passes on how a tube turned out, to the draws that came after it, and returns those.
 fn Controller.resolve(edit self, source: Str, carryover: Carryover) -> List<Job> {
   proved require carryover is not :pending(_)
   proved require @rack.get(source) is some(tube)
@@ -473,12 +475,11 @@ fn Controller.resolve(edit self, source: Str, carryover: Carryover) -> List<Job>
     if @waits_for(id) { id != source and (old self).waits_for(id) }
   }
 
-  claim before Tube.resolve(_, test, _, assay) { identical(assay, (old @setup).tests[test]) }
-
   @pipette.resolve(source, carryover)
   spec before = self
   jobs = @jobs_that_depend_on(source)
   for done, job in jobs {
+    // No test has started to wait, and only those still to come are waiting for the source.
     invariant identical(@instrument, before.instrument) and identical(@pipette, before.pipette)
     invariant every each: Job {
       if source_of(progress_of(@rack, each)) is some(id) {
@@ -487,25 +488,39 @@ fn Controller.resolve(edit self, source: Str, carryover: Carryover) -> List<Job>
     }
 
     @report_any_doubt(job, carryover)
-    spec rack = @rack
-    spec backlog = @backlog
-    if @rack[job.tube].resolve(job.test, carryover, @setup.tests[job.test]) {
-      @backlog.add(job, @rack[job.tube].is_urgent, is_repeat: true)
-      proof agreement.repeat_joins_its_lane(@instrument.history, rack, backlog, @backlog, job)
-    }
-
-    prove every other: Job {
-      other == job or progress_of(@rack, other) == progress_of(rack, other)
-    }
-
-    prove test_agrees(@instrument.history, job, progress_of(@rack, job)) by {
-      prove test_agrees(@instrument.history, job, progress_of(rack, job))
-      prove source_of(progress_of(rack, job)) == source
-      prove describes(@instrument.history, carryover, @instrument.history.rack.get(source))
-    }
+    @resolve_job(job, carryover)
   }
 
   jobs
+}
+
+// Tells one test how the tube before it turned out, and queues any repeat.
+fn Controller.resolve_job(edit self, job: Job, carryover: Carryover) {
+  proved require carryover is not :pending(_)
+  proved require if source_of(progress_of(@rack, job)) is some(source) {
+    describes(@instrument.history, carryover, @instrument.history.rack.get(source))
+  }
+
+  claim source_of(progress_of(@rack, job)) is none
+  claim every other: Job {
+    other == job or progress_of(@rack, other) == progress_of(old @rack, other)
+  }
+
+  spec history = @instrument.history
+  spec rack = @rack
+  spec backlog = @backlog
+  edit tube = @rack[job.tube]
+  if tube.resolve(job.test, carryover, @setup.tests[job.test]) {
+    queue_repeat(edit @backlog, tube, job)
+  }
+
+  // The job's test agrees with what's now known, and nothing else is upset by that.
+  proof {
+    agreement.others_stay(rack, @rack, job)
+    agreement.repeat_keeps_lanes(history, rack, backlog, @backlog, job)
+    prove test_agrees(history, job, progress_of(rack, job))
+    prove test_agrees(history, job, progress_of(@rack, job))
+  }
 }
 
 fn Controller.jobs_that_depend_on(self, source: Str) -> List<Job> {
