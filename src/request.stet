@@ -22,6 +22,9 @@ pub fn Request.parse(line: [u8], setup: Setup) -> Request {
 }
 
 fn is_meant_as_rush(line: [u8]) -> Bool {
+  // The line is only parsed again if it could have that name, plain or escaped.
+  if not (line.contains("rush") or line.has('\\')) { return false }
+
   doc = json.parse(line) catch _ { return false }
   doc.root().get("rush") is not none and doc.root().get("id") is none
 }

@@ -7,6 +7,7 @@ fn complaint(line: Str) -> Text {
 test "a rush names a tube, and may have a time" {
   expect Request.parse(`{"rush":"T7"}`, bench()) == :rush(Rush { tube: "T7", at: 0 })
   expect Request.parse(`{"at":40,"rush":"T7"}`, bench()) == :rush(Rush { tube: "T7", at: 40 })
+  expect Request.parse(`{"ru\u0073h":"T7"}`, bench()) == :rush(Rush { tube: "T7", at: 0 })
 }
 
 // The JSON reader gives an unknown name by its column.
