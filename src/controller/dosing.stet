@@ -18,7 +18,6 @@ fn Controller.book(edit self) {
   }
 
   job = @backlog.first() else panic("a job is waiting")
-  proof agreement.first_is_not_outranked(@instrument.history, @backlog, job)
   @wash_if_needed(job)
   @backlog.remove_first()
   booking = @schedule.book(job, @setup.tests[job.test].reaction_seconds, @now)
@@ -26,6 +25,7 @@ fn Controller.book(edit self) {
 
   // Only this job has left the backlog, and only its booking has joined the schedule.
   proof {
+    agreement.first_is_not_outranked((old @instrument).history, old @backlog, job)
     prove every each: Job {
       @backlog.count_of(each) + (if each == job { 1 } else { 0 }) == (old @backlog).count_of(each)
     }
@@ -77,6 +77,12 @@ fn Controller.dose(edit self) {
 
   // The pipette's marks are true of this dose, and nothing else is upset by it.
   proof {
+    prove every test: Text {
+      if @instrument.history.tests_since_wash.has(test) { @pipette.tests.has(test) }
+    } by {
+      prove if history.tests_since_wash.has(test) { pipette.tests.has(test) }
+    }
+
     agreement.carryover_is_true(history, rack, job.tube)
     agreement.others_stay(rack, @rack, job)
     agreement.dose_keeps_lanes(history, @backlog, job, draw.ul, @now)

@@ -8,6 +8,8 @@ fn Controller.read(edit self) {
   claim @is_at_rest()
 
   job = @take_reading()
+
+  // Once its tube has proved weak or strong, the draws that followed that tube can be judged.
   proof agreement.carryover_is_true(@instrument.history, @rack, job.tube)
   carryover = @rack[job.tube].carryover()
   followers = if carryover is :pending(_) { List<Job>() } else { @resolve(job.tube, carryover) }
@@ -73,7 +75,7 @@ fn Controller.resolve(edit self, source: Str, carryover: Carryover) -> List<Job>
   }
 
   @pipette.resolve(source, carryover)
-  spec before = self
+  spec before = self  // The invariants compare with this.
   jobs = @jobs_that_depend_on(source)
   for done, job in jobs {
     // No test has started to wait, and only those still to come are waiting for the source.
