@@ -1,5 +1,5 @@
-// Checks the rules in NOTES.md against a finished run's events. It's written from those rules, and
-// calls none of the controller's code.
+// Checks the rules in NOTES.md and README.md against a finished run's events. It's written from
+// those rules, and calls none of the controller's code.
 import ./arrival { Arrival }
 import ./events { Booked, Dosed, Doubted, Ejected, Event, Loaded, Settled, TestResult }
 import ./setup { Setup }

@@ -101,7 +101,7 @@ test "a wash, a doubt, a reason, a rejection and a stop are printed in full" wit
 
 const demo_tubes: [u8] = embed "../demo/tubes.jsonl"
 
-test "the demo prints what README.md shows" with scenarios {
+test "the demo's five tubes all leave" with scenarios {
   with_setup(demo_json, () => {
     run = run_command("setup --instant", demo_tubes)
     expect run.exit_code == 0
@@ -110,5 +110,24 @@ test "the demo prints what README.md shows" with scenarios {
     expect run.stdout.contains(
       `"drawn_ul":123,"results":{"phosphate":{"value":38.000,"dilution":40}}`
     )
+  })
+}
+
+const readme: Str = embed "../README.md"
+
+// Returns README.md's indented lines of JSON, from the first place that has this text.
+fn shown_after(text: Str) -> Text {
+  after = readme.cut_text(text).1 else panic("README.md has that text")
+  block = after.trim_start().cut_text("\n\n").0
+  block.lines().filter(line => line.contains("\{")).map(line => line.trim()).join("\n")
+}
+
+test "README.md's first run prints what it shows" with scenarios {
+  input = shown_after("<<'END'")
+  with_setup(demo_json, () => {
+    lines = run_command("setup --instant", input).stdout
+      .lines()
+      .filter(line => line.contains("doubted") or line.contains("ejected"))
+    expect lines.size == 3 and lines.join("\n") == shown_after("keeps these three.")
   })
 }

@@ -34,7 +34,7 @@ type Answer =
 
 const stopped_reason = "the feeder was stopped"
 
-// A plain model of how lines arrive and tubes wait. It's written from NOTES.md, and learns of the
+// A plain model of how lines arrive and tubes wait. It's written from the rules, and learns of the
 // analyzer's steps from the events. No random run has enough tubes to meet the limit on waiting.
 type Desk {
   setup: Setup,
