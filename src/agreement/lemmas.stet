@@ -83,11 +83,7 @@ pub proof fn load_keeps_lanes(
   claim every job: Job { is_in_its_lane(next, after, job) } by {
     spec urgent = next.is_urgent(job.tube)
     spec repeat = next.is_repeat(job)
-    if job.tube == tube.id {
-      prove urgent == tube.is_urgent and not repeat
-    } else {
-      prove urgent == history.is_urgent(job.tube) and repeat == history.is_repeat(job)
-    }
+    if job.tube == tube.id { prove urgent == tube.is_urgent and not repeat }
 
     prove before.is_only_in(job, urgent, repeat)
     prove after.is_only_in(job, urgent, repeat)
@@ -129,14 +125,6 @@ pub proof fn load_keeps_waits(
     source_of(progress_of(after, job)) is none
       or progress_of(after, job) == progress_of(before, job)
   }
-
-  prove every id: Text {
-    if is_awaited(after, pipette, id) { is_awaited(before, pipette, id) }
-  }
-
-  prove every id: Text {
-    if is_undecided(history, id) { is_undecided(next, id) }
-  }
 }
 
 pub proof fn first_is_not_outranked(history: History, backlog: Backlog, job: Job) {
@@ -155,12 +143,7 @@ pub proof fn dose_keeps_lanes(history: History, backlog: Backlog, job: Job, ul: 
   require every other: Job { is_in_its_lane(history, backlog, other) }
 
   spec next = history.after_dose(job, ul, at)
-  claim every other: Job { is_in_its_lane(next, backlog, other) } by {
-    prove is_in_its_lane(history, backlog, other)
-    prove other == job
-      or (next.is_urgent(other.tube) == history.is_urgent(other.tube)
-        and next.is_repeat(other) == history.is_repeat(other))
-  }
+  claim every other: Job { is_in_its_lane(next, backlog, other) }
 }
 
 // The pipette's new marks are true of the dose, and no other test's mark is made false by it.
@@ -218,16 +201,6 @@ pub proof fn dose_keeps_rest(
   claim awaits_only_undecided(next, next_rack, next_pipette)
 
   claim every _, tube in next_rack { not tube.is_finished() }
-
-  prove every id: Text { is_undecided(next, id) == is_undecided(history, id) }
-  prove if next_pipette.brought is :pending(id) { is_awaited(rack, pipette, id) }
-  prove every id: Text {
-    if is_awaited(next_rack, next_pipette, id) {
-      is_awaited(rack, pipette, id) or next_pipette.carries == :pending(id)
-    }
-  }
-
-  prove next_rack[job.tube].tests[job.test] is :reacting(_, _)
 }
 
 // A test that has been dosed is a repeat if it's queued again, so it joins the right lane.
@@ -246,7 +219,6 @@ pub proof fn repeat_keeps_lanes(
     or after.has_added(before, job, rack[job.tube].is_urgent, is_repeat: true)
   claim every each: Job { is_in_its_lane(history, after, each) } by {
     prove history.is_repeat(job) and history.is_urgent(job.tube) == rack[job.tube].is_urgent
-    prove is_in_its_lane(history, before, each)
   }
 }
 
@@ -262,11 +234,7 @@ pub proof fn reading_keeps_lanes(
   require every other: Job { is_in_its_lane(history, backlog, other) }
 
   spec next = history.after_reading(job, reading, at)
-  claim every other: Job { is_in_its_lane(next, backlog, other) } by {
-    prove is_in_its_lane(history, backlog, other)
-    prove next.is_urgent(other.tube) == history.is_urgent(other.tube)
-      and next.is_repeat(other) == history.is_repeat(other)
-  }
+  claim every other: Job { is_in_its_lane(next, backlog, other) }
 }
 
 // A reading leaves every other mark true, since a tube that was weak or strong stays so.
